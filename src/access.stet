@@ -58,6 +58,29 @@ pub Departments is row_ids.Table {
   fn column() -> row_ids.Column { Departments.whole().ids_in("id") }
 }
 
+// Everyone who's signed in may see which departments and services there are.
+pub fn departments() -> sql.Rows<Departments> { Departments.rows().read_only() }
+
 pub fn departments_to_manage(_: Staff<Text>) -> sql.Writable<Departments, sql.Everyone> {
   Departments.rows()
+}
+
+pub type Services {}
+
+Services is tables.Shared {
+  name = "service"
+  fixed = ["department_id"]
+}
+
+pub Services is row_ids.Table {
+  Key = Int
+  fn column() -> row_ids.Column { Services.whole().ids_in("id") }
+}
+
+pub fn services() -> sql.Rows<Services> { Services.rows().read_only() }
+
+// Only officers add services. A department could otherwise split a slow one into parts that are
+// too small to be compared.
+pub fn services_to_manage(_: Staff<Text>) -> sql.Writable<Services, sql.Everyone> {
+  Services.rows()
 }

@@ -1,30 +1,43 @@
 // Language officers add accounts, and hand out their tokens.
+import error
 import json { Json }
 import sql { Row }
 import server/auth
-import server/db { Tx }
+import server/db { Page, Tx }
 import server/http { Created, Staff }
 import server/row
 import server/verbs { Verbs }
 import ./access { Role }
+import ./catalog { Name, Paging }
 
 pub fn add_routes(edit router: http.Router<Text>) {
   router.change("POST /accounts", add_account)
+  router.read("GET /accounts", list_accounts)
 
   // A token is never stored, so a retry can't be sent the same one. It gets a new one.
   router.change("POST /accounts/:id/token", replace_token, key: :ignored)
+  router.change("DELETE /accounts/:id/token", revoke_token)
 }
 
-type Name = Text where 1 <= it.char_count() <= 100
-
-data NewAccount is Json { name: Name, role: Role }
+data NewAccount is Json { name: Name, role: Role, department_id: Int? = none }
 data Added is Json, Row { id: Int }
 
 fn add_account(officer: Staff<Text>, edit tx: Tx, new: NewAccount) -> Created<Added> {
+  if (new.role == :clerk) != (new.department_id is not none) {
+    fail error.bad_request("A clerk has a department_id, and an officer has none.")
+  }
+
+  if new.department_id is some(id) { catalog.check_department(edit tx, id) }
   Created(row.required(tx.execute_one<Added>("""
-    insert into {access.accounts_to_manage(officer)} (name, role) values ({new.name}, {new.role})
-    returning *
+    insert into {access.accounts_to_manage(officer)} (name, role, department_id)
+    values ({new.name}, {new.role}, {new.department_id}) returning *
     """)))
+}
+
+data Account is Json, Row { id: Int, name: Text, role: Role, department_id: Int? }
+
+fn list_accounts(officer: Staff<Text>, paging: Paging) -> Page<Account> {
+  db.page<Account>(access.accounts_to_manage(officer), "id", paging.page())
 }
 
 // The account's last token stops working. `must_change` fails with 404 if no row matches.
@@ -34,4 +47,10 @@ fn replace_token(officer: Staff<Text>, edit tx: Tx, id: Int) -> http.Response {
     "update {access.accounts_to_manage(officer)} set token_hash = {token.hash} where id = {id}"
   )
   http.json_with_token(201, "token", token)
+}
+
+fn revoke_token(officer: Staff<Text>, edit tx: Tx, id: Int) {
+  tx.must_change(
+    "update {access.accounts_to_manage(officer)} set token_hash = null where id = {id}"
+  )
 }

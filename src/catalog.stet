@@ -1,17 +1,24 @@
-// The council's departments.
+// The council's departments, and the services that each one offers.
 import error
 import json { Json }
 import sql { Row }
 import unicode
-import server/db { Tx }
-import server/http { Created, Staff }
+import server/db { Page, Tx }
+import server/http { Created, SignedIn, Staff }
+import server/owned
 import server/row_ids { Id }
 import server/verbs { Verbs }
-import ./access { Departments }
+import ./access { Departments, Services }
 
 pub fn add_routes(edit router: http.Router<Text>) {
   router.change("POST /departments", add_department)
+  router.read("GET /departments", list_departments)
+  router.change("POST /services", add_service)
+  router.read("GET /services", list_services)
 }
+
+// Reads a list's `after` and `limit` from the query string.
+pub type Paging = owned.Wanted<200>
 
 pub type Name = Text
   where 1 <= it.char_count() <= 100 and unicode.trim(it) == it,
@@ -27,4 +34,30 @@ fn add_department(officer: Staff<Text>, edit tx: Tx, new: NewDepartment) -> Crea
     on conflict (name_key) do nothing returning *
     """)
   Created(added else fail error.conflict("A department has that name.", code: "name_taken"))
+}
+
+fn list_departments(_: SignedIn<Text>, paging: Paging) -> Page<Department> {
+  db.page<Department>(access.departments(), "id", paging.page())
+}
+
+pub fn check_department(edit tx: Tx, id: Int) {
+  found = tx.find<Department>(access.departments(), id)
+  _ = error.check_field("department_id", found, "must be a department's id")
+}
+
+data NewService is Json { department_id: Int, name: Name }
+data Service is Json, Row { id: Id<Services>, department_id: Int, name: Text }
+
+fn add_service(officer: Staff<Text>, edit tx: Tx, new: NewService) -> Created<Service> {
+  check_department(edit tx, new.department_id)
+  added = tx.execute_one<Service>("""
+    insert into {access.services_to_manage(officer)} (department_id, name, name_key)
+    values ({new.department_id}, {new.name}, {unicode.name_key(new.name)})
+    on conflict (department_id, name_key) do nothing returning *
+    """)
+  Created(added else fail error.conflict("The department has that service.", code: "name_taken"))
+}
+
+fn list_services(_: SignedIn<Text>, paging: Paging) -> Page<Service> {
+  db.page<Service>(access.services(), "id", paging.page())
 }

@@ -30,5 +30,26 @@ pub Migrations is db.Schema {
           name_key text not null unique)
         """,
     ),
+    db.step(
+      "create_service",
+      """
+        create table service (
+          id bigserial primary key,
+          department_id bigint not null references department,
+          name text not null,
+          name_key text not null,
+          unique (department_id, name_key),
+          unique (department_id, id))
+        """,
+    ),
+    db.step(
+      "add_account_department",
+      """
+        alter table account
+          add column department_id bigint references department,
+          add constraint clerks_have_departments
+            check ((role = 'clerk') = (department_id is not null))
+        """,
+    ),
   ]
 }

@@ -34,12 +34,64 @@ test "an officer adds each department once, however its name is typed" {
   })
 }
 
-test "only officers hand out tokens, and a new token ends the last one" {
+fn post_service(client: TestClient, department_id: Int, name: Str) -> Reply {
+  client.post(
+    "/services",
+    json.object().put("department_id", department_id).put("name", name).finish(),
+  )
+}
+
+// A department with one service and one clerk.
+data Desk { department_id: Int, service_id: Int, account_id: Int, clerk: TestClient }
+
+fn add_desk(name: Str) -> Desk {
+  department_id = post_department(officer(), name).int_at("id")
+  service_id = post_service(officer(), department_id, "Enquiries").int_at("id")
+  account = json.object().put("name", name).put("role", "clerk").put("department_id", department_id)
+  account_id = officer().post("/accounts", account.finish()).int_at("id")
+  token = officer().post("/accounts/{account_id}/token", "").text_at("token")
+  Desk { department_id, service_id, account_id, clerk: with_token(name, token) }
+}
+
+test "only an officer adds services, and each is in a department once" {
   with_server(() => {
-    id = officer().post("/accounts", `{"name":"ann","role":"clerk"}`).int_at("id")
-    ann = with_token("ann", officer().post("/accounts/{id}/token", "").text_at("token"))
-    expect ann.post("/accounts/{id}/token", "").status() == 403
-    expect officer().post("/accounts/{id}/token", "").status() == 201
-    expect ann.post("/accounts/{id}/token", "").status() == 401
+    (tai, _) = (add_desk("Tai"), add_desk("Treth"))
+    expect post_department(tai.clerk, "Parciau").status() == 403
+    expect post_service(tai.clerk, tai.department_id, "Repairs").status() == 403
+    expect post_service(officer(), tai.department_id, "enquiries").status() == 409
+    expect post_service(officer(), 99, "Repairs").text_at("field") == "department_id"
+    expect tai.clerk.get("/services").int_at("items.size") == 2
+    expect tai.clerk.get("/departments").text_at("items.1.name") == "Treth"
+  })
+}
+
+test "a clerk has a department, and an officer has none" {
+  with_server(() => {
+    _ = add_desk("Tai")
+    for body in [
+      `{"name":"ann","role":"clerk"}`,
+      `{"name":"ann","role":"clerk","department_id":99}`,
+      `{"name":"ann","role":"officer","department_id":1}`,
+    ] {
+      expect officer().post("/accounts", body).status() == 400
+    }
+
+    expect officer().post("/accounts", `{"name":"ann","role":"officer"}`).status() == 201
+    expect officer().get("/accounts").int_at("items.size") == 3
+  })
+}
+
+test "only officers hand out tokens, and a token ends when it's replaced or revoked" {
+  with_server(() => {
+    tai = add_desk("Tai")
+    path = "/accounts/{tai.account_id}/token"
+    expect tai.clerk.post(path, "").status() == 403
+    expect tai.clerk.delete(path).status() == 403
+
+    renewed = with_token("renewed", officer().post(path, "").text_at("token"))
+    expect tai.clerk.get("/services").status() == 401
+    expect renewed.get("/services").status() == 200
+    expect officer().delete(path).status() == 204
+    expect renewed.get("/services").status() == 401
   })
 }
