@@ -1,13 +1,17 @@
 // Who is calling, and which rows they may reach. A statement takes each table from one of these
-// functions, and the library adds the owner's condition, so a handler can't forget it.
+// functions, which add the caller's condition, so a handler can't forget it.
 
+import error
 import json { Json }
 import keys
 import sql { Row }
 import server/auth
-import server/http { Staff }
+import server/db { Tx }
+import server/http { SignedIn, Staff }
+import server/row
 import server/row_ids
 import server/tables
+import server/verbs
 
 // ## Callers
 
@@ -35,6 +39,38 @@ pub fn sign_in(request: http.SignInRequest, admin_token: keys.Key) -> auth.SignI
     owner = Accounts.whole().find_by_token<TokenOwner>("token_hash", hash) else return :unknown
     :found("{owner.id}", Int(owner.role))
   })
+}
+
+// Someone who logs one department's requests and replies.
+pub check Clerk { pub readonly department_id: Int }
+
+pub Clerk is verbs.Caller<Text> {
+  checks = ["clerk"]
+  fn admit(take by: SignedIn<Text>, _given: (), edit tx: Tx) -> Clerk {
+    :department(department_id) = scope_of(by, edit tx) else fail error.forbidden()
+    Clerk { department_id }
+  }
+}
+
+// Someone who reads the log, which is all of it for an officer.
+pub check Viewer { scope: Scope }
+
+pub Viewer is verbs.Caller<Text> {
+  checks = ["account"]
+  fn admit(take by: SignedIn<Text>, _given: (), edit tx: Tx) -> Viewer {
+    Viewer { scope: scope_of(by, edit tx) }
+  }
+}
+
+type Scope = council | department(Int)
+data Post is Row { role: Role, department_id: Int? }
+
+fn scope_of(user: SignedIn<Text>, edit tx: Tx) -> Scope {
+  post = row.required(tx.one<Post>("select * from {Accounts.readable(user.owner())}"))
+  match post.role {
+    :officer => :council
+    :clerk => :department(post.department_id else panic("a constraint gives each clerk one"))
+  }
 }
 
 // ## Tables
@@ -83,4 +119,32 @@ pub fn services() -> sql.Rows<Services> { Services.rows().read_only() }
 // too small to be compared.
 pub fn services_to_manage(_: Staff<Text>) -> sql.Writable<Services, sql.Everyone> {
   Services.rows()
+}
+
+pub fn own_services(clerk: Clerk) -> sql.Rows<Services> {
+  services().where("department_id = {clerk.department_id}")
+}
+
+pub type Requests {}
+
+Requests is tables.Shared {
+  name = "request"
+  fixed = ["department_id"]
+}
+
+pub Requests is row_ids.Table {
+  Key = Int
+  fn column() -> row_ids.Column { Requests.whole().ids_in("id") }
+}
+
+pub fn own_requests(clerk: Clerk) -> sql.Writable<Requests, sql.Everyone> {
+  Requests.rows().restrict_to("department_id = {clerk.department_id}")
+}
+
+pub fn visible_requests(viewer: Viewer) -> sql.Rows<Requests> {
+  all = Requests.rows().read_only()
+  match viewer.scope {
+    :council => all
+    :department(id) => all.where("department_id = {id}")
+  }
 }

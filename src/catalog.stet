@@ -1,4 +1,4 @@
-// The council's departments, and the services that each one offers.
+// The council's departments, the services that each one offers, and the channels to ask by.
 import error
 import json { Json }
 import sql { Row }
@@ -19,6 +19,10 @@ pub fn add_routes(edit router: http.Router<Text>) {
 
 // Reads a list's `after` and `limit` from the query string.
 pub type Paging = owned.Wanted<200>
+
+pub type Channel = phone | email | letter | web | in_person | social_media
+pub Channel is Json
+pub Channel is Row
 
 pub type Name = Text
   where 1 <= it.char_count() <= 100 and unicode.trim(it) == it,

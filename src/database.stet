@@ -51,5 +51,21 @@ pub Migrations is db.Schema {
             check ((role = 'clerk') = (department_id is not null))
         """,
     ),
+    db.step(
+      "create_request",
+      """
+        create table request (
+          id bigserial primary key,
+          department_id bigint not null,
+          reference text not null,
+          service_id bigint not null,
+          channel text not null,
+          language text not null check (language in ('welsh', 'english')),
+          received_at timestamptz not null,
+          foreign key (department_id, service_id) references service (department_id, id));
+        create unique index logged_once on request (reference, department_id);
+        create index request_by_department on request (department_id, id)
+        """,
+    ),
   ]
 }

@@ -1,6 +1,8 @@
 // These tests run the real server beside an empty database, on a simulated network and clock.
 import json
 import keys { FakeKeys }
+import tasks
+import time
 import server/db { Schema }
 import server/scenarios { Reply, TestClient, anonymous, as_user }
 import server/test_db
@@ -93,5 +95,93 @@ test "only officers hand out tokens, and a token ends when it's replaced or revo
     expect renewed.get("/services").status() == 200
     expect officer().delete(path).status() == 204
     expect renewed.get("/services").status() == 401
+  })
+}
+
+// ## The log
+
+// The scenes' clock starts a month after this.
+const opening: Moment = time.parse("2027-02-01T09:00:00Z") else panic("it's well formed")
+
+fn Desk.post_request(
+  self,
+  reference: Str,
+  language: Str = "welsh",
+  channel: Str = "email",
+  at: Moment = opening,
+) -> Reply {
+  body = json.object()
+    .put("reference", reference)
+    .put("service_id", @service_id)
+    .put("channel", channel)
+    .put("language", language)
+    .put("received_at", at)
+  @clerk.post("/requests", body.finish())
+}
+
+test "a request is logged as it was sent, and can be found again" {
+  with_server(() => {
+    tai = add_desk("Tai")
+    id = tai.post_request("A1", "welsh", "phone").int_at("id")
+    _ = tai.post_request("A2", "english", "web")
+    shown = tai.clerk.get("/requests/{id}")
+    expect shown.text_at("language") == "welsh" and shown.text_at("channel") == "phone"
+    expect shown.text_at("received_at") == "2027-02-01T09:00:00.000Z"
+
+    for filter in ["reference=A2", "language=english", "channel=web"] {
+      found = tai.clerk.get("/requests?{filter}")
+      expect found.int_at("items.size") == 1 and found.text_at("items.0.reference") == "A2"
+    }
+
+    expect tai.clerk.get("/requests?service_id={tai.service_id}").int_at("items.size") == 2
+    expect tai.clerk.get("/requests?service_id=99").int_at("items.size") == 0
+  })
+}
+
+test "a request with an unknown language or channel, or an impossible time, is refused" {
+  with_server(() => {
+    tai = add_desk("Tai")
+    expect tai.post_request("A1", "french").text_at("field") == "language"
+    expect tai.post_request("A1", channel: "pigeon").text_at("field") == "channel"
+    for at in [Moment.epoch(), Clock.now() + 1h] {
+      expect tai.post_request("A1", at: at).text_at("field") == "received_at"
+    }
+
+    expect tai.clerk.get("/requests").int_at("items.size") == 0
+  })
+}
+
+test "a request that's sent several times at once is logged once" {
+  with_server(() => {
+    tai = add_desk("Tai")
+    statuses = tasks.map_index(3, _ => tai.post_request("A1").status())
+    expect statuses.sorted() == [201, 409, 409]
+    expect add_desk("Treth").post_request("A1").status() == 201
+  })
+}
+
+test "a retry under one key gets the first reply, even if that was lost" {
+  with_server(() => {
+    desk = add_desk("Tai")
+    tai = Desk { ..copy desk, clerk: desk.clerk.with_header("idempotency-key", "k") }
+    _ = simulate(only: [:lost_reply], () => tai.post_request("A1"))
+    expect tai.post_request("A1").status() == 201
+    expect desk.clerk.get("/requests").int_at("items.size") == 1
+  })
+}
+
+test "a department logs and sees only its own requests, and an officer sees them all" {
+  with_server(() => {
+    (tai, treth) = (add_desk("Tai"), add_desk("Treth"))
+    id = tai.post_request("A1").int_at("id")
+    _ = treth.post_request("B1")
+    expect treth.clerk.get("/requests/{id}").status() == 404
+    expect treth.clerk.get("/requests?department_id={tai.department_id}").int_at("items.size") == 0
+    expect officer().get("/requests").int_at("items.size") == 2
+    expect officer().get("/requests?department_id={tai.department_id}").int_at("items.size") == 1
+
+    expect Desk { ..copy tai, clerk: treth.clerk }.post_request("A2").text_at("field")
+      == "service_id"
+    expect Desk { ..copy tai, clerk: officer() }.post_request("A2").status() == 403
   })
 }
