@@ -141,10 +141,29 @@ pub fn own_requests(clerk: Clerk) -> sql.Writable<Requests, sql.Everyone> {
   Requests.rows().restrict_to("department_id = {clerk.department_id}")
 }
 
-pub fn visible_requests(viewer: Viewer) -> sql.Rows<Requests> {
-  all = Requests.rows().read_only()
-  match viewer.scope {
-    :council => all
-    :department(id) => all.where("department_id = {id}")
+fn requests_in(scope: Scope) -> sql.Writable<Requests, sql.Everyone> {
+  match scope {
+    :council => Requests.rows()
+    :department(id) => Requests.rows().where("department_id = {id}")
   }
+}
+
+pub fn visible_requests(viewer: Viewer) -> sql.Rows<Requests> {
+  requests_in(viewer.scope).read_only()
+}
+
+pub type Replies {}
+
+Replies is tables.OfParent {
+  Parent = Requests
+  name = "reply"
+  parent_column = "request_id"
+}
+
+pub fn own_replies(clerk: Clerk, request_id: Int) -> sql.Writable<Replies> {
+  Replies.under(own_requests(clerk).as_parents()).writable().under_parent(request_id)
+}
+
+pub fn visible_replies(viewer: Viewer) -> sql.Rows<Replies> {
+  Replies.under(requests_in(viewer.scope).as_parents()).readable()
 }

@@ -1,5 +1,6 @@
 // The tables, and the rules that the database keeps whichever program writes to it.
 import server/db
+import server/db_rules
 import server/idempotency_sql
 
 pub type Migrations {}
@@ -66,6 +67,32 @@ pub Migrations is db.Schema {
         create unique index logged_once on request (reference, department_id);
         create index request_by_department on request (department_id, id)
         """,
+    ),
+    db.step(
+      "create_reply",
+      """
+        alter table request add column answered_at timestamptz;
+        create table reply (
+          id bigserial primary key,
+          request_id bigint not null references request,
+          language text not null check (language in ('welsh', 'english', 'bilingual')),
+          sent_at timestamptz not null);
+        create index reply_by_request on reply (request_id, id)
+        """,
+    ),
+    db_rules.always(
+      "clock_stops_in_own_language",
+      "request",
+      """
+        answered_at is not distinct from (
+          select min(reply.sent_at) from reply
+          where reply.request_id = request.id and reply.language in (request.language, 'bilingual'))
+        """,
+    ),
+    db_rules.on_insert(
+      "reply_follows_request",
+      "reply",
+      "new.sent_at >= (select request.received_at from request where request.id = new.request_id)",
     ),
   ]
 }

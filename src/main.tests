@@ -1,10 +1,11 @@
 // These tests run the real server beside an empty database, on a simulated network and clock.
 import json
 import keys { FakeKeys }
+import sql
 import tasks
 import time
 import server/db { Schema }
-import server/scenarios { Reply, TestClient, anonymous, as_user }
+import server/scenarios { Reply, TestClient, anonymous, as_user, wait }
 import server/test_db
 
 with scenarios
@@ -183,5 +184,93 @@ test "a department logs and sees only its own requests, and an officer sees them
     expect Desk { ..copy tai, clerk: treth.clerk }.post_request("A2").text_at("field")
       == "service_id"
     expect Desk { ..copy tai, clerk: officer() }.post_request("A2").status() == 403
+  })
+}
+
+// ## The waiting clock
+
+fn Desk.post_reply(self, id: Int, language: Str, after: Duration) -> Reply {
+  body = json.object().put("language", language).put("sent_at", opening + after)
+  @clerk.post("/requests/{id}/replies", body.finish())
+}
+
+test "a reply in the wrong language leaves the clock running, until one in the right language" {
+  with_server(() => {
+    tai = add_desk("Tai")
+    for (asked_for, other) in [("welsh", "english"), ("english", "welsh")] {
+      id = tai.post_request(asked_for, asked_for).int_at("id")
+      replied = tai.post_reply(id, other, 1h)
+      expect replied.json_at("answered_at") == "null"
+      expect tai.clerk.get("/requests?is_waiting=true").int_at("items.0.id") == id
+
+      wait(1m)
+      expect tai.clerk.get("/requests/{id}").int_at("wait_seconds")
+        == replied.int_at("wait_seconds") + 60
+      expect tai.post_reply(id, asked_for, 3h).int_at("wait_seconds") == 3 * 3600
+      expect tai.clerk.get("/requests?is_waiting=true").int_at("items.size") == 0
+      expect tai.clerk.get("/requests/{id}/replies").text_at("items.0.language") == other
+    }
+  })
+}
+
+test "the earliest reply that the resident asked for counts, whenever it's logged" {
+  with_server(() => {
+    tai = add_desk("Tai")
+    id = tai.post_request("A1").int_at("id")
+    expect tai.post_reply(id, "welsh", 50s).int_at("wait_seconds") == 50
+    expect tai.post_reply(id, "welsh", 60s).int_at("wait_seconds") == 50
+    expect tai.post_reply(id, "english", 10s).int_at("wait_seconds") == 50
+    expect tai.post_reply(id, "bilingual", 20.9s).int_at("wait_seconds") == 20
+    expect tai.post_reply(id, "welsh", 0s).int_at("wait_seconds") == 0
+  })
+}
+
+test "replies that are logged at once all count" {
+  with_server(() => {
+    tai = add_desk("Tai")
+    id = tai.post_request("A1").int_at("id")
+    replies = [("welsh", 30s), ("english", 10s), ("welsh", 20s), ("bilingual", 40s)]
+    statuses = tasks.map_index(4, i => tai.post_reply(id, replies[i].0, replies[i].1).status())
+    expect statuses.all(status => status == 201)
+    expect tai.clerk.get("/requests/{id}").int_at("wait_seconds") == 20
+    expect tai.clerk.get("/requests/{id}/replies").int_at("items.size") == 4
+  })
+}
+
+test "a reply can't come before its request, from the future or from another department" {
+  with_server(() => {
+    (tai, treth) = (add_desk("Tai"), add_desk("Treth"))
+    id = tai.post_request("A1").int_at("id")
+    expect tai.post_reply(id, "welsh", -1s).text_at("field") == "sent_at"
+    expect tai.post_reply(id, "welsh", 24h * 29).text_at("field") == "sent_at"
+    expect treth.post_reply(id, "welsh", 1h).status() == 404
+    expect treth.clerk.get("/requests/{id}/replies").status() == 404
+    expect officer().get("/requests/{id}/replies").int_at("items.size") == 0
+  })
+}
+
+test "a request from a clock that's ahead hasn't waited yet" {
+  with_server(() => {
+    expect add_desk("Tai").post_request("A1", at: Clock.now() + 2m).int_at("wait_seconds") == 0
+  })
+}
+
+// Sends a statement straight to the database, as another program might.
+fn is_refused(statement: Sql) -> Bool {
+  with db.Pool = db.new_pool(), db.Db = test_db.of_scene() {
+    _ = db.execute(db.unchecked(copy statement)) catch _ { return true }
+  }
+
+  false
+}
+
+test "the database itself refuses to stop a clock at the wrong reply" {
+  with_server(() => {
+    tai = add_desk("Tai")
+    _ = tai.post_reply(tai.post_request("A1").int_at("id"), "english", 1h)
+    expect is_refused("update request set answered_at = (select sent_at from reply)")
+    expect is_refused("insert into reply values (8, 1, 'welsh', now())")
+    expect is_refused("insert into reply values (8, 1, 'english', '2027-01-01')")
+    expect not is_refused("insert into reply values (8, 1, 'english', now())")
   })
 }

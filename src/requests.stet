@@ -1,4 +1,4 @@
-// The log of residents' requests.
+// The log of residents' requests, and of the replies to them.
 import error
 import json { Json }
 import sql { Row }
@@ -8,15 +8,17 @@ import server/row_ids { Id }
 import server/verbs { Verbs }
 import ./access { Clerk, Requests, Viewer }
 import ./catalog { Channel, Name, Paging }
-import ./waiting { Language }
+import ./waiting { Language, Reply, ReplyLanguage }
 
 pub fn add_routes(edit router: http.Router<Text>) {
   router.change("POST /requests", log_request)
   router.query("GET /requests", list_requests)
   router.query("GET /requests/:id", show_request)
+  router.change("POST /requests/:id/replies", log_reply)
+  router.query("GET /requests/:id/replies", list_replies)
 }
 
-data Request is Row {
+pub data Request {
   id: Id<Requests>,
   department_id: Int,
   reference: Text,
@@ -24,9 +26,27 @@ data Request is Row {
   channel: Channel,
   language: Language,
   received_at: Moment,
+  answered_at: Moment?,
+  wait_seconds: Int,
 }
 
+pub Request is Row
 Request is Json { writes_null = true }
+
+// Gives each request its wait, in whole seconds. One that's unanswered has waited until now, which
+// is no time at all if a department's clock was ahead and it's yet to be received by ours.
+pub fn with_waits(requests: sql.Rows<Requests>) -> sql.Rows<Request> {
+  """
+    select request.*,
+      greatest(0, floor(date_part('epoch', coalesce(answered_at, now()) - received_at)))::bigint
+        as wait_seconds
+    from {requests}
+    """
+}
+
+fn find(edit tx: Tx, requests: sql.Rows<Requests>, id: Int) -> Request {
+  error.found(tx.find<Request>(with_waits(requests), id))
+}
 
 // The reference is the department's own case number, which keeps a request from being logged twice.
 data NewRequest is Json {
@@ -46,20 +66,19 @@ fn log_request(clerk: Clerk, edit tx: Tx, new: NewRequest) -> Created<Request> {
   check_time("received_at", new.received_at)
   service = tx.one<Int>("select id from {access.own_services(clerk)} where id = {new.service_id}")
   service_id = error.check_field("service_id", service, "must be one of your department's services")
-  added = tx.execute_one<Request>("""
+  added = tx.execute_one<Int>("""
     insert into {access.own_requests(clerk)}
       (department_id, reference, service_id, channel, language, received_at)
     values ({clerk.department_id}, {new.reference}, {service_id}, {new.channel}, {new.language},
       {new.received_at})
-    on conflict do nothing returning *
+    on conflict do nothing returning id
     """)
-  Created(
-    added else fail error.conflict("That reference is already logged.", code: "already_logged")
-  )
+  id = added else fail error.conflict("That reference is already logged.", code: "already_logged")
+  Created(find(edit tx, access.own_requests(clerk).read_only(), id))
 }
 
 fn show_request(viewer: Viewer, edit tx: Tx, id: Int) -> Request {
-  error.found(tx.find<Request>(access.visible_requests(viewer), id))
+  find(edit tx, access.visible_requests(viewer), id)
 }
 
 data Filter is http.Query {
@@ -68,6 +87,7 @@ data Filter is http.Query {
   service_id: Int? = none,
   channel: Channel? = none,
   language: Language? = none,
+  is_waiting: Bool? = none,
 }
 
 fn list_requests(viewer: Viewer, edit tx: Tx, filter: Filter, paging: Paging) -> Page<Request> {
@@ -77,5 +97,30 @@ fn list_requests(viewer: Viewer, edit tx: Tx, filter: Filter, paging: Paging) ->
   if filter.service_id is some(id) { rows = rows.where("service_id = {id}") }
   if filter.channel is some(channel) { rows = rows.where("channel = {channel}") }
   if filter.language is some(language) { rows = rows.where("language = {language}") }
-  tx.page<Request>(rows, "id", paging.page())
+  if filter.is_waiting is some(wanted) { rows = rows.where("(answered_at is null) = {wanted}") }
+  tx.page<Request>(with_waits(rows), "id", paging.page())
+}
+
+// Returns the request, so that the department sees whether its clock is still running.
+fn log_reply(clerk: Clerk, edit tx: Tx, id: Int, reply: Reply) -> Created<Request> {
+  requests = access.own_requests(clerk)
+  request = find(edit tx, requests.read_only(), id)
+  check_time("sent_at", reply.sent_at)
+  in_order = if reply.sent_at >= request.received_at { some(reply.sent_at) } else { none }
+  sent_at = error.check_field("sent_at", in_order, "can't be before the request was received")
+
+  tx.execute("""
+    insert into {access.own_replies(clerk, id)} (language, sent_at) values ({reply.language}, {sent_at})
+    """)
+  answered_at = waiting.answered_after(request.language, request.answered_at, reply)
+  tx.must_change("update {requests} set answered_at = {answered_at} where id = {id}")
+  Created(find(edit tx, requests.read_only(), id))
+}
+
+data LoggedReply is Json, Row { id: Int, language: ReplyLanguage, sent_at: Moment }
+
+fn list_replies(viewer: Viewer, edit tx: Tx, id: Int, paging: Paging) -> Page<LoggedReply> {
+  _ = find(edit tx, access.visible_requests(viewer), id)
+  replies = access.visible_replies(viewer).where("request_id = {id}")
+  tx.page<LoggedReply>(replies, "id", paging.page())
 }
