@@ -141,6 +141,11 @@ pub fn own_requests(clerk: Clerk) -> sql.Writable<Requests, sql.Everyone> {
   Requests.rows().restrict_to("department_id = {clerk.department_id}")
 }
 
+// Only officers withdraw requests, or a department could drop its slowest from the report.
+pub fn requests_to_withdraw(_: Staff<Text>) -> sql.Writable<Requests, sql.Everyone> {
+  Requests.rows()
+}
+
 fn requests_in(scope: Scope) -> sql.Writable<Requests, sql.Everyone> {
   match scope {
     :council => Requests.rows()

@@ -94,5 +94,32 @@ pub Migrations is db.Schema {
       "reply",
       "new.sent_at >= (select request.received_at from request where request.id = new.request_id)",
     ),
+    db.step(
+      "add_withdrawals",
+      """
+        alter table request
+          add column withdrawn_at timestamptz,
+          add column withdrawn_by bigint references account,
+          add column withdrawn_because text,
+          add constraint withdrawals_are_explained
+            check (num_nulls(withdrawn_at, withdrawn_by, withdrawn_because) in (0, 3));
+        drop index logged_once;
+        create unique index logged_once on request (reference, department_id)
+          where withdrawn_at is null;
+        create index request_by_reference on request (reference)
+        """,
+    ),
+    db_rules.on_update(
+      "request_is_final",
+      "request",
+      """
+        old.withdrawn_at is null
+          and (new.department_id, new.reference, new.service_id, new.channel, new.language, new.received_at)
+            = (old.department_id, old.reference, old.service_id, old.channel, old.language, old.received_at)
+        """,
+    ),
+    db_rules.on_delete("request_is_kept", "request", "false"),
+    db_rules.on_update("reply_is_final", "reply", "false"),
+    db_rules.on_delete("reply_is_kept", "reply", "false"),
   ]
 }

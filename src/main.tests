@@ -274,3 +274,44 @@ test "the database itself refuses to stop a clock at the wrong reply" {
     expect not is_refused("insert into reply values (8, 1, 'english', now())")
   })
 }
+
+// ## Mistakes
+
+fn withdraw(client: TestClient, id: Int) -> Reply {
+  client.post("/requests/{id}/withdrawal", `{"reason":"Logged in the wrong language"}`)
+}
+
+test "an officer withdraws a mistake, which stays in the log and can be logged again" {
+  with_server(() => {
+    tai = add_desk("Tai")
+    id = tai.post_request("A1", "english").int_at("id")
+    expect withdraw(tai.clerk, id).status() == 403
+    expect officer().post("/requests/{id}/withdrawal", `{"reason":" "}`).status() == 400
+    withdrawn = withdraw(officer(), id)
+    expect withdrawn.int_at("withdrawn_by") == 1 and withdrawn.json_at("wait_seconds") == "null"
+    expect withdraw(officer(), id).text_at("code") == "withdrawn"
+    expect tai.post_reply(id, "english", 1h).text_at("code") == "withdrawn"
+
+    again = tai.post_request("A1", "welsh").int_at("id")
+    expect tai.post_request("A1", "welsh").status() == 409
+    expect tai.clerk.get("/requests?reference=A1").int_at("items.size") == 2
+    expect tai.clerk.get("/requests?is_waiting=true").int_at("items.0.id") == again
+    expect tai.clerk.get("/requests?is_withdrawn=true").text_at("items.0.withdrawn_because")
+      == "Logged in the wrong language"
+  })
+}
+
+test "the database itself refuses to rewrite or drop what's been logged" {
+  with_server(() => {
+    tai = add_desk("Tai")
+    _ = tai.post_reply(tai.post_request("A1").int_at("id"), "english", 1h)
+    _ = withdraw(officer(), tai.post_request("A2").int_at("id"))
+    expect is_refused("update request set channel = 'web' where id = 1")
+    expect is_refused("update request set received_at = now() where id = 1")
+    expect is_refused("update request set withdrawn_at = now() where id = 1")
+    expect is_refused("update request set withdrawn_because = 'Slow' where id = 2")
+    expect is_refused("delete from request where id = 2")
+    expect is_refused("update reply set sent_at = now()")
+    expect is_refused("delete from reply")
+  })
+}

@@ -2,8 +2,9 @@
 import error
 import json { Json }
 import sql { Row }
+import unicode
 import server/db { Page, Tx }
-import server/http { Created }
+import server/http { Created, Staff }
 import server/row_ids { Id }
 import server/verbs { Verbs }
 import ./access { Clerk, Requests, Viewer }
@@ -16,6 +17,7 @@ pub fn add_routes(edit router: http.Router<Text>) {
   router.query("GET /requests/:id", show_request)
   router.change("POST /requests/:id/replies", log_reply)
   router.query("GET /requests/:id/replies", list_replies)
+  router.change("POST /requests/:id/withdrawal", withdraw)
 }
 
 pub data Request {
@@ -27,19 +29,24 @@ pub data Request {
   language: Language,
   received_at: Moment,
   answered_at: Moment?,
-  wait_seconds: Int,
+  wait_seconds: Int?,
+  withdrawn_at: Moment?,
+  withdrawn_by: Int?,
+  withdrawn_because: Text?,
 }
 
 pub Request is Row
 Request is Json { writes_null = true }
 
 // Gives each request its wait, in whole seconds. One that's unanswered has waited until now, which
-// is no time at all if a department's clock was ahead and it's yet to be received by ours.
+// is no time at all if a department's clock was ahead and it's yet to be received by ours. One
+// that's withdrawn has no wait.
 pub fn with_waits(requests: sql.Rows<Requests>) -> sql.Rows<Request> {
   """
     select request.*,
-      greatest(0, floor(date_part('epoch', coalesce(answered_at, now()) - received_at)))::bigint
-        as wait_seconds
+      case when withdrawn_at is null then
+        greatest(0, floor(date_part('epoch', coalesce(answered_at, now()) - received_at)))::bigint
+      end as wait_seconds
     from {requests}
     """
 }
@@ -88,6 +95,7 @@ data Filter is http.Query {
   channel: Channel? = none,
   language: Language? = none,
   is_waiting: Bool? = none,
+  is_withdrawn: Bool? = none,
 }
 
 fn list_requests(viewer: Viewer, edit tx: Tx, filter: Filter, paging: Paging) -> Page<Request> {
@@ -97,14 +105,28 @@ fn list_requests(viewer: Viewer, edit tx: Tx, filter: Filter, paging: Paging) ->
   if filter.service_id is some(id) { rows = rows.where("service_id = {id}") }
   if filter.channel is some(channel) { rows = rows.where("channel = {channel}") }
   if filter.language is some(language) { rows = rows.where("language = {language}") }
-  if filter.is_waiting is some(wanted) { rows = rows.where("(answered_at is null) = {wanted}") }
+  if filter.is_waiting is some(wanted) {
+    rows = rows.where("(answered_at is null and withdrawn_at is null) = {wanted}")
+  }
+
+  if filter.is_withdrawn is some(wanted) {
+    rows = rows.where("(withdrawn_at is not null) = {wanted}")
+  }
+
   tx.page<Request>(with_waits(rows), "id", paging.page())
+}
+
+fn check_not_withdrawn(request: Request) {
+  if request.withdrawn_at is not none {
+    fail error.conflict("That request was withdrawn.", code: "withdrawn")
+  }
 }
 
 // Returns the request, so that the department sees whether its clock is still running.
 fn log_reply(clerk: Clerk, edit tx: Tx, id: Int, reply: Reply) -> Created<Request> {
   requests = access.own_requests(clerk)
   request = find(edit tx, requests.read_only(), id)
+  check_not_withdrawn(request)
   check_time("sent_at", reply.sent_at)
   in_order = if reply.sent_at >= request.received_at { some(reply.sent_at) } else { none }
   sent_at = error.check_field("sent_at", in_order, "can't be before the request was received")
@@ -123,4 +145,24 @@ fn list_replies(viewer: Viewer, edit tx: Tx, id: Int, paging: Paging) -> Page<Lo
   _ = find(edit tx, access.visible_requests(viewer), id)
   replies = access.visible_replies(viewer).where("request_id = {id}")
   tx.page<LoggedReply>(replies, "id", paging.page())
+}
+
+type Reason = Text
+  where not unicode.trim(it).is_empty() and it.char_count() <= 1000,
+    "must have 1 to 1000 characters"
+
+data Withdrawal is Json { reason: Reason }
+
+// This is how a mistake is mended. The request stays in the log, and its reference is free to be
+// logged again.
+fn withdraw(officer: Staff<Text>, edit tx: Tx, id: Int, withdrawal: Withdrawal) -> Request {
+  requests = access.requests_to_withdraw(officer)
+  check_not_withdrawn(find(edit tx, requests.read_only(), id))
+  account_id = officer.id.to_int() else panic("sign_in names each caller by their account's id")
+  tx.must_change("""
+    update {requests}
+    set withdrawn_at = now(), withdrawn_by = {account_id}, withdrawn_because = {withdrawal.reason}
+    where id = {id}
+    """)
+  find(edit tx, requests.read_only(), id)
 }
