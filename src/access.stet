@@ -146,6 +146,8 @@ pub fn requests_to_withdraw(_: Staff<Text>) -> sql.Writable<Requests, sql.Everyo
   Requests.rows()
 }
 
+pub fn requests_to_report(_: Staff<Text>) -> sql.Rows<Requests> { Requests.rows().read_only() }
+
 fn requests_in(scope: Scope) -> sql.Writable<Requests, sql.Everyone> {
   match scope {
     :council => Requests.rows()

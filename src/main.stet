@@ -13,12 +13,14 @@ import ./access { Role }
 import ./accounts
 import ./catalog
 import ./database
+import ./report
 import ./requests
 
 fn add_routes(edit router: http.Router<Text>) {
   accounts.add_routes(edit router)
   catalog.add_routes(edit router)
   requests.add_routes(edit router)
+  report.add_routes(edit router)
   router.health("/healthz", () => true)
 }
 

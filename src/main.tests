@@ -315,3 +315,88 @@ test "the database itself refuses to rewrite or drop what's been logged" {
     expect is_refused("delete from reply")
   })
 }
+
+// ## The report
+
+// Logs a request for each wait, and its reply in the right language.
+fn Desk.serve(self, language: Str, channel: Str, waits: [Duration]) {
+  for index, after in waits {
+    id = @post_request("{language} {channel} {index}", language, channel).int_at("id")
+    expect @post_reply(id, language, after).status() == 201
+  }
+}
+
+test "the report compares like with like, and accounts for every request" {
+  with_server(() => {
+    tai = add_desk("Tai")
+    tai.serve("welsh", "letter", [110s, 130s])
+    tai.serve("english", "letter", [100s; 6])
+    tai.serve("welsh", "phone", [14s; 6])
+    tai.serve("english", "phone", [8s, 12s])
+    tai.serve("english", "web", [1010s])
+    _ = withdraw(officer(), tai.post_request("mistake", "welsh", "phone").int_at("id"))
+
+    shown = officer().get("/report?min_requests=2")
+    expect shown.json_at("requests")
+      == `{"logged":18,"compared":16,"excluded":{"total":2,"too_few_in_category":1,"withdrawn":1}}`
+    expect shown.json_at("raw") == `{"welsh_seconds":41,"english_seconds":181,"gap_seconds":-140}`
+    expect shown.json_at("adjusted") == `{"welsh_seconds":67,"english_seconds":55,"gap_seconds":12}`
+    expect shown.int_at("categories.0.weight") == 8 and shown.int_at("categories.2.weight") == 0
+    expect shown.text_at("categories.2.channel") == "web"
+    expect shown.json_at("categories.2.welsh")
+      == `{"requests":0,"still_waiting":0,"mean_seconds":null}`
+
+    usual = officer().get("/report")
+    expect usual.int_at("min_requests") == 10 and usual.json_at("adjusted") == "null"
+    expect usual.int_at("requests.excluded.total") == 18
+  })
+}
+
+test "quick replies in English don't hide that Welsh speakers are still waiting" {
+  with_server(() => {
+    tai = add_desk("Tai")
+    tai.serve("english", "email", [1h, 1h])
+    for reference in ["A1", "A2"] {
+      _ = tai.post_reply(tai.post_request(reference).int_at("id"), "english", 1m)
+    }
+
+    shown = officer().get("/report?min_requests=2")
+    as_of = time.parse(shown.text_at("as_of")) else panic("it's a time")
+    expect shown.int_at("categories.0.welsh.still_waiting") == 2
+    expect shown.int_at("adjusted.gap_seconds") == (as_of - opening - 1h).seconds()
+  })
+}
+
+test "a period has whole days in UK time, in summer as in winter" {
+  with_server(() => {
+    tai = add_desk("Tai")
+    for text in [
+      "2026-06-30T22:59:59Z", "2026-06-30T23:00:00Z", "2026-12-31T23:59:59Z",
+      "2027-01-01T00:00:00Z",
+    ] {
+      _ = tai.post_request(text, at: time.parse(text) else panic("it's well formed"))
+    }
+
+    for (query, logged) in [
+      ("from=2026-07-01&to=2026-12-31", 2),
+      ("from=2026-06-30&to=2026-06-30", 1),
+      ("from=2026-07-01", 3),
+      ("to=2026-12-31", 3),
+      ("from=0001-01-01&to=9999-12-31", 4),
+      ("from=2027-01-02", 0),
+    ] {
+      expect officer().get("/report?{query}").int_at("requests.logged") == logged
+    }
+  })
+}
+
+test "only an officer sees the report, and it needs a real period and minimum" {
+  with_server(() => {
+    expect add_desk("Tai").clerk.get("/report").status() == 403
+    expect anonymous().get("/report").status() == 401
+    expect officer().get("/report").json_at("raw") == "null"
+    for query in ["from=2027-01-02&to=2027-01-01", "to=0000-01-01", "from=soon", "min_requests=1"] {
+      expect officer().get("/report?{query}").status() == 400
+    }
+  })
+}

@@ -1,0 +1,96 @@
+// The language officer's report.
+import error
+import json { Json }
+import time { Date }
+import server/db { Tx }
+import server/http { Staff }
+import server/row
+import server/verbs { Verbs }
+import ./catalog { Channel }
+import ./gap { Counts, Gap, Minimum, Sample }
+import ./summary { Line, Period }
+
+pub fn add_routes(edit router: http.Router<Text>) { router.query("GET /report", show_report) }
+
+type Day = Date where it.year >= 1, "can't be in the year 0"  // Postgres has no such year.
+
+data Wanted is http.Query { from: Day? = none, to: Day? = none, min_requests: Minimum = 10 }
+
+data Report {
+  from: Date?,
+  to: Date?,
+  as_of: Moment,
+  min_requests: Int,
+  requests: Counts,
+  raw: Gap?,
+  adjusted: Gap?,
+  categories: List<CategoryView>,
+}
+
+Report is Json { writes_null = true }
+
+fn show_report(officer: Staff<Text>, edit tx: Tx, wanted: Wanted) -> Report {
+  if wanted.from is some(from) and wanted.to is some(to) and to.is_before(from) {
+    fail error.bad_request("The period ends before it begins.")
+  }
+
+  period = Period { from: wanted.from, to: wanted.to }
+  minimum = wanted.min_requests
+  lines = summary.lines(edit tx, officer, period)
+  categories = lines.map(line => line.category())
+
+  // A proof can't see what a statement does, so the summary is checked against a plain count.
+  counts = gap.count(categories, minimum)
+  if counts.logged != summary.count_logged(edit tx, officer, period) {
+    panic("the summary doesn't count each request once")
+  }
+
+  Report {
+    from: period.from,
+    to: period.to,
+    as_of: row.required(tx.one<Moment>("select now()")),
+    min_requests: minimum,
+    requests: counts,
+    raw: gap.raw(categories),
+    adjusted: gap.adjusted(categories, minimum),
+    categories: lines.map(line => view_category(line, minimum)),
+  }
+}
+
+data CategoryView {
+  department_id: Int,
+  department: Text,
+  service_id: Int,
+  service: Text,
+  channel: Channel,
+  is_compared: Bool,
+  weight: Int,
+  welsh: SampleView,
+  english: SampleView,
+  withdrawn: Int,
+}
+
+fn view_category(line: Line, minimum: Minimum) -> CategoryView {
+  category = line.category()
+  is_compared = category.is_compared(minimum)
+  CategoryView {
+    department_id: line.department_id,
+    department: line.department,
+    service_id: line.service_id,
+    service: line.service,
+    channel: line.channel,
+    is_compared,
+    weight: if is_compared { category.requests() } else { 0 },
+    welsh: view_sample(category.welsh, line.welsh_waiting),
+    english: view_sample(category.english, line.english_waiting),
+    withdrawn: category.withdrawn,
+  }
+}
+
+data SampleView { requests: Int, still_waiting: Int, mean_seconds: Int? }
+SampleView is Json { writes_null = true }
+
+fn view_sample(sample: Sample, still_waiting: Int) -> SampleView {
+  mean_seconds = if sample.requests == 0 { none } else { some(sample.mean()) }
+  SampleView { requests: sample.requests, still_waiting, mean_seconds }
+}

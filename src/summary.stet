@@ -1,0 +1,82 @@
+// Has the database add up the log, so that a report reads one row for each category.
+import sql { Row }
+import time { Date }
+import server/db { Tx }
+import server/http { Staff }
+import server/row
+import ./access { Requests }
+import ./catalog { Channel }
+import ./gap { Category, Sample, Total }
+import ./requests
+
+// The days on which the requests were received, in UK time. Both ends are included.
+pub data Period { from: Date?, to: Date? }
+
+pub data Line {
+  department_id: Int,
+  department: Text,
+  service_id: Int,
+  service: Text,
+  channel: Channel,
+  welsh_requests: Size,
+  welsh_waiting: Size,
+  welsh_seconds: Total,
+  english_requests: Size,
+  english_waiting: Size,
+  english_seconds: Total,
+  withdrawn: Size,
+}
+
+Line is Row
+
+pub fn Line.category(self) -> Category {
+  Category {
+    department_id: @department_id,
+    welsh: Sample { requests: @welsh_requests, total_seconds: @welsh_seconds },
+    english: Sample { requests: @english_requests, total_seconds: @english_seconds },
+    withdrawn: @withdrawn,
+  }
+}
+
+fn received_in(officer: Staff<Text>, period: Period) -> sql.Rows<Requests> {
+  var rows = access.requests_to_report(officer)
+  if period.from is some(day) {
+    rows = rows.where("received_at >= {day}::date::timestamp at time zone 'Europe/London'")
+  }
+
+  if period.to is some(day) {
+    rows = rows.where("received_at < ({day}::date + 1)::timestamp at time zone 'Europe/London'")
+  }
+
+  rows
+}
+
+pub fn count_logged(edit tx: Tx, officer: Staff<Text>, period: Period) -> Int {
+  row.required(tx.one<Int>("select count(*) from {received_in(officer, period)}"))
+}
+
+// Returns a line for each category that has any requests in the period.
+pub fn lines(edit tx: Tx, officer: Staff<Text>, period: Period) -> List<Line> {
+  tx.all<Line>("""
+    select department.id as department_id, department.name as department,
+      service.name as service, totals.*
+    from (
+      select service_id, channel,
+        count(*) filter (where is_welsh) as welsh_requests,
+        count(*) filter (where is_welsh and answered_at is null) as welsh_waiting,
+        coalesce(sum(wait_seconds) filter (where is_welsh), 0)::bigint as welsh_seconds,
+        count(*) filter (where is_english) as english_requests,
+        count(*) filter (where is_english and answered_at is null) as english_waiting,
+        coalesce(sum(wait_seconds) filter (where is_english), 0)::bigint as english_seconds,
+        count(withdrawn_at) as withdrawn
+      from (
+        select *,
+          withdrawn_at is null and language = 'welsh' as is_welsh,
+          withdrawn_at is null and language = 'english' as is_english
+        from {requests.with_waits(received_in(officer, period))}) as logged
+      group by service_id, channel) as totals
+    join {access.services()} on service.id = totals.service_id
+    join {access.departments()} on department.id = service.department_id
+    order by department.id, service.id, totals.channel
+    """)
+}
