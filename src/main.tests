@@ -400,3 +400,25 @@ test "only an officer sees the report, and it needs a real period and minimum" {
     }
   })
 }
+
+test "the report ranks the departments by what they add to the adjusted gap" {
+  with_server(() => {
+    for (name, welsh_wait) in [("Tai", 20s), ("Treth", 100s)] {
+      desk = add_desk(name)
+      desk.serve("welsh", "email", [welsh_wait; 2])
+      desk.serve("english", "email", [40s; 2])
+    }
+
+    add_desk("Parciau").serve("welsh", "email", [1h])
+    shown = officer().get("/report?min_requests=2")
+    expect shown.int_at("adjusted.gap_seconds") == 20
+    for index, (name, seconds) in [("Treth", 30), ("Parciau", 0), ("Tai", -10)] {
+      expect shown.text_at("departments.{index}.name") == name
+      expect shown.int_at("departments.{index}.contribution_seconds") == seconds
+    }
+
+    expect shown.int_at("departments.0.adjusted.gap_seconds") == 60
+    expect shown.json_at("departments.1.adjusted") == "null"
+    expect shown.int_at("departments.1.requests.excluded.total") == 1
+  })
+}

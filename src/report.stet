@@ -7,6 +7,7 @@ import server/http { Staff }
 import server/row
 import server/verbs { Verbs }
 import ./catalog { Channel }
+import ./contributions { Contribution }
 import ./gap { Counts, Gap, Minimum, Sample }
 import ./summary { Line, Period }
 
@@ -24,6 +25,7 @@ data Report {
   requests: Counts,
   raw: Gap?,
   adjusted: Gap?,
+  departments: List<DepartmentView>,
   categories: List<CategoryView>,
 }
 
@@ -45,6 +47,12 @@ fn show_report(officer: Staff<Text>, edit tx: Tx, wanted: Wanted) -> Report {
     panic("the summary doesn't count each request once")
   }
 
+  by_department = lines.group_by(line => line.department_id)
+  departments = contributions.ranked(categories, minimum).map(part => {
+    own = by_department.get(part.department_id) else panic("each part is from some lines")
+    view_department(part, own, minimum)
+  })
+
   Report {
     from: period.from,
     to: period.to,
@@ -53,7 +61,32 @@ fn show_report(officer: Staff<Text>, edit tx: Tx, wanted: Wanted) -> Report {
     requests: counts,
     raw: gap.raw(categories),
     adjusted: gap.adjusted(categories, minimum),
+    departments,
     categories: lines.map(line => view_category(line, minimum)),
+  }
+}
+
+// The gaps are the department's own, as if it were the whole council.
+data DepartmentView {
+  id: Int,
+  name: Text,
+  contribution_seconds: Int,
+  requests: Counts,
+  raw: Gap?,
+  adjusted: Gap?,
+}
+
+DepartmentView is Json { writes_null = true }
+
+fn view_department(part: Contribution, lines: [Line], minimum: Minimum) -> DepartmentView {
+  categories = lines.map(line => line.category())
+  DepartmentView {
+    id: part.department_id,
+    name: lines[0].department,
+    contribution_seconds: part.seconds,
+    requests: gap.count(categories, minimum),
+    raw: gap.raw(categories),
+    adjusted: gap.adjusted(categories, minimum),
   }
 }
 

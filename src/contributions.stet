@@ -1,0 +1,77 @@
+// Splits the adjusted gap among the departments.
+import ./gap { Category, Minimum, nearest, weight_of, weighted_gap_of }
+
+pub data Contribution { department_id: Int, seconds: Int }
+
+// A department's exact contribution, times the weight of all the compared categories.
+spec fn weighted_gap_in(categories: [Category], department_id: Int, minimum: Int) -> Int {
+  categories.filter(c => c.department_id == department_id).sum(c => weighted_gap_of(c, minimum))
+}
+
+// Whether a part is within a second of its exact value. It has none if nothing is compared.
+spec fn is_fair(part: Contribution, categories: [Category], minimum: Int) -> Bool {
+  whole = categories.sum(c => weight_of(c, minimum))
+  if whole == 0 { return part.seconds == 0 }
+  -whole <= part.seconds * whole - weighted_gap_in(categories, part.department_id, minimum) <= whole
+}
+
+// Returns each department's part of the adjusted gap, starting with the one that adds most to it.
+// Those that narrow it come last.
+pub fn ranked(categories: [Category], minimum: Minimum) -> List<Contribution> {
+  claim if gap.adjusted(categories, minimum) is some(adjusted) {
+    result.sum(part => part.seconds) == adjusted.gap_seconds
+  }
+
+  // No department is blamed for another's waits.
+  claim every part in result { is_fair(part, categories, minimum) }
+
+  claim every i in 1..result.size {
+    if result.sum(part => part.seconds) >= 0 {
+      result[i - 1].seconds >= result[i].seconds
+    } else {
+      result[i - 1].seconds <= result[i].seconds
+    }
+  }
+
+  var parts = split(categories, minimum)
+  are_welsh_ahead = parts.sum(part => part.seconds) < 0
+  parts.sort_by(part => if are_welsh_ahead { part.seconds } else { -part.seconds })
+  parts
+}
+
+// Rounding each part by itself would let their sum drift from the gap. So this rounds the running
+// total, and gives each department the step that it makes in that.
+fn split(categories: [Category], minimum: Minimum) -> List<Contribution> {
+  spec whole = categories.sum(c => weight_of(c, minimum))
+  claim result.sum(part => part.seconds)
+    == nearest(categories.sum(c => weighted_gap_of(c, minimum)), whole)
+  claim every part in result { is_fair(part, categories, minimum) }
+
+  weight = gap.mix(categories, minimum).weight
+  groups = categories.group_by(category => category.department_id)
+  var parts = List<Contribution>(), running = 0, given = 0
+  departments = groups.entry_list()
+  proof sum_by_groups(categories, c => c.department_id, groups, c => weighted_gap_of(c, minimum))
+  for at, department in departments {
+    invariant running == departments[..at].sum(d => d.value.sum(c => weighted_gap_of(c, minimum)))
+    invariant given == nearest(running, whole) and given == parts.sum(part => part.seconds)
+    invariant every part in parts { is_fair(part, categories, minimum) }
+
+    own = gap.mix(department.value, minimum)
+    running += own.welsh_seconds - own.english_seconds
+    rounded = if weight == 0 { 0 } else { gap.divide(running, weight) }
+    prove own.welsh_seconds - own.english_seconds
+      == weighted_gap_in(categories, department.key, minimum)
+    proof step_is_close(running - (own.welsh_seconds - own.english_seconds), running, whole)
+    parts.push(Contribution { department_id: department.key, seconds: rounded - given })
+    given = rounded
+  }
+
+  parts
+}
+
+proof fn step_is_close(from: Int, to: Int, whole: Int) {
+  claim if whole >= 1 {
+    -whole <= (nearest(to, whole) - nearest(from, whole)) * whole - (to - from) <= whole
+  }
+}
