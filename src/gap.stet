@@ -4,8 +4,9 @@ import json { Json }
 
 pub type Total = Int where it >= 0
 
-// One language's requests in one category.
-pub data Sample { requests: Size, total_seconds: Total }
+// One language's requests in one category. The variance is that of a sample, so it's over one
+// less than their number, and it's zero if there are under two.
+pub data Sample { requests: Size, total_seconds: Total, variance: F64 }
 
 pub data Category {
   department_id: Int,

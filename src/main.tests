@@ -422,3 +422,15 @@ test "the report ranks the departments by what they add to the adjusted gap" {
     expect shown.int_at("departments.1.requests.excluded.total") == 1
   })
 }
+
+test "the report says whether the adjusted gap is more than chance" {
+  with_server(() => {
+    tai = add_desk("Tai")
+    tai.serve("welsh", "email", [3000s, 4000s, 5000s, 6000s, 7000s])
+    tai.serve("english", "email", [0s, 1000s, 2000s, 3000s, 4000s])
+    expect officer().get("/report?min_requests=5").json_at("finding")
+      == `{"verdict":"welsh_speakers_wait_longer","margin_seconds":2306}`
+    expect officer().get("/report?min_requests=6").json_at("finding")
+      == `{"verdict":"too_few_requests","margin_seconds":null}`
+  })
+}

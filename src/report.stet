@@ -7,6 +7,7 @@ import server/http { Staff }
 import server/row
 import server/verbs { Verbs }
 import ./catalog { Channel }
+import ./chance { Finding }
 import ./contributions { Contribution }
 import ./gap { Counts, Gap, Minimum, Sample }
 import ./summary { Line, Period }
@@ -25,6 +26,7 @@ data Report {
   requests: Counts,
   raw: Gap?,
   adjusted: Gap?,
+  finding: Finding,
   departments: List<DepartmentView>,
   categories: List<CategoryView>,
 }
@@ -61,6 +63,7 @@ fn show_report(officer: Staff<Text>, edit tx: Tx, wanted: Wanted) -> Report {
     requests: counts,
     raw: gap.raw(categories),
     adjusted: gap.adjusted(categories, minimum),
+    finding: chance.test_gap(categories, minimum),
     departments,
     categories: lines.map(line => view_category(line, minimum)),
   }

@@ -2,7 +2,11 @@
 import ./gap { Category, Sample }
 
 pub fn sample(waits: [Int]) -> Sample {
-  Sample { requests: waits.size, total_seconds: waits.sum() }
+  mean = F64(waits.sum()) / F64(waits.size)
+  var squares = 0.0
+  for wait in waits { squares += (F64(wait) - mean).powi(2) }
+  variance = if waits.size < 2 { 0.0 } else { squares / F64(waits.size - 1) }
+  Sample { requests: waits.size, total_seconds: waits.sum(), variance }
 }
 
 pub fn category(

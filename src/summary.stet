@@ -21,9 +21,11 @@ pub data Line {
   welsh_requests: Size,
   welsh_waiting: Size,
   welsh_seconds: Total,
+  welsh_variance: F64,
   english_requests: Size,
   english_waiting: Size,
   english_seconds: Total,
+  english_variance: F64,
   withdrawn: Size,
 }
 
@@ -32,8 +34,16 @@ Line is Row
 pub fn Line.category(self) -> Category {
   Category {
     department_id: @department_id,
-    welsh: Sample { requests: @welsh_requests, total_seconds: @welsh_seconds },
-    english: Sample { requests: @english_requests, total_seconds: @english_seconds },
+    welsh: Sample {
+      requests: @welsh_requests,
+      total_seconds: @welsh_seconds,
+      variance: @welsh_variance,
+    },
+    english: Sample {
+      requests: @english_requests,
+      total_seconds: @english_seconds,
+      variance: @english_variance,
+    },
     withdrawn: @withdrawn,
   }
 }
@@ -65,9 +75,11 @@ pub fn lines(edit tx: Tx, officer: Staff<Text>, period: Period) -> List<Line> {
         count(*) filter (where is_welsh) as welsh_requests,
         count(*) filter (where is_welsh and answered_at is null) as welsh_waiting,
         coalesce(sum(wait_seconds) filter (where is_welsh), 0)::bigint as welsh_seconds,
+        coalesce(var_samp(wait_seconds::float8) filter (where is_welsh), 0) as welsh_variance,
         count(*) filter (where is_english) as english_requests,
         count(*) filter (where is_english and answered_at is null) as english_waiting,
         coalesce(sum(wait_seconds) filter (where is_english), 0)::bigint as english_seconds,
+        coalesce(var_samp(wait_seconds::float8) filter (where is_english), 0) as english_variance,
         count(withdrawn_at) as withdrawn
       from (
         select *,

@@ -1,0 +1,76 @@
+import random
+import ./samples { category }
+
+test "critical values match the printed tables" {
+  for (degrees, printed) in [
+    (1.0, 12.706),
+    (2.0, 4.303),
+    (3.0, 3.182),
+    (4.0, 2.776),
+    (10.0, 2.228),
+    (30.0, 2.042),
+    (1000.0, 1.962),
+  ] {
+    expect (critical_t(degrees) - printed).abs() < 0.001
+  }
+}
+
+// Each sample's variance is 2,500,000, so the standard error is 1,000, with 8 degrees of freedom.
+const spread = [0, 1000, 2000, 3000, 4000]
+
+fn longer_by(seconds: Int) -> List<Int> { spread.map(wait => wait + seconds) }
+
+test "a gap is clear only once it's past the margin, in either direction" {
+  for (welsh, english, verdict) in [
+    (2306, 0, Verdict.no_clear_gap),
+    (2307, 0, :welsh_speakers_wait_longer),
+    (0, 2306, :no_clear_gap),
+    (0, 2307, :english_speakers_wait_longer),
+  ] {
+    expect test_gap([category(longer_by(welsh), longer_by(english))], 2)
+      == Finding { verdict, margin_seconds: 2306 }
+  }
+}
+
+test "categories count toward the margin by their weights, and excluded ones not at all" {
+  categories = [
+    category(spread, spread),
+    category([7; 15], [7; 15]),
+    category([0, 900_000], spread),
+  ]
+  expect test_gap(categories, 3).margin_seconds == 577  // a quarter of 2,306
+  expect test_gap(categories, 16) == Finding { verdict: :too_few_requests, margin_seconds: none }
+}
+
+test "waits that never vary leave no margin" {
+  expect test_gap([category([5, 5], [5, 5])], 2)
+    == Finding { verdict: :no_clear_gap, margin_seconds: 0 }
+}
+
+// Waits are skewed, as real ones are: mostly short, with a few long ones.
+fn draw_waits(edit rng: random.Rng, count: Int, mean: F64) -> List<Int> {
+  List.filled_by(count, _ => (-mean * (1.0 - rng.float()).ln()).to_int() else panic("it's finite"))
+}
+
+// Of 1,000 made-up councils where Welsh takes `factor` times as long, how many show a clear gap?
+fn count_clear_gaps(factor: F64) -> Int {
+  var rng = random.new(1), clear = 0
+  for _ in 0..1000 {
+    categories = List.filled_by(12, index => {
+      mean = 3600.0 * F64(index + 1)
+      category(
+        draw_waits(edit rng, 10 + 3 * index, mean * factor),
+        draw_waits(edit rng, 100 - 5 * index, mean),
+      )
+    })
+
+    if test_gap(categories, 10).verdict != :no_clear_gap { clear += 1 }
+  }
+
+  clear
+}
+
+test "about one fair council in twenty shows a gap, and nearly every unfair one does" {
+  expect 30 <= count_clear_gaps(1.0) <= 70
+  expect count_clear_gaps(1.5) >= 950
+}
