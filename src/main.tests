@@ -1,11 +1,13 @@
 // These tests run the real server beside an empty database, on a simulated network and clock.
 import json
 import keys { FakeKeys }
+import random
 import sql
 import tasks
 import time
+import server/access_test { Customer }
 import server/db { Schema }
-import server/scenarios { Reply, TestClient, anonymous, as_user, wait }
+import server/scenarios { Reply, TestClient, anonymous, as_user, kill, start, wait }
 import server/test_db
 
 with scenarios
@@ -433,4 +435,140 @@ test "the report says whether the adjusted gap is more than chance" {
     expect officer().get("/report?min_requests=6").json_at("finding")
       == `{"verdict":"too_few_requests","margin_seconds":null}`
   })
+}
+
+// ## Against a plain model
+// This is written from the spec's words, and calls nothing of the server's.
+
+data Case {
+  department_id: Int,
+  channel: Text,
+  language: Text,
+  replies: List<(Text, Int)>,  // Each has its language, and its seconds after the request.
+  is_withdrawn: Bool,
+}
+
+fn log_random_case(edit rng: random.Rng, desks: [Desk], reference: Str) -> Case {
+  desk = desks[rng.below(desks.size)]
+  channel = ["email", "phone"][rng.below(2)]
+  language = ["welsh", "english"][rng.below(2)]
+  id = desk.post_request(reference, language, channel).int_at("id")
+  var replies = List<(Text, Int)>()
+  for _ in 0..rng.below(4) {
+    (replied_in, seconds) = (["welsh", "english", "bilingual"][rng.below(3)], rng.below(2_000_000))
+    expect desk.post_reply(id, replied_in, 1s * seconds).status() == 201
+    replies.push((copy replied_in, seconds))
+  }
+
+  is_withdrawn = rng.below(10) == 0
+  if is_withdrawn { expect withdraw(officer(), id).status() == 200 }
+  Case { department_id: desk.department_id, channel, language, replies, is_withdrawn }
+}
+
+fn Case.wait(self, until_now: Int) -> Int {
+  answers = @replies.filter(((language, _)) => language == @language or language == "bilingual")
+  answers.map(((_, seconds)) => seconds).min() else until_now
+}
+
+fn mean_wait(cases: [Case], language: Str, until_now: Int) -> F64 {
+  waits = cases.filter(case => case.language == language).map(case => case.wait(until_now))
+  (F64(waits.sum()) / F64(waits.size)).round()
+}
+
+fn plain_gap(cases: [Case], until_now: Int) -> F64 {
+  mean_wait(cases, "welsh", until_now) - mean_wait(cases, "english", until_now)
+}
+
+fn like_it(case: Case, cases: [Case]) -> List<Case> {
+  cases.filter(other => other.department_id == case.department_id and other.channel == case.channel)
+}
+
+fn has_in_each_language(cases: [Case], least: Int) -> Bool {
+  ["welsh", "english"].all(language => cases.count(case => case.language == language) >= least)
+}
+
+fn expect_report_of(cases: [Case], minimum: Int) {
+  shown = officer().get("/report?min_requests={minimum}")
+  until_now = ((time.parse(shown.text_at("as_of")) else panic("it's a time")) - opening).seconds()
+  live = cases.filter(case => not case.is_withdrawn)
+  compared = live.filter(case => has_in_each_language(like_it(case, live), minimum))
+  expect shown.int_at("requests.logged") == cases.size
+  expect shown.int_at("requests.compared") == compared.size
+  expect shown.int_at("requests.excluded.total") == cases.size - compared.size
+  expect shown.int_at("requests.excluded.withdrawn") == cases.size - live.size
+  expect F64(shown.int_at("raw.gap_seconds")) == plain_gap(live, until_now)
+  if compared.is_empty() {
+    expect shown.json_at("adjusted") == "null"
+    return
+  }
+
+  // Each compared request stands for its category's gap, and the adjusted gap is their mean.
+  gaps = compared.map(case => (case.department_id, plain_gap(like_it(case, live), until_now)))
+  size = F64(compared.size)
+  expect F64(shown.int_at("adjusted.gap_seconds"))
+    == (gaps.map(pair => pair.1).sum() / size).round()
+  expect shown.int_at("departments.size") == Set.of(cases.map(case => case.department_id)).size
+  for index in 0..shown.int_at("departments.size") {
+    id = shown.int_at("departments.{index}.id")
+    exact = gaps.filter(pair => pair.0 == id).map(pair => pair.1).sum() / size
+    expect (F64(shown.int_at("departments.{index}.contribution_seconds")) - exact).abs() <= 1.0
+  }
+}
+
+test "the report agrees with a plain model, after a restart" {
+  set_time_limit(120s)
+  var rng = random.new(each(0..8))
+  with_server(() => {
+    desks = [add_desk("Tai"), add_desk("Treth")]
+    cases = List.filled_by(32, index => log_random_case(edit rng, desks, "A{index}"))
+    kill()
+    start([])
+    for minimum in 2..=5 { expect_report_of(cases, minimum) }
+  })
+}
+
+test "a report adds up while requests are being logged and withdrawn" {
+  with_server(() => {
+    tai = add_desk("Tai")
+    _ = tasks.map_index(4, task => {
+      for round in 0..4 {
+        id = tai.post_request("{task} {round}", ["welsh", "english"][task % 2]).int_at("id")
+        if round == task { expect withdraw(officer(), id).status() == 200 }
+        shown = officer().get("/report?min_requests=2")
+        expect shown.int_at("requests.compared") + shown.int_at("requests.excluded.total")
+          == shown.int_at("requests.logged")
+      }
+    })
+
+    expect officer().get("/report?min_requests=2").int_at("requests.compared") == 12
+  })
+}
+
+// ## Access
+
+fn set_up_department(name: Str) -> Customer {
+  desk = add_desk(name)
+  for reference in ["{name} 1", "{name} 2"] {
+    id = desk.post_request(reference).int_at("id")
+    for language in ["english", "welsh"] { _ = desk.post_reply(id, language, 1h) }
+  }
+
+  _ = withdraw(officer(), desk.post_request("{name} 3").int_at("id"))
+  _ = officer().post("/accounts", json.object().put("name", name).put("role", "officer").finish())
+  Customer {
+    people: [desk.clerk],
+    staff: [officer()],
+    staff_only: [
+      "/accounts/*", "/report", "POST /departments", "POST /services", "/requests/:id/withdrawal",
+    ],
+  }
+}
+
+// This finds each route by itself, and fails if one department can see or change another's data.
+test "each route keeps departments apart" {
+  set_time_limit(5m)
+  access_test.run(with_server, set_up_department, [
+    :shared("GET /departments"),
+    :shared("GET /services"),
+  ])
 }
