@@ -1,0 +1,120 @@
+#!/usr/bin/env python3
+"""Runs the built program at a large county's size: clerks log at the same time over HTTP, and then
+the officer asks for a report on years of requests. REQUESTS sets how many of those there are."""
+import json
+import os
+import secrets
+import subprocess
+import time
+import urllib.error
+import urllib.request
+from concurrent.futures import ThreadPoolExecutor
+
+ADMIN = secrets.token_hex(16)
+REQUESTS = int(os.environ.get("REQUESTS", 500_000))
+DEPARTMENTS, SERVICES_EACH, LIVE_CASES = 20, 25, 400
+
+
+def call(token, path, body=None):
+    data = None if body is None else json.dumps(body).encode()
+    headers = {"authorization": f"Bearer {token}", "content-type": "application/json"}
+    request = urllib.request.Request(os.environ["URL"] + path, data, headers)
+    try:
+        with urllib.request.urlopen(request, timeout=60) as reply:
+            return json.load(reply)
+    except urllib.error.HTTPError as error:
+        raise AssertionError(f"{path}: {error.code} {error.read()}") from None
+
+
+def wait_until_up():
+    for _ in range(300):
+        try:
+            return urllib.request.urlopen(os.environ["URL"] + "/healthz", timeout=5).close()
+        except OSError:
+            time.sleep(0.1)
+    raise AssertionError("the server didn't start")
+
+
+def add_department(number):
+    """Returns a clerk's token and a service's id. Names are as long as they may be."""
+    department = call(ADMIN, "/departments", {"name": f"{number}".ljust(100, "ŵ")})["id"]
+    for index in range(SERVICES_EACH):
+        name = f"{index}".ljust(100, "ŷ")
+        service = call(ADMIN, "/services", {"department_id": department, "name": name})["id"]
+    account = call(ADMIN, "/accounts", {"name": "clerk", "role": "clerk", "department_id": department})
+    return call(ADMIN, f"/accounts/{account['id']}/token", {})["token"], service
+
+
+def log_case(desk, number):
+    """Everyone gets English in a minute, and Welsh in three."""
+    token, service = desk
+    language = ["welsh", "english"][number % 2]
+    request = call(token, "/requests", {
+        "reference": f"live {number}", "service_id": service, "channel": "web",
+        "language": language, "received_at": "2024-06-03T09:00:00+01:00"})
+    for replied_in, minute in [("english", 1), ("welsh", 3)]:
+        call(token, f"/requests/{request['id']}/replies",
+             {"language": replied_in, "sent_at": f"2024-06-03T08:0{minute}:00Z"})
+
+
+def load_history():
+    """Welsh speakers mostly use the quick services, and wait an hour longer in department 7's."""
+    services = DEPARTMENTS * SERVICES_EACH
+    subprocess.run(["psql", "-q", "-v", "ON_ERROR_STOP=1", os.environ["DATABASE_URL"]], check=True, text=True, input=f"""
+        alter table request disable trigger user;
+        alter table reply disable trigger user;
+        insert into request (department_id, reference, service_id, channel, language, received_at, answered_at)
+        select department_id, 'old ' || n, service.id, channel, language, at,
+          at + interval '1 hour' * (service.id + (language = 'welsh' and department_id = 7)::int)
+        from generate_series(0, {REQUESTS} - 1) as n
+        join service on service.id = n % {services} + 1,
+        lateral (select
+          (array['phone', 'email', 'letter', 'web', 'in_person', 'social_media'])[n / {services} % 6 + 1] as channel,
+          case when n / {services * 6} % 10 < (case when service.id <= {services // 2} then 4 else 1 end)
+            then 'welsh' else 'english' end as language,
+          timestamptz '2010-01-01Z' + n * interval '1 minute' as at) as made;
+        insert into reply (request_id, language, sent_at)
+          select id, language, answered_at from request where reference like 'old %';
+        alter table request enable trigger user;
+        alter table reply enable trigger user;
+        analyze request, reply""")
+
+
+def timed(label, work):
+    start = time.monotonic()
+    result = work()
+    print(f"{label}: {time.monotonic() - start:.2f} s")
+    return result
+
+
+def check():
+    wait_until_up()
+    desks = [add_department(number) for number in range(DEPARTMENTS)]
+    with ThreadPoolExecutor(8) as pool:
+        timed("logging", lambda: list(pool.map(lambda n: log_case(desks[n % 5], n), range(LIVE_CASES))))
+
+    live = call(ADMIN, "/report")
+    assert live["requests"]["compared"] == LIVE_CASES, live["requests"]
+    assert live["adjusted"] == {"welsh_seconds": 180, "english_seconds": 60, "gap_seconds": 120}
+
+    timed("loading", load_history)
+    report = timed("report", lambda: call(ADMIN, "/report?to=2023-12-31"))
+    assert report["requests"]["logged"] == report["requests"]["compared"] == REQUESTS, report["requests"]
+    assert len(report["categories"]) == DEPARTMENTS * SERVICES_EACH * 6
+    assert report["raw"]["gap_seconds"] < 0
+    assert report["adjusted"]["gap_seconds"] == 3600 // DEPARTMENTS
+    assert report["finding"]["verdict"] == "welsh_speakers_wait_longer"
+    assert [(each["id"], each["contribution_seconds"]) for each in report["departments"][:2]] == [(7, 180), (1, 0)]
+
+    for query, size in [("", 200), ("is_waiting=true", 0), ("reference=old+150", 1)]:
+        for token in [ADMIN, desks[6][0]]:
+            assert len(timed(f"list {query}", lambda: call(token, f"/requests?{query}"))["items"]) == size
+
+
+with open("server.log", "w") as log:
+    server = subprocess.Popen([os.environ["PROGRAM"]], env={**os.environ, "ADMIN_TOKEN": ADMIN}, stdout=log, stderr=log)
+try:
+    check()
+finally:
+    server.terminate()
+    server.wait()
