@@ -206,10 +206,7 @@ proof fn same_side(category: Category, minimum: Minimum) {
     weighted_gap_of(category, minimum) <= 0
   }
 
-  if has_enough(category, minimum) {
-    rounding_keeps_order(category.welsh, category.english)
-    rounding_keeps_order(category.english, category.welsh)
-  }
+  if has_enough(category, minimum) { rounding_keeps_order(category.welsh, category.english) }
 }
 
 proof fn same_side_in_total(categories: [Category], minimum: Minimum) {
