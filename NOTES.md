@@ -20,3 +20,21 @@
 5. The departments' contributions add up exactly to the adjusted gap.
 6. No request is counted twice, and nothing that's been logged is rewritten or quietly dropped.
 7. A department sees and answers only its own requests, and only a language officer sees the report.
+
+## Other rules
+- A request's or a reply's time can't be before 2000, or more than five minutes ahead of the
+  server's clock. A reply can't be sent before its request was received.
+- A reference is unique in its department, among requests that aren't withdrawn, and is compared
+  exactly. Logging it again gets 409.
+- Departments' names, and services' names in one department, are unique whatever their case. Neither
+  can be renamed or removed.
+- A name or a reference has 1 to 100 characters, with no space at either end. A withdrawal's reason
+  has up to 1,000.
+- A withdrawal is final. The request then takes no replies and has no wait, and it's counted as
+  logged and excluded. A reply that was logged by mistake is mended by withdrawing its request.
+- A wait is rounded down to a second, and each category's mean to the nearest one before it's
+  weighted. The adjusted gap is rounded by itself, so it can be a second off the difference of the
+  two adjusted means.
+- Departments with equal contributions are listed by id. If the adjusted gap is zero, the one where
+  Welsh speakers lose most is first. A department with no requests in the period isn't listed.
+- `ADMIN_TOKEN` can't be revoked by a route. Change the setting and restart.

@@ -1,4 +1,91 @@
 # Service in Both Languages
 
 An HTTP service on Postgres that tests whether Welsh and English speakers wait equally long for a
-council's replies. SPEC.md has the brief, and NOTES.md the rules.
+council's replies. Departments log requests and replies. The language officer gets the raw gap, the
+gap after comparing like with like, and the departments that add most to it.
+
+## Running it
+Build it with `stet release`. It needs Postgres 14 or later, and makes its own tables.
+
+    export DATABASE_URL=postgres://localhost/languages ADMIN_TOKEN=$(openssl rand -hex 16)
+    out/main &
+
+It listens on `HOST` and `PORT`, which are 127.0.0.1 and 8080 unless set. `ADMIN_TOKEN` signs in the
+first language officer, who sets up a department, a service and a clerk:
+
+    officer() { curl -s -H "Authorization: Bearer $ADMIN_TOKEN" "127.0.0.1:8080$@"; }
+    officer /departments --json '{"name": "Tai / Housing"}'
+    officer /services --json '{"department_id": 1, "name": "Repairs"}'
+    officer /accounts --json '{"name": "Nia", "role": "clerk", "department_id": 1}'
+    CLERK_TOKEN=$(officer /accounts/2/token -X POST | cut -d '"' -f 4)
+
+The clerk logs a request in Welsh. A reply in English leaves its clock running, and one in Welsh
+stops it at a day:
+
+    clerk() { curl -s -H "Authorization: Bearer $CLERK_TOKEN" "127.0.0.1:8080$@"; }
+    clerk /requests --json '{"reference": "H-1", "service_id": 1, "channel": "email",
+      "language": "welsh", "received_at": "2026-11-02T09:00:00Z"}'
+    clerk /requests/1/replies --json '{"language": "english", "sent_at": "2026-11-02T10:00:00Z"}'
+    clerk /requests/1/replies --json '{"language": "welsh", "sent_at": "2026-11-03T09:00:00Z"}'
+    officer '/report?from=2026-11-01&to=2026-11-30'
+
+## Routes
+| Route | Who | What it takes |
+|-|-|-|
+| `POST /departments` | Officer | `name` |
+| `POST /services` | Officer | `department_id`, `name` |
+| `GET /departments`, `GET /services` | Either | |
+| `POST /accounts`, `GET /accounts` | Officer | `name`, `role` (`officer` or `clerk`), and a clerk's `department_id` |
+| `POST` or `DELETE /accounts/:id/token` | Officer | Nothing. Both end the account's last token |
+| `POST /requests` | Clerk | `reference`, `service_id`, `channel`, `language`, `received_at` |
+| `POST /requests/:id/replies` | Clerk | `language`, `sent_at` |
+| `GET /requests` | Either | Any of `department_id`, `service_id`, `reference`, `channel`, `language`, `is_waiting`, `is_withdrawn` |
+| `GET /requests/:id`, `GET /requests/:id/replies` | Either | |
+| `POST /requests/:id/withdrawal` | Officer | `reason`. To mend a mistake, withdraw the request and log it again |
+| `GET /report` | Officer | Any of `from`, `to` (days received, in UK time, both included) and `min_requests` (10) |
+| `GET /healthz` | Anyone | |
+
+A language is `welsh` or `english`, and a reply's may be `bilingual`. A channel is `phone`, `email`,
+`letter`, `web`, `in_person` or `social_media`. A clerk reaches only their own department's requests.
+Lists take `limit`, up to 200, and `after`, which is the last page's `next`. To retry a write
+safely, send an `Idempotency-Key` header.
+
+## Reading the report
+Waits are in seconds, and a positive gap means that Welsh speakers wait longer. A *category* is one
+service by one channel. It's *compared* if it has `min_requests` in each language, and its *weight*
+is then its number of requests in both.
+
+| Field | What it says |
+|-|-|
+| `requests` | How many were `logged`, `compared` and `excluded`, and why |
+| `raw` | Each language's plain mean, and the gap, over all requests that weren't withdrawn |
+| `adjusted` | The same, from the compared categories' means, under the one set of weights |
+| `finding` | The adjusted gap's 95% margin, by Welch's t-test, and a `verdict`: `welsh_speakers_wait_longer`, `english_speakers_wait_longer`, `no_clear_gap` or `too_few_requests` |
+| `departments` | Each one's `contribution_seconds` to the adjusted gap, and its own counts and gaps. The one that widens the gap most is first |
+| `categories` | Each one's weight, and each language's requests, mean and number `still_waiting` |
+
+A gap is null if there's nothing to compare. A request that's still waiting counts with its wait up
+to `as_of`. `no_clear_gap` doesn't show that waits are equal, so look at how wide the margin is.
+
+## How sure it is
+**Proved,** for each call that returns (src/waiting.stet, src/gap.stet and src/contributions.stet):
+- Given a request and a reply, one in the wrong language leaves the clock as it was. Any other stops
+  it, unless it stopped earlier, and the order of two replies makes no difference.
+- Given each category's totals:
+  - The adjusted means use the same weight for both languages, and that's zero unless the category
+    has enough requests in each. There's an adjusted gap whenever some category has.
+  - If one group waits at least as long in every compared category, the adjusted gap never favours
+    it. So if waits are equal in each, that gap is zero, whatever the groups ask for.
+  - Compared and excluded requests add up to all of those in the totals.
+  - The contributions add up exactly to the adjusted gap, are ranked by how much they widen it, and
+    are each within a second of that department's exact share.
+
+**Checked as it runs:**
+- Postgres refuses a write that stops a clock anywhere but at the earliest reply in the language
+  asked for, logs a reference twice, or rewrites or deletes a request or a reply.
+- Each report checks its `logged` against a plain count of the requests.
+
+**Only tested:** the SQL that measures waits and adds up each category (against a plain model), how
+the routes feed the proved functions and show their answers, the margin and verdict (against printed
+tables and simulated councils), who may do what, retries and writes at the same time.
+test/county.py runs the built program on 500,000 requests. A report on 5 million took 2 s.
