@@ -347,6 +347,15 @@ test "the report compares like with like, and accounts for every request" {
     expect shown.text_at("categories.2.channel") == "web"
     expect shown.json_at("categories.2.welsh")
       == `{"requests":0,"still_waiting":0,"mean_seconds":null}`
+    expect shown.json_at("categories.0.english")
+      == `{"requests":6,"still_waiting":0,"mean_seconds":100}`
+    expect shown.int_at("categories.0.withdrawn") == 0
+    expect shown.int_at("categories.1.withdrawn") == 1
+
+    // A council's only department has the council's figures.
+    for field in ["requests", "raw", "adjusted"] {
+      expect shown.json_at("departments.0.{field}") == shown.json_at(field)
+    }
 
     usual = officer().get("/report")
     expect usual.int_at("min_requests") == 10 and usual.json_at("adjusted") == "null"
@@ -366,6 +375,22 @@ test "quick replies in English don't hide that Welsh speakers are still waiting"
     as_of = time.parse(shown.text_at("as_of")) else panic("it's a time")
     expect shown.int_at("categories.0.welsh.still_waiting") == 2
     expect shown.int_at("adjusted.gap_seconds") == (as_of - opening - 1h).seconds()
+  })
+}
+
+test "each language's own unanswered requests are shown as still waiting, unless withdrawn" {
+  with_server(() => {
+    tai = add_desk("Tai")
+    for (language, unanswered) in [("welsh", 1), ("english", 2)] {
+      tai.serve(language, "email", [1h; 3])
+      for index in 0..unanswered { _ = tai.post_request("{language} {index}", language) }
+      _ = withdraw(officer(), tai.post_request("mistake", language).int_at("id"))
+    }
+
+    shown = officer().get("/report")
+    expect shown.int_at("categories.0.welsh.still_waiting") == 1
+    expect shown.int_at("categories.0.english.still_waiting") == 2
+    expect shown.int_at("categories.0.withdrawn") == 2
   })
 }
 
@@ -434,6 +459,20 @@ test "the report says whether the adjusted gap is more than chance" {
       == `{"verdict":"welsh_speakers_wait_longer","margin_seconds":2306}`
     expect officer().get("/report?min_requests=6").json_at("finding")
       == `{"verdict":"too_few_requests","margin_seconds":null}`
+  })
+}
+
+// The standard error is 70.7 s, with 4 degrees of freedom. If both languages were given the varied
+// one's spread, the margin would be 231 s, and the gap wouldn't be clear.
+test "the margin comes from how each language's own waits vary" {
+  (varied, steady) = each(("welsh", "english"), ("english", "welsh"))
+  with_server(() => {
+    tai = add_desk("Tai")
+    tai.serve(varied, "email", [300s, 400s, 500s, 600s, 700s])
+    tai.serve(steady, "email", [300s; 5])
+    shown = officer().get("/report?min_requests=5")
+    expect shown.int_at("finding.margin_seconds") == 197
+    expect shown.text_at("finding.verdict") == "{varied}_speakers_wait_longer"
   })
 }
 
