@@ -9,6 +9,7 @@ import server/access_test { Customer }
 import server/db { Schema }
 import server/scenarios { Reply, TestClient, anonymous, as_user, kill, start, wait }
 import server/test_db
+import ./model { Case, Question }
 
 with scenarios
 
@@ -477,92 +478,76 @@ test "the margin comes from how each language's own waits vary" {
 }
 
 // ## Against a plain model
-// This is written from the spec's words, and calls nothing of the server's.
 
-data Case {
-  department_id: Int,
-  channel: Text,
-  language: Text,
-  replies: List<(Text, Int)>,  // Each has its language, and its seconds after the request.
-  is_withdrawn: Bool,
+// Returns a desk for each service. Their ids interleave, and one department has a single service.
+fn set_up_council() -> List<Desk> {
+  var desks = ["Tai", "Treth", "Parciau"].map(name => add_desk(name))
+  for desk in copy desks[..2] {
+    service_id = post_service(officer(), desk.department_id, "Appeals").int_at("id")
+    desks.push(Desk { ..copy desk, service_id })
+  }
+
+  desks
 }
+
+// Requests arrive within two hours of these days' start. The clocks change on 29 March and on 25
+// October.
+const busy_days: List<Text> = ["2026-03-29", "2026-03-30", "2026-10-25", "2026-10-26"]
 
 fn log_random_case(edit rng: random.Rng, desks: [Desk], reference: Str) -> Case {
   desk = desks[rng.below(desks.size)]
   channel = ["email", "phone"][rng.below(2)]
   language = ["welsh", "english"][rng.below(2)]
-  id = desk.post_request(reference, language, channel).int_at("id")
-  var replies = List<(Text, Int)>()
+  midnight = model.at("{busy_days[rng.below(busy_days.size)]}T00:00:00Z")
+  received_at = midnight - 2h + 1ms * rng.below(4 * 3_600_000)
+  id = desk.post_request(reference, language, channel, received_at).int_at("id")
+  var replies = List<(Text, Moment)>()
   for _ in 0..rng.below(4) {
-    (replied_in, seconds) = (["welsh", "english", "bilingual"][rng.below(3)], rng.below(2_000_000))
-    expect desk.post_reply(id, replied_in, 1s * seconds).status() == 201
-    replies.push((copy replied_in, seconds))
+    replied_in = ["welsh", "english", "bilingual"][rng.below(3)]
+    sent_at = received_at + 1ms * rng.below(2_000_000_000)
+    expect desk.post_reply(id, replied_in, sent_at - opening).status() == 201
+    replies.push((copy replied_in, sent_at))
   }
 
   is_withdrawn = rng.below(10) == 0
   if is_withdrawn { expect withdraw(officer(), id).status() == 200 }
-  Case { department_id: desk.department_id, channel, language, replies, is_withdrawn }
-}
-
-fn Case.wait(self, until_now: Int) -> Int {
-  answers = @replies.filter(((language, _)) => language == @language or language == "bilingual")
-  answers.map(((_, seconds)) => seconds).min() else until_now
-}
-
-fn mean_wait(cases: [Case], language: Str, until_now: Int) -> F64 {
-  waits = cases.filter(case => case.language == language).map(case => case.wait(until_now))
-  (F64(waits.sum()) / F64(waits.size)).round()
-}
-
-fn plain_gap(cases: [Case], until_now: Int) -> F64 {
-  mean_wait(cases, "welsh", until_now) - mean_wait(cases, "english", until_now)
-}
-
-fn like_it(case: Case, cases: [Case]) -> List<Case> {
-  cases.filter(other => other.department_id == case.department_id and other.channel == case.channel)
-}
-
-fn has_in_each_language(cases: [Case], least: Int) -> Bool {
-  ["welsh", "english"].all(language => cases.count(case => case.language == language) >= least)
-}
-
-fn expect_report_of(cases: [Case], minimum: Int) {
-  shown = officer().get("/report?min_requests={minimum}")
-  until_now = ((time.parse(shown.text_at("as_of")) else panic("it's a time")) - opening).seconds()
-  live = cases.filter(case => not case.is_withdrawn)
-  compared = live.filter(case => has_in_each_language(like_it(case, live), minimum))
-  expect shown.int_at("requests.logged") == cases.size
-  expect shown.int_at("requests.compared") == compared.size
-  expect shown.int_at("requests.excluded.total") == cases.size - compared.size
-  expect shown.int_at("requests.excluded.withdrawn") == cases.size - live.size
-  expect F64(shown.int_at("raw.gap_seconds")) == plain_gap(live, until_now)
-  if compared.is_empty() {
-    expect shown.json_at("adjusted") == "null"
-    return
-  }
-
-  // Each compared request stands for its category's gap, and the adjusted gap is their mean.
-  gaps = compared.map(case => (case.department_id, plain_gap(like_it(case, live), until_now)))
-  size = F64(compared.size)
-  expect F64(shown.int_at("adjusted.gap_seconds"))
-    == (gaps.map(pair => pair.1).sum() / size).round()
-  expect shown.int_at("departments.size") == Set.of(cases.map(case => case.department_id)).size
-  for index in 0..shown.int_at("departments.size") {
-    id = shown.int_at("departments.{index}.id")
-    exact = gaps.filter(pair => pair.0 == id).map(pair => pair.1).sum() / size
-    expect (F64(shown.int_at("departments.{index}.contribution_seconds")) - exact).abs() <= 1.0
+  Case {
+    department_id: desk.department_id,
+    service_id: desk.service_id,
+    channel,
+    language,
+    received_at,
+    replies,
+    is_withdrawn,
   }
 }
 
-test "the report agrees with a plain model, after a restart" {
+// The last two have few requests, and none.
+const periods: List<(Text?, Text?)> = [
+  (none, none),
+  ("2026-03-29", none),
+  (none, "2026-10-25"),
+  ("2026-03-30", "2026-10-24"),
+  ("2026-03-29", "2026-03-29"),
+  ("2026-10-25", "2026-10-25"),
+  (none, "2026-03-28"),
+  ("2026-10-27", none),
+]
+
+test "the report agrees with a plain model, for each period and after a restart" {
   set_time_limit(120s)
   var rng = random.new(each(0..8))
   with_server(() => {
-    desks = [add_desk("Tai"), add_desk("Treth")]
-    cases = List.filled_by(32, index => log_random_case(edit rng, desks, "A{index}"))
+    desks = set_up_council()
+    log = List.filled_by(80, index => log_random_case(edit rng, desks, "A{index}"))
     kill()
     start([])
-    for minimum in 2..=5 { expect_report_of(cases, minimum) }
+    for (from, to) in periods {
+      for minimum in 2..=5 {
+        shown = officer().get("/report?from={from else ""}&to={to else ""}&min_requests={minimum}")
+        model.expect_report(shown, log, Question { from, to, minimum })
+      }
+    }
   })
 }
 
