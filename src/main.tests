@@ -48,7 +48,14 @@ fn post_service(client: TestClient, department_id: Int, name: Str) -> Reply {
 }
 
 // A department with one service and one clerk.
-data Desk { department_id: Int, service_id: Int, account_id: Int, clerk: TestClient }
+data Desk {
+  department_id: Int,
+  department: Text,
+  service_id: Int,
+  service: Text,
+  account_id: Int,
+  clerk: TestClient,
+}
 
 fn add_desk(name: Str) -> Desk {
   department_id = post_department(officer(), name).int_at("id")
@@ -56,7 +63,8 @@ fn add_desk(name: Str) -> Desk {
   account = json.object().put("name", name).put("role", "clerk").put("department_id", department_id)
   account_id = officer().post("/accounts", account.finish()).int_at("id")
   token = officer().post("/accounts/{account_id}/token", "").text_at("token")
-  Desk { department_id, service_id, account_id, clerk: with_token(name, token) }
+  clerk = with_token(name, token)
+  Desk { department_id, department: name, service_id, service: "Enquiries", account_id, clerk }
 }
 
 test "only an officer adds services, and each is in a department once" {
@@ -484,7 +492,7 @@ fn set_up_council() -> List<Desk> {
   var desks = ["Tai", "Treth", "Parciau"].map(name => add_desk(name))
   for desk in copy desks[..2] {
     service_id = post_service(officer(), desk.department_id, "Appeals").int_at("id")
-    desks.push(Desk { ..copy desk, service_id })
+    desks.push(Desk { ..copy desk, service_id, service: "Appeals" })
   }
 
   desks
@@ -513,7 +521,9 @@ fn log_random_case(edit rng: random.Rng, desks: [Desk], reference: Str) -> Case 
   if is_withdrawn { expect withdraw(officer(), id).status() == 200 }
   Case {
     department_id: desk.department_id,
+    department: desk.department,
     service_id: desk.service_id,
+    service: desk.service,
     channel,
     language,
     received_at,

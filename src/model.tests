@@ -1,11 +1,15 @@
 // A plain model of the report, worked out from each request and reply. It's written from the spec's
 // words, and calls nothing of the server's.
+import json
+import math { pi }
 import time
 import server/scenarios { Reply }
 
 pub data Case {
   department_id: Int,
+  department: Text,
   service_id: Int,
+  service: Text,
   channel: Text,
   language: Text,
   received_at: Moment,
@@ -29,18 +33,27 @@ fn Question.covers(self, case: Case) -> Bool {
   (@from else day) <= day <= (@to else day)
 }
 
-fn Case.wait(self, now: Moment) -> Int {
+fn Case.answered_at(self) -> Moment? {
   answers = @replies.filter(((language, _)) => language == @language or language == "bilingual")
-  ((answers.map(((_, sent_at)) => sent_at).min() else now) - @received_at).seconds()
+  answers.map(((_, sent_at)) => sent_at).min()
 }
 
-fn mean_wait(cases: [Case], language: Str, now: Moment) -> F64 {
-  waits = cases.filter(case => case.language == language).map(case => case.wait(now))
-  (F64(waits.sum()) / F64(waits.size)).round()
+fn Case.wait(self, now: Moment) -> Int { ((@answered_at() else now) - @received_at).seconds() }
+
+fn Case.is_live_in(self, language: Str) -> Bool { @language == language and not @is_withdrawn }
+
+// ## Categories
+
+fn waits_in(cases: [Case], language: Str, now: Moment) -> List<F64> {
+  cases.filter(case => case.is_live_in(language)).map(case => F64(case.wait(now)))
 }
 
-fn plain_gap(cases: [Case], now: Moment) -> F64 {
-  mean_wait(cases, "welsh", now) - mean_wait(cases, "english", now)
+fn mean(values: [F64]) -> F64 { values.sum() / F64(values.size) }
+
+fn whole(seconds: F64) -> Int { seconds.round().to_int() else panic("it's finite") }
+
+fn mean_wait(cases: [Case], language: Str, now: Moment) -> Int {
+  whole(mean(waits_in(cases, language, now)))
 }
 
 fn like_it(case: Case, cases: [Case]) -> List<Case> {
@@ -48,38 +61,185 @@ fn like_it(case: Case, cases: [Case]) -> List<Case> {
 }
 
 fn has_in_each_language(cases: [Case], least: Int) -> Bool {
-  ["welsh", "english"].all(language => cases.count(case => case.language == language) >= least)
+  ["welsh", "english"].all(language => cases.count(case => case.is_live_in(language)) >= least)
 }
 
-pub fn expect_report(shown: Reply, log: [Case], question: Question) {
-  now = at(shown.text_at("as_of"))
-  cases = log.filter(case => question.covers(case))
-  live = cases.filter(case => not case.is_withdrawn)
-  compared = live.filter(case => has_in_each_language(like_it(case, live), question.minimum))
-  expect shown.int_at("requests.logged") == cases.size
-  expect shown.int_at("requests.compared") == compared.size
-  expect shown.int_at("requests.excluded.total") == cases.size - compared.size
-  expect shown.int_at("requests.excluded.withdrawn") == cases.size - live.size
-  if has_in_each_language(live, 1) {
-    expect F64(shown.int_at("raw.gap_seconds")) == plain_gap(live, now)
+fn compared_among(cases: [Case], minimum: Int) -> List<Case> {
+  cases.filter(
+    case => not case.is_withdrawn and has_in_each_language(like_it(case, cases), minimum)
+  )
+}
+
+fn categories_of(cases: [Case]) -> List<List<Case>> {
+  cases
+    .sorted_by(case => (case.department_id, case.service_id, case.channel[..]))
+    .group_by(case => (case.service_id, copy case.channel))
+    .values()
+}
+
+fn expect_category(shown: Reply, path: Str, cases: [Case], minimum: Int, now: Moment) {
+  expect shown.int_at("{path}.department_id") == cases[0].department_id
+  expect shown.text_at("{path}.department") == cases[0].department
+  expect shown.int_at("{path}.service_id") == cases[0].service_id
+  expect shown.text_at("{path}.service") == cases[0].service
+  expect shown.text_at("{path}.channel") == cases[0].channel
+  expect shown.json_at("{path}.is_compared") == "{has_in_each_language(cases, minimum)}"
+  expect shown.int_at("{path}.weight") == compared_among(cases, minimum).size
+  expect shown.int_at("{path}.withdrawn") == cases.count(case => case.is_withdrawn)
+  for language in ["welsh", "english"] {
+    own = cases.filter(case => case.is_live_in(language))
+    expect shown.int_at("{path}.{language}.requests") == own.size
+    expect shown.int_at("{path}.{language}.still_waiting")
+      == own.count(case => case.answered_at() is none)
+    expect shown.json_at("{path}.{language}.mean_seconds")
+      == if own.is_empty() { "null" } else { "{mean_wait(own, language, now)}" }
+  }
+}
+
+// ## Counts and gaps
+
+// Each compared request stands for its category's mean wait in this language.
+fn like_for_like(compared: [Case], language: Str, now: Moment) -> List<F64> {
+  compared.map(case => F64(mean_wait(like_it(case, compared), language, now)))
+}
+
+fn total_gap(compared: [Case], now: Moment) -> F64 {
+  like_for_like(compared, "welsh", now).sum() - like_for_like(compared, "english", now).sum()
+}
+
+// The council's figures have no prefix, and a department's have one such as "departments.0.".
+fn expect_figures(shown: Reply, prefix: Str, cases: [Case], minimum: Int, now: Moment) {
+  compared = compared_among(cases, minimum)
+  withdrawn = cases.count(case => case.is_withdrawn)
+  expect shown.int_at("{prefix}requests.logged") == cases.size
+  expect shown.int_at("{prefix}requests.compared") == compared.size
+  expect shown.int_at("{prefix}requests.excluded.total") == cases.size - compared.size
+  expect shown.int_at("{prefix}requests.excluded.withdrawn") == withdrawn
+  expect shown.int_at("{prefix}requests.excluded.too_few_in_category")
+    == cases.size - compared.size - withdrawn
+
+  if has_in_each_language(cases, 1) {
+    (welsh, english) = (mean_wait(cases, "welsh", now), mean_wait(cases, "english", now))
+    expect shown.int_at("{prefix}raw.welsh_seconds") == welsh
+    expect shown.int_at("{prefix}raw.english_seconds") == english
+    expect shown.int_at("{prefix}raw.gap_seconds") == welsh - english
   } else {
-    expect shown.json_at("raw") == "null"
+    expect shown.json_at("{prefix}raw") == "null"
   }
 
   if compared.is_empty() {
-    expect shown.json_at("adjusted") == "null"
+    expect shown.json_at("{prefix}adjusted") == "null"
     return
   }
 
-  // Each compared request stands for its category's gap, and the adjusted gap is their mean.
-  gaps = compared.map(case => (case.department_id, plain_gap(like_it(case, live), now)))
-  size = F64(compared.size)
-  expect F64(shown.int_at("adjusted.gap_seconds"))
-    == (gaps.map(pair => pair.1).sum() / size).round()
-  expect shown.int_at("departments.size") == Set.of(cases.map(case => case.department_id)).size
+  for language in ["welsh", "english"] {
+    expect shown.int_at("{prefix}adjusted.{language}_seconds")
+      == whole(mean(like_for_like(compared, language, now)))
+  }
+
+  expect shown.int_at("{prefix}adjusted.gap_seconds")
+    == whole(total_gap(compared, now) / F64(compared.size))
+}
+
+fn expect_departments(shown: Reply, cases: [Case], minimum: Int, now: Moment) {
+  compared = compared_among(cases, minimum)
+  var parts = List<(Int, Int)>()
   for index in 0..shown.int_at("departments.size") {
     id = shown.int_at("departments.{index}.id")
-    exact = gaps.filter(pair => pair.0 == id).map(pair => pair.1).sum() / size
-    expect (F64(shown.int_at("departments.{index}.contribution_seconds")) - exact).abs() <= 1.0
+    own = cases.filter(case => case.department_id == id)
+    expect shown.text_at("departments.{index}.name") == own[0].department
+    expect_figures(shown, "departments.{index}.", own, minimum, now)
+
+    seconds = shown.int_at("departments.{index}.contribution_seconds")
+    own_compared = compared_among(own, minimum)
+    if own_compared.is_empty() {
+      expect seconds == 0
+    } else {
+      expect (F64(seconds) - total_gap(own_compared, now) / F64(compared.size)).abs() <= 1.0
+    }
+
+    parts.push((id, seconds))
+  }
+
+  gap = if compared.is_empty() { 0 } else { shown.int_at("adjusted.gap_seconds") }
+  expect parts.map(part => part.0).sorted()
+    == Set.of(cases.map(case => case.department_id)).keys().sorted()
+  expect parts.sum(part => part.1) == gap
+  expect parts == parts.sorted_by(((id, seconds)) => (if gap < 0 { seconds } else { -seconds }, id))
+}
+
+// ## The margin
+
+// Finds the 97.5th percentile of Student's t by adding up its density, where the server has a
+// series. With t = sqrt(degrees) * tan(angle), the density is cos(angle) to the power degrees - 1.
+fn student_t(degrees: F64) -> F64 {
+  step = pi / 2.0 / 20_000.0
+  slices = List.filled_by(20_000, i => ((F64(i) + 0.5) * step).cos().pow(degrees - 1.0))
+  var left = 0.95 * slices.sum()
+  for i, slice in slices {
+    if slice >= left {
+      return degrees.sqrt() * ((F64(i) + left / slice) * step).tan()
+    }
+
+    left -= slice
+  }
+
+  panic("95% is less than the whole")
+}
+
+fn welch_margin(compared: [Case], now: Moment) -> F64 {
+  var terms = List<(F64, F64)>()  // Each sample's part of the gap's variance, and its freedom.
+  for cases in categories_of(compared) {
+    for language in ["welsh", "english"] {
+      waits = waits_in(cases, language, now)
+      freedom = F64(waits.size - 1)
+      variance = waits.map(wait => (wait - mean(waits)).powi(2)).sum() / freedom
+      share = F64(cases.size) / F64(compared.size)
+      terms.push((share.powi(2) * variance / F64(waits.size), freedom))
+    }
+  }
+
+  variance = terms.map(term => term.0).sum()
+  degrees = variance.powi(2) / terms.map(((part, freedom)) => part.powi(2) / freedom).sum()
+  student_t(if degrees < 4.0 { degrees.floor() } else { degrees }) * variance.sqrt()
+}
+
+fn expect_finding(shown: Reply, compared: [Case], now: Moment) {
+  if compared.is_empty() {
+    expect shown.json_at("finding") == `{"verdict":"too_few_requests","margin_seconds":null}`
+    return
+  }
+
+  // The server's t is good to one part in 3,000, and it rounds the margin up to a second.
+  (margin, exact) = (shown.int_at("finding.margin_seconds"), welch_margin(compared, now))
+  expect (F64(margin) - exact).abs() <= exact / 3000.0 + 1.0
+
+  gap = shown.int_at("adjusted.gap_seconds")
+  slower = if gap > 0 { "welsh" } else { "english" }
+  expect shown.text_at("finding.verdict")
+    == if gap.abs() <= margin { "no_clear_gap" } else { "{slower}_speakers_wait_longer" }
+}
+
+// ## The whole report
+
+fn day_json(day: Text?) -> Text {
+  if day is some(text) { json.quote(text) } else { "null" }
+}
+
+pub fn expect_report(shown: Reply, log: [Case], question: Question) {
+  (minimum, now) = (question.minimum, at(shown.text_at("as_of")))
+  expect shown.json_at("from") == day_json(question.from)
+  expect shown.json_at("to") == day_json(question.to)
+  expect shown.int_at("min_requests") == minimum
+
+  cases = log.filter(case => question.covers(case))
+  expect_figures(shown, "", cases, minimum, now)
+  expect_finding(shown, compared_among(cases, minimum), now)
+  expect_departments(shown, cases, minimum, now)
+
+  categories = categories_of(cases)
+  expect shown.int_at("categories.size") == categories.size
+  for index, own in categories {
+    expect_category(shown, "categories.{index}", own, minimum, now)
   }
 }
