@@ -8,11 +8,42 @@ spec fn weighted_gap_in(categories: [Category], department_id: Int, minimum: Int
   categories.filter(c => c.department_id == department_id).sum(c => weighted_gap_of(c, minimum))
 }
 
-// Whether a part is within a second of its exact value. It has none if nothing is compared.
-spec fn is_fair(part: Contribution, categories: [Category], minimum: Int) -> Bool {
+// Whether `seconds` is within one of `total / whole`, and never on the other side of zero.
+spec fn is_close(seconds: Int, total: Int, whole: Int) -> Bool {
+  opaque
+  if whole <= 0 { return seconds == 0 }
+  -whole <= seconds * whole - total <= whole
+    and (total > 0 or seconds <= 0)
+    and (total < 0 or seconds >= 0)
+}
+
+// Whether a part is close to its exact value. So a department with no gap of its own, or nothing to
+// compare, is given none.
+pub spec fn is_fair(part: Contribution, categories: [Category], minimum: Int) -> Bool {
   whole = categories.sum(c => weight_of(c, minimum))
-  if whole == 0 { return part.seconds == 0 }
-  -whole <= part.seconds * whole - weighted_gap_in(categories, part.department_id, minimum) <= whole
+  is_close(part.seconds, weighted_gap_in(categories, part.department_id, minimum), whole)
+}
+
+// Whether the parts name each department that has a category, once, and no other.
+pub spec fn lists_each_once(parts: [Contribution], categories: [Category]) -> Bool {
+  parts.all_distinct(part => part.department_id)
+    and (every c in categories {
+      any part in parts { part.department_id == c.department_id }
+    })
+    and (every part in parts {
+      any c in categories { c.department_id == part.department_id }
+    })
+}
+
+// Whether the parts that widen the gap most come first, with ties in order of id.
+pub spec fn is_ranked(parts: [Contribution]) -> Bool {
+  every i in 1..parts.size {
+    if parts[i - 1].seconds == parts[i].seconds {
+      parts[i - 1].department_id < parts[i].department_id
+    } else {
+      (parts[i - 1].seconds > parts[i].seconds) == (parts.sum(part => part.seconds) >= 0)
+    }
+  }
 }
 
 // Returns each department's part of the adjusted gap, starting with the one that adds most to it.
@@ -25,17 +56,15 @@ pub fn ranked(categories: [Category], minimum: Minimum) -> List<Contribution> {
   // No department is blamed for another's waits.
   claim every part in result { is_fair(part, categories, minimum) }
 
-  claim every i in 1..result.size {
-    if result.sum(part => part.seconds) >= 0 {
-      result[i - 1].seconds >= result[i].seconds
-    } else {
-      result[i - 1].seconds <= result[i].seconds
-    }
-  }
+  claim lists_each_once(result, categories)
+  claim is_ranked(result)
 
   var parts = split(categories, minimum)
   are_welsh_ahead = parts.sum(part => part.seconds) < 0
-  parts.sort_by(part => if are_welsh_ahead { part.seconds } else { -part.seconds })
+  parts.sort_by(part => {
+    (if are_welsh_ahead { part.seconds } else { -part.seconds }, part.department_id)
+  })
+
   parts
 }
 
@@ -46,6 +75,7 @@ fn split(categories: [Category], minimum: Minimum) -> List<Contribution> {
   claim result.sum(part => part.seconds)
     == nearest(categories.sum(c => weighted_gap_of(c, minimum)), whole)
   claim every part in result { is_fair(part, categories, minimum) }
+  claim lists_each_once(result, categories)
 
   weight = gap.mix(categories, minimum).weight
   groups = categories.group_by(category => category.department_id)
@@ -56,6 +86,8 @@ fn split(categories: [Category], minimum: Minimum) -> List<Contribution> {
     invariant running == departments[..at].sum(d => d.value.sum(c => weighted_gap_of(c, minimum)))
     invariant given == nearest(running, whole) and given == parts.sum(part => part.seconds)
     invariant every part in parts { is_fair(part, categories, minimum) }
+    invariant parts.size == at
+    invariant every i in 0..at { parts[i].department_id == departments[i].key }
 
     own = gap.mix(department.value, minimum)
     running += own.welsh_seconds - own.english_seconds
@@ -71,7 +103,8 @@ fn split(categories: [Category], minimum: Minimum) -> List<Contribution> {
 }
 
 proof fn step_is_close(from: Int, to: Int, whole: Int) {
-  claim if whole >= 1 {
-    -whole <= (nearest(to, whole) - nearest(from, whole)) * whole - (to - from) <= whole
-  }
+  claim is_close(nearest(to, whole) - nearest(from, whole), to - from, whole)
+
+  prove if from <= to { nearest(from, whole) <= nearest(to, whole) }
+  prove if from >= to { nearest(from, whole) >= nearest(to, whole) }
 }

@@ -32,3 +32,17 @@ test "departments are listed even if nothing can be compared" {
   expect ranking([]).is_empty()
   expect ranking([category([5], [1], department_id: 7)]) == [(7, 0)]
 }
+
+test "departments with equal contributions go by id, whatever order their categories come in" {
+  (welsh, english) = each((40, 10), (10, 40), (10, 10))
+  categories = [3, 1, 2].map(id => category([welsh; 2], [english; 2], department_id: id))
+  expect ranking(categories) == [1, 2, 3].map(id => (id, (welsh - english) / 3))
+}
+
+test "if the gap is zero, the department where Welsh speakers lose most comes first" {
+  categories = [
+    category([10; 2], [30; 2], department_id: 1),
+    category([30; 2], [10; 2], department_id: 2),
+  ]
+  expect ranking(categories) == [(2, 10), (1, -10)]
+}
