@@ -1,7 +1,7 @@
 // Tests whether the adjusted gap is more than chance would give. This is Welch's t-test, with each
 // compared category's two samples weighted as they are in the gap.
 import json { Json }
-import ./gap { Category, Minimum }
+import ./gap { Category, Gap, Minimum, has_enough, waits_as_long }
 
 pub type Verdict =
   | welsh_speakers_wait_longer
@@ -13,7 +13,37 @@ pub type Verdict =
 pub data Finding { verdict: Verdict, margin_seconds: Int? }
 pub Finding is Json { writes_null = true }
 
+// Whether the verdict is the one that a reader would draw from this gap and the finding's margin.
+pub spec fn follows_from(finding: Finding, adjusted: Gap?) -> Bool {
+  some(shown) =
+    adjusted else return finding.verdict == :too_few_requests and finding.margin_seconds is none
+  some(give_or_take) = finding.margin_seconds else return false
+  (low, high) = (shown.gap_seconds - give_or_take, shown.gap_seconds + give_or_take)
+  low <= high and match finding.verdict {
+    :welsh_speakers_wait_longer => low > 0
+    :english_speakers_wait_longer => high < 0
+    :no_clear_gap => low <= 0 <= high
+    :too_few_requests => false
+  }
+}
+
 pub fn test_gap(categories: [Category], minimum: Minimum) -> Finding {
+  claim follows_from(result, gap.adjusted(categories, minimum))
+
+  // A category with too few requests has no say in the margin.
+  claim if result.margin_seconds is some(seconds) {
+    seconds == margin(categories.filter(c => has_enough(c, minimum)))
+  }
+
+  // A group is only said to wait longer if it really does in some compared category.
+  claim if result.verdict == :welsh_speakers_wait_longer {
+    categories.any(c => has_enough(c, minimum) and not waits_as_long(c.english, c.welsh))
+  }
+
+  claim if result.verdict == :english_speakers_wait_longer {
+    categories.any(c => has_enough(c, minimum) and not waits_as_long(c.welsh, c.english))
+  }
+
   adjusted = gap.adjusted(categories, minimum)
     else return Finding { verdict: :too_few_requests, margin_seconds: none }
   margin_seconds = margin(categories.filter(category => category.is_compared(minimum)))
@@ -30,6 +60,8 @@ pub fn test_gap(categories: [Category], minimum: Minimum) -> Finding {
 
 // Returns the margin, rounded up to a whole second.
 fn margin(compared: [Category]) -> Int {
+  claim result >= 0
+
   whole = F64(compared.sum(category => category.requests()))
   var variance = 0.0, unsureness = 0.0
   for category in compared {
@@ -43,13 +75,20 @@ fn margin(compared: [Category]) -> Int {
 
   if variance == 0.0 { return 0 }
   degrees_of_freedom = variance * variance / unsureness  // by Welch and Satterthwaite's formula
-  (critical_t(degrees_of_freedom) * variance.sqrt()).ceil().to_int()
+  t = critical_t(degrees_of_freedom)
+  prove not (t < 0.0)
+  prove not (variance.sqrt() < 0.0)
+  prove not (t * variance.sqrt() < 0.0)
+  prove not ((t * variance.sqrt()).ceil() < 0.0)
+  (t * variance.sqrt()).ceil().to_int()
     else panic("a margin is a small multiple of the longest wait at most")
 }
 
 // The 97.5th percentile of Student's t. The series is Abramowitz and Stegun's 26.7.5, which is too
 // low under 4 degrees of freedom. Those are rounded down, which only widens the margin.
 fn critical_t(degrees: F64) -> F64 {
+  claim not (result < 0.0)
+
   if degrees < 2.0 { return 12.706 }
   if degrees < 3.0 { return 4.303 }
   if degrees < 4.0 { return 3.182 }
