@@ -89,8 +89,10 @@ fn margin(compared: [Category]) -> Int {
 fn critical_t(degrees: F64) -> F64 {
   claim not (result < 0.0)
 
-  if degrees < 2.0 { return 12.706 }
-  if degrees < 3.0 { return 4.303 }
-  if degrees < 4.0 { return 3.182 }
+  // Floats can leave a whole number of degrees a hair short, which mustn't cost one of them.
+  nudged = degrees + 1e-9
+  if nudged < 2.0 { return 12.706 }
+  if nudged < 3.0 { return 4.303 }
+  if nudged < 4.0 { return 3.182 }
   1.959964 + (2.372271 + (2.822499 + (2.555850 + 1.589534 / degrees) / degrees) / degrees) / degrees
 }

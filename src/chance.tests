@@ -74,3 +74,12 @@ test "about one fair council in twenty shows a gap, and nearly every unfair one 
   expect 30 <= count_clear_gaps(1.0) <= 70
   expect count_clear_gaps(1.5) >= 950
 }
+
+// Three samples vary alike, with one degree of freedom each, so there are exactly three in all.
+test "rounding in the floats doesn't cost a whole degree of freedom" {
+  for longest in 1..=1000 {
+    categories = List.filled(3, category([0, longest], [0, 0]))
+    expect test_gap(categories, 2).margin_seconds
+      == (3.182 * F64(longest) / 12.0.sqrt()).ceil().to_int()
+  }
+}
