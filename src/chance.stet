@@ -32,7 +32,7 @@ pub fn test_gap(categories: [Category], minimum: Minimum) -> Finding {
 
   // A category with too few requests has no say in the margin.
   claim if result.margin_seconds is some(seconds) {
-    seconds == margin(categories.filter(c => has_enough(c, minimum)))
+    seconds == margin(categories.filter(c => has_enough(c, minimum)), minimum)
   }
 
   // A group is only said to wait longer if it really does in some compared category.
@@ -46,7 +46,7 @@ pub fn test_gap(categories: [Category], minimum: Minimum) -> Finding {
 
   adjusted = gap.adjusted(categories, minimum)
     else return Finding { verdict: :too_few_requests, margin_seconds: none }
-  margin_seconds = margin(categories.filter(category => category.is_compared(minimum)))
+  margin_seconds = margin(categories.filter(category => category.is_compared(minimum)), minimum)
   verdict: Verdict = if adjusted.gap_seconds > margin_seconds {
     :welsh_speakers_wait_longer
   } else if adjusted.gap_seconds < -margin_seconds {
@@ -59,13 +59,13 @@ pub fn test_gap(categories: [Category], minimum: Minimum) -> Finding {
 }
 
 // Returns the margin, rounded up to a whole second.
-fn margin(compared: [Category]) -> Int {
+fn margin(compared: [Category], minimum: Minimum) -> Int {
   claim result >= 0
 
-  whole = F64(compared.sum(category => category.requests()))
+  whole = F64(compared.sum(category => category.weight(minimum)))
   var variance = 0.0, unsureness = 0.0
   for category in compared {
-    share = F64(category.requests()) / whole
+    share = F64(category.weight(minimum)) / whole
     for sample in [category.welsh, category.english] {
       term = share * share * sample.variance / F64(sample.requests)
       variance += term

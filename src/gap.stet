@@ -73,7 +73,14 @@ pub fn Category.is_compared(self, minimum: Minimum) -> Bool {
   min(@welsh.requests, @english.requests) >= minimum
 }
 
-pub fn Category.requests(self) -> Int { @welsh.requests + @english.requests }
+fn Category.requests(self) -> Int { @welsh.requests + @english.requests }
+
+// The adjusted gap, its margin and the report all take a category's weight from here.
+pub fn Category.weight(self, minimum: Minimum) -> Int {
+  claim result == weight_of(self, minimum)
+
+  if @is_compared(minimum) { @requests() } else { 0 }
+}
 
 // ## Counts
 
@@ -142,7 +149,7 @@ pub fn mix(categories: [Category], minimum: Minimum) -> Mix {
   var totals = Mix { weight: 0, welsh_seconds: 0, english_seconds: 0 }
   for category in categories {
     if not category.is_compared(minimum) { continue }
-    weight = category.requests()
+    weight = category.weight(minimum)
     totals.weight += weight
     totals.welsh_seconds += weight * category.welsh.mean()
     totals.english_seconds += weight * category.english.mean()

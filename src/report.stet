@@ -9,7 +9,7 @@ import server/verbs { Verbs }
 import ./catalog { Channel }
 import ./chance { Finding }
 import ./contributions { Contribution }
-import ./gap { Counts, Gap, Minimum, Sample }
+import ./gap { Counts, Gap, Minimum, Sample, has_enough, nearest, weight_of }
 import ./summary { Line, Period }
 
 pub fn add_routes(edit router: http.Router<Text>) { router.query("GET /report", show_report) }
@@ -106,17 +106,40 @@ data CategoryView {
   withdrawn: Int,
 }
 
+spec fn shows_category(view: CategoryView, line: Line, minimum: Int) -> Bool {
+  view.department_id == line.department_id
+    and view.department == line.department
+    and view.service_id == line.service_id
+    and view.service == line.service
+    and view.channel == line.channel
+    and view.is_compared == has_enough(line.category(), minimum)
+    and view.weight == weight_of(line.category(), minimum)
+    and shows_sample(view.welsh, line.welsh_requests, line.welsh_waiting, line.welsh_seconds)
+    and shows_sample(
+      view.english, line.english_requests, line.english_waiting, line.english_seconds,
+    )
+    and view.withdrawn == line.withdrawn
+}
+
+spec fn shows_sample(view: SampleView, requests: Int, waiting: Int, seconds: Int) -> Bool {
+  view.requests == requests and view.still_waiting == waiting and match view.mean_seconds {
+    some(mean) => requests >= 1 and mean == nearest(seconds, requests)
+    none => requests == 0
+  }
+}
+
 fn view_category(line: Line, minimum: Minimum) -> CategoryView {
+  claim shows_category(result, line, minimum)
+
   category = line.category()
-  is_compared = category.is_compared(minimum)
   CategoryView {
     department_id: line.department_id,
     department: line.department,
     service_id: line.service_id,
     service: line.service,
     channel: line.channel,
-    is_compared,
-    weight: if is_compared { category.requests() } else { 0 },
+    is_compared: category.is_compared(minimum),
+    weight: category.weight(minimum),
     welsh: view_sample(category.welsh, line.welsh_waiting),
     english: view_sample(category.english, line.english_waiting),
     withdrawn: category.withdrawn,

@@ -31,7 +31,17 @@ pub data Line {
 
 Line is Row
 
+spec fn holds(sample: Sample, requests: Int, seconds: Int, variance: F64) -> Bool {
+  sample.requests == requests
+    and sample.total_seconds == seconds
+    and identical(sample.variance, variance)
+}
+
 pub fn Line.category(self) -> Category {
+  claim result.department_id == @department_id and result.withdrawn == @withdrawn
+  claim holds(result.welsh, @welsh_requests, @welsh_seconds, @welsh_variance)
+  claim holds(result.english, @english_requests, @english_seconds, @english_variance)
+
   Category {
     department_id: @department_id,
     welsh: Sample {
