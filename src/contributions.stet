@@ -49,6 +49,9 @@ pub spec fn is_ranked(parts: [Contribution]) -> Bool {
 // Returns each department's part of the adjusted gap, starting with the one that adds most to it.
 // Those that narrow it come last.
 pub fn ranked(categories: [Category], minimum: Minimum) -> List<Contribution> {
+  spec whole = categories.sum(c => weight_of(c, minimum))
+  claim result.sum(part => part.seconds)
+    == nearest(categories.sum(c => weighted_gap_of(c, minimum)), whole)
   claim if gap.adjusted(categories, minimum) is some(adjusted) {
     result.sum(part => part.seconds) == adjusted.gap_seconds
   }

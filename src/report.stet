@@ -9,7 +9,9 @@ import server/verbs { Verbs }
 import ./catalog { Channel }
 import ./chance { Finding }
 import ./contributions { Contribution }
-import ./gap { Counts, Gap, Minimum, Sample, has_enough, nearest, weight_of }
+import ./gap {
+  Counts, Gap, Minimum, Sample, has_enough, mean_of, nearest, weight_of, weighted_gap_of,
+}
 import ./summary { Line, Period }
 
 pub fn add_routes(edit router: http.Router<Text>) { router.query("GET /report", show_report) }
@@ -34,38 +36,83 @@ data Report {
 Report is Json { writes_null = true }
 
 fn show_report(officer: Staff<Text>, edit tx: Tx, wanted: Wanted) -> Report {
+  // The report is made from the summary of the period that was asked for, with the minimum that was
+  // asked for, and is only sent if its number logged is a plain count's.
+  spec asked = Period { from: wanted.from, to: wanted.to }
+  claim if succeeds {
+    any summary.lines(_, _, days) returned summed {
+      days == asked
+        and identical(result, assemble(summed, asked, wanted.min_requests, result.as_of))
+    }
+  }
+
+  claim if succeeds {
+    any summary.count_logged(_, _, days) returned logged {
+      days == asked and logged == result.requests.logged
+    }
+  }
+
   if wanted.from is some(from) and wanted.to is some(to) and to.is_before(from) {
     fail error.bad_request("The period ends before it begins.")
   }
 
   period = Period { from: wanted.from, to: wanted.to }
-  minimum = wanted.min_requests
   lines = summary.lines(edit tx, officer, period)
-  categories = lines.map(line => line.category())
+  as_of = row.required(tx.one<Moment>("select now()"))
+  report = assemble(lines, period, wanted.min_requests, as_of)
 
   // A proof can't see what a statement does, so the summary is checked against a plain count.
-  counts = gap.count(categories, minimum)
-  if counts.logged != summary.count_logged(edit tx, officer, period) {
+  if report.requests.logged != summary.count_logged(edit tx, officer, period) {
     panic("the summary doesn't count each request once")
   }
 
-  by_department = lines.group_by(line => line.department_id)
-  departments = contributions.ranked(categories, minimum).map(part => {
-    own = by_department.get(part.department_id) else panic("each part is from some lines")
-    view_department(part, own, minimum)
-  })
+  report
+}
 
+fn assemble(lines: [Line], period: Period, minimum: Minimum, as_of: Moment) -> Report {
+  spec all = lines.map(line => line.category())
+  claim result.from == period.from and result.to == period.to and result.as_of == as_of
+  claim result.min_requests == minimum
+
+  // Each figure is the one that's proved in its own module.
+  claim result.requests == gap.count(all, minimum)
+  claim result.raw == gap.raw(all) and result.adjusted == gap.adjusted(all, minimum)
+  claim result.finding == chance.test_gap(all, minimum)
+  claim result.departments.map(view => view.part()) == contributions.ranked(all, minimum)
+  claim every view in result.departments { shows_department(view, lines, minimum) }
+  claim result.categories.size == lines.size
+  claim every i in 0..lines.size { shows_category(result.categories[i], lines[i], minimum) }
+
+  // An officer who checks the report against itself finds that it adds up, and gets the adjusted
+  // figures from the weights and the means that it shows.
+  spec shown = result.categories
+  claim result.requests.compared + result.requests.excluded.total == result.requests.logged
+  claim shown.sum(view => view.weight) == result.requests.compared
+  claim shown.sum(view => view.welsh.requests + view.english.requests + view.withdrawn)
+    == result.requests.logged
+  claim if result.adjusted is some(adjusted) {
+    adjusted.welsh_seconds == nearest(weighted_welsh(shown), result.requests.compared)
+      and adjusted.english_seconds == nearest(weighted_english(shown), result.requests.compared)
+      and adjusted.gap_seconds
+        == nearest(weighted_welsh(shown) - weighted_english(shown), result.requests.compared)
+  }
+
+  claim result.departments.sum(view => view.contribution_seconds)
+    == (result.adjusted?.gap_seconds else 0)
+  claim chance.follows_from(result.finding, result.adjusted)
+
+  categories = lines.map(line => line.category())
   Report {
     from: period.from,
     to: period.to,
-    as_of: row.required(tx.one<Moment>("select now()")),
+    as_of,
     min_requests: minimum,
-    requests: counts,
+    requests: gap.count(categories, minimum),
     raw: gap.raw(categories),
     adjusted: gap.adjusted(categories, minimum),
     finding: chance.test_gap(categories, minimum),
-    departments,
-    categories: lines.map(line => view_category(line, minimum)),
+    departments: view_departments(lines, minimum),
+    categories: view_categories(lines, minimum),
   }
 }
 
@@ -81,7 +128,45 @@ data DepartmentView {
 
 DepartmentView is Json { writes_null = true }
 
+spec fn DepartmentView.part(self) -> Contribution {
+  Contribution { department_id: @id, seconds: @contribution_seconds }
+}
+
+spec fn shows_department(view: DepartmentView, lines: [Line], minimum: Minimum) -> Bool {
+  shows_own(view, lines.filter(line => line.department_id == view.id), minimum)
+}
+
+spec fn shows_own(view: DepartmentView, own: [Line], minimum: Minimum) -> Bool {
+  opaque
+  categories = own.map(line => line.category())
+  own.any(line => line.department == view.name)
+    and view.requests == gap.count(categories, minimum)
+    and view.raw == gap.raw(categories)
+    and view.adjusted == gap.adjusted(categories, minimum)
+}
+
+fn view_departments(lines: [Line], minimum: Minimum) -> List<DepartmentView> {
+  spec all = lines.map(line => line.category())
+  claim result.map(view => view.part()) == contributions.ranked(all, minimum)
+  claim every view in result { shows_department(view, lines, minimum) }
+  claim result.sum(view => view.contribution_seconds)
+    == nearest(all.sum(c => weighted_gap_of(c, minimum)), all.sum(c => weight_of(c, minimum)))
+
+  by_department = lines.group_by(line => line.department_id)
+  parts = contributions.ranked(lines.map(line => line.category()), minimum)
+  views = parts.map(part => {
+    own = by_department.get(part.department_id) else panic("each part is from some lines")
+    view_department(part, own, minimum)
+  })
+
+  prove every i in 0..parts.size { views[i].contribution_seconds == parts[i].seconds }
+  prove views.sum(view => view.contribution_seconds) == parts.sum(part => part.seconds)
+  views
+}
+
 fn view_department(part: Contribution, lines: [Line], minimum: Minimum) -> DepartmentView {
+  claim result.part() == part and shows_own(result, lines, minimum)
+
   categories = lines.map(line => line.category())
   DepartmentView {
     id: part.department_id,
@@ -126,6 +211,29 @@ spec fn shows_sample(view: SampleView, requests: Int, waiting: Int, seconds: Int
     some(mean) => requests >= 1 and mean == nearest(seconds, requests)
     none => requests == 0
   }
+}
+
+spec fn weighted_welsh(views: [CategoryView]) -> Int {
+  views.sum(view => view.weight * (view.welsh.mean_seconds else 0))
+}
+
+spec fn weighted_english(views: [CategoryView]) -> Int {
+  views.sum(view => view.weight * (view.english.mean_seconds else 0))
+}
+
+fn view_categories(lines: [Line], minimum: Minimum) -> List<CategoryView> {
+  spec all = lines.map(line => line.category())
+  claim result.size == lines.size
+  claim every i in 0..lines.size { shows_category(result[i], lines[i], minimum) }
+  claim result.sum(view => view.weight) == all.sum(c => weight_of(c, minimum))
+  claim result.sum(view => view.welsh.requests + view.english.requests + view.withdrawn)
+    == all.sum(c => c.welsh.requests + c.english.requests + c.withdrawn)
+  claim weighted_welsh(result) == all.sum(c => weight_of(c, minimum) * mean_of(c.welsh))
+  claim weighted_english(result) == all.sum(c => weight_of(c, minimum) * mean_of(c.english))
+  claim weighted_welsh(result) - weighted_english(result)
+    == all.sum(c => weighted_gap_of(c, minimum))
+
+  lines.map(line => view_category(line, minimum))
 }
 
 fn view_category(line: Line, minimum: Minimum) -> CategoryView {
