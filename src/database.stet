@@ -122,5 +122,6 @@ pub Migrations is db.Schema {
     db_rules.on_update("reply_is_final", "reply", "false"),
     db_rules.on_delete("reply_is_kept", "reply", "false"),
     db.step("index_received_at", "create index request_by_time on request (received_at)"),
+    db_rules.on_update("request_keeps_its_id", "request", "new.id = old.id"),
   ]
 }

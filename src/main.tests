@@ -269,7 +269,11 @@ test "a request from a clock that's ahead hasn't waited yet" {
 // Sends a statement straight to the database, as another program might.
 fn is_refused(statement: Sql) -> Bool {
   with db.Pool = db.new_pool(), db.Db = test_db.of_scene() {
-    _ = db.execute(db.unchecked(copy statement)) catch _ { return true }
+    _ = db.execute(db.unchecked(copy statement)) catch e {
+      // These codes are a broken rule's and a truncate's. Any other means a slip in the statement.
+      expect e.code.starts_with("23") or e.code == "55000"
+      return true
+    }
   }
 
   false
@@ -324,6 +328,33 @@ test "the database itself refuses to rewrite or drop what's been logged" {
     expect is_refused("delete from request where id = 2")
     expect is_refused("update reply set sent_at = now()")
     expect is_refused("delete from reply")
+  })
+}
+
+// The request has no replies and isn't withdrawn, so the rules about those can't refuse these.
+test "the database itself keeps each thing that was logged about a request" {
+  with_server(() => {
+    (tai, _) = (add_desk("Tai"), add_desk("Treth"))
+    expect post_service(officer(), tai.department_id, "Repairs").int_at("id") == 3
+    _ = tai.post_request("A1")
+    expect is_refused("update request set id = 99")
+    expect is_refused("update request set reference = 'A2'")
+    expect is_refused("update request set language = 'english'")
+    expect is_refused("update request set service_id = 3")
+    expect is_refused("update request set department_id = 2, service_id = 2")
+    expect is_refused("update service set department_id = 2 where id = 1")
+    expect is_refused("delete from request")
+    expect is_refused("insert into request values (8, 1, 'A1', 1, 'web', 'welsh', now())")
+    expect not is_refused("insert into request values (8, 1, 'A2', 1, 'web', 'welsh', now())")
+  })
+}
+
+test "the database itself refuses to empty the log" {
+  with_server(() => {
+    tai = add_desk("Tai")
+    _ = tai.post_reply(tai.post_request("A1").int_at("id"), "english", 1h)
+    expect is_refused("truncate reply")
+    expect is_refused("truncate request cascade")
   })
 }
 
