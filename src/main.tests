@@ -248,6 +248,22 @@ test "replies that are logged at once all count" {
   })
 }
 
+test "whatever fails, a reply and its clock are saved together, and a retry logs it once" {
+  with_server(() => {
+    desk = add_desk("Tai")
+    id = desk.post_request("A1").int_at("id")
+    tai = Desk { ..copy desk, clerk: desk.clerk.with_header("idempotency-key", "k") }
+    first = simulate(() => tai.post_reply(id, "welsh", 1h))
+
+    is_saved = desk.clerk.get("/requests/{id}/replies").int_at("items.size") == 1
+    expect is_saved == (desk.clerk.get("/requests/{id}").json_at("answered_at") != "null")
+    if first.end is :status(201) { expect is_saved }
+
+    expect tai.post_reply(id, "welsh", 1h).int_at("wait_seconds") == 3600
+    expect desk.clerk.get("/requests/{id}/replies").int_at("items.size") == 1
+  })
+}
+
 test "a reply can't come before its request, from the future or from another department" {
   with_server(() => {
     (tai, treth) = (add_desk("Tai"), add_desk("Treth"))
@@ -313,6 +329,25 @@ test "an officer withdraws a mistake, which stays in the log and can be logged a
     expect tai.clerk.get("/requests?is_waiting=true").int_at("items.0.id") == again
     expect tai.clerk.get("/requests?is_withdrawn=true").text_at("items.0.withdrawn_because")
       == "Logged in the wrong language"
+  })
+}
+
+test "of a reply and two withdrawals at once, one withdrawal counts, and nothing follows it" {
+  with_server(() => {
+    tai = add_desk("Tai")
+    id = tai.post_request("A1").int_at("id")
+    replies = simulate(only: [], () => tasks.map_index(3, task => {
+      if task == 0 { tai.post_reply(id, "welsh", 1h) } else { withdraw(officer(), id) }
+    }))
+
+    expect replies[1..].map(reply => reply.status()).sorted() == [200, 409]
+    withdrawn = replies.first_where(reply => reply.status() == 200) else panic("one succeeded")
+    expect tai.clerk.get("/requests/{id}").body == withdrawn.body
+
+    was_first = withdrawn.json_at("answered_at") != "null"
+    expect replies[0].status() == if was_first { 201 } else { 409 }
+    expect tai.clerk.get("/requests/{id}/replies").int_at("items.size")
+      == if was_first { 1 } else { 0 }
   })
 }
 
