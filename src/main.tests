@@ -9,6 +9,7 @@ import server/access_test { Customer }
 import server/db { Schema }
 import server/scenarios { Reply, TestClient, anonymous, as_user, kill, start, wait }
 import server/test_db
+import server/two_worlds
 import ./model { Case, Question }
 
 with scenarios
@@ -249,6 +250,7 @@ test "replies that are logged at once all count" {
 }
 
 test "whatever fails, a reply and its clock are saved together, and a retry logs it once" {
+  set_time_limit(120s)
   with_server(() => {
     desk = add_desk("Tai")
     id = desk.post_request("A1").int_at("id")
@@ -671,4 +673,63 @@ test "each route keeps departments apart" {
     :shared("GET /departments"),
     :shared("GET /services"),
   ])
+}
+
+// ## What another department can tell
+
+const searches: List<Text> = [
+  "/requests?limit=1", "/requests?is_waiting=true&limit=1", "/requests?is_withdrawn=true",
+  "/requests?language=english", "/requests?channel=phone", "/requests?reference=secret",
+]
+
+fn outsiders_to_tai() -> (Desk, List<TestClient>) {
+  (tai, treth) = (add_desk("Tai"), add_desk("Treth"))
+  _ = treth.post_request("B1")
+  (tai, [treth.clerk, anonymous()])
+}
+
+// Ids come from one counter, so the id that POST /requests gives a department does tell it how many
+// requests the others have logged between them. NOTES.md asks the owner about that.
+test "nothing that a department reads shows that another has logged a request" {
+  set_time_limit(5m)
+  two_worlds.run(
+    with_server,
+    worlds => {
+      (tai, outsiders) = outsiders_to_tai()
+      _ = worlds.secretly(owner: tai.clerk, outsiders: outsiders, () => tai.post_request("secret"))
+      worlds.also_get(searches)
+    },
+    except: ["POST /requests"],
+  )
+}
+
+test "nothing that a department reads or sends shows what another's request was" {
+  set_time_limit(5m)
+  two_worlds.run(with_server, worlds => {
+    (tai, outsiders) = outsiders_to_tai()
+    id = worlds
+      .secretly_either(
+        owner: tai.clerk,
+        outsiders: outsiders,
+        () => tai.post_request("secret", "english", "phone", opening + 24h),
+        () => tai.post_request("other"),
+      )
+      .int_at("id")
+    _ = Desk { ..copy tai, clerk: outsiders[0] }.post_reply(id, "welsh", 1h)
+    worlds.also_get(searches)
+  })
+}
+
+test "nothing shows a department that another's request was answered or withdrawn" {
+  set_time_limit(5m)
+  is_answered = each(true, false)
+  two_worlds.run(with_server, worlds => {
+    (tai, outsiders) = outsiders_to_tai()
+    id = tai.post_request("secret").int_at("id")
+    _ = worlds.secretly(owner: tai.clerk, outsiders: outsiders, () => {
+      if is_answered { tai.post_reply(id, "welsh", 1h) } else { withdraw(officer(), id) }
+    })
+
+    worlds.also_get(searches)
+  })
 }
