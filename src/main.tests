@@ -111,6 +111,13 @@ test "only officers hand out tokens, and a token ends when it's replaced or revo
   })
 }
 
+test "revoking the first account's token doesn't lock out ADMIN_TOKEN" {
+  with_server(() => {
+    expect officer().delete("/accounts/1/token").status() == 204
+    expect officer().get("/report").status() == 200
+  })
+}
+
 // ## The log
 
 // The scenes' clock starts a month after this.
@@ -161,6 +168,21 @@ test "a request with an unknown language or channel, or an impossible time, is r
     }
 
     expect tai.clerk.get("/requests").int_at("items.size") == 0
+  })
+}
+
+test "a reference has up to 100 characters, and is compared exactly" {
+  with_server(() => {
+    tai = add_desk("Tai")
+    for reference in ["A1", "a1", "ŵ".repeat(100)] {
+      expect tai.post_request(reference).status() == 201
+    }
+
+    for reference in ["", " A1", "ŵ".repeat(101), "A\u{0}1"] {
+      expect tai.post_request(reference).status() == 400
+    }
+
+    expect tai.clerk.get("/requests?reference=a1").int_at("items.size") == 1
   })
 }
 
@@ -331,6 +353,21 @@ test "an officer withdraws a mistake, which stays in the log and can be logged a
     expect tai.clerk.get("/requests?is_waiting=true").int_at("items.0.id") == again
     expect tai.clerk.get("/requests?is_withdrawn=true").text_at("items.0.withdrawn_because")
       == "Logged in the wrong language"
+  })
+}
+
+test "a withdrawal names the officer who made it, and gives a reason of up to 1,000 characters" {
+  with_server(() => {
+    id = add_desk("Tai").post_request("A1").int_at("id")
+    account_id = officer().post("/accounts", `{"name":"Nia","role":"officer"}`).int_at("id")
+    nia = with_token("Nia", officer().post("/accounts/{account_id}/token", "").text_at("token"))
+    for (length, status) in [(1001, 400), (1000, 200)] {
+      body = json.object().put("reason", "ŵ".repeat(length)).finish()
+      expect nia.post("/requests/{id}/withdrawal", body).status() == status
+    }
+
+    expect nia.get("/requests/{id}").int_at("withdrawn_by") == account_id
+    expect nia.get("/report").int_at("requests.excluded.withdrawn") == 1
   })
 }
 
