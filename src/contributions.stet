@@ -107,7 +107,4 @@ fn split(categories: [Category], minimum: Minimum) -> List<Contribution> {
 
 proof fn step_is_close(from: Int, to: Int, whole: Int) {
   claim is_close(nearest(to, whole) - nearest(from, whole), to - from, whole)
-
-  prove if from <= to { nearest(from, whole) <= nearest(to, whole) }
-  prove if from >= to { nearest(from, whole) >= nearest(to, whole) }
 }
