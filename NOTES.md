@@ -10,6 +10,9 @@
 - **Which mix are both languages reweighted to?** Here it's that of all the compared requests, in both
   languages together.
 - **Is a wait counted in working hours?** Here it isn't. Nights, weekends and holidays count.
+- **May a department learn how busy the others are?** Here it may. Requests are numbered from one
+  counter, and replies from another, so gaps in its own ids show how many the rest of the council
+  has logged. Hiding that would take ids that are random, or counted for each department.
 
 ## Rules that must always hold
 1. A reply in the wrong language never stops my waiting clock. The earliest reply in my language does.
@@ -35,6 +38,8 @@
 - A wait is rounded down to a second, and each category's mean to the nearest one before it's
   weighted. The adjusted gap is rounded by itself, so it can be a second off the difference of the
   two adjusted means.
+- The margin is rounded up to a second. Under 4 degrees of freedom, those are rounded down to a whole
+  number, which widens it. A gap that equals the margin isn't clear.
 - Departments with equal contributions are listed by id. If the adjusted gap is zero, the one where
   Welsh speakers lose most is first. A department with no requests in the period isn't listed.
 - `ADMIN_TOKEN` can't be revoked by a route. Change the setting and restart.

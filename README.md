@@ -68,24 +68,44 @@ A gap is null if there's nothing to compare. A request that's still waiting coun
 to `as_of`. `no_clear_gap` doesn't show that waits are equal, so look at how wide the margin is.
 
 ## How sure it is
-**Proved,** for each call that returns (src/waiting.stet, src/gap.stet and src/contributions.stet):
+**Proved,** for each call that returns:
 - Given a request and a reply, one in the wrong language leaves the clock as it was. Any other stops
-  it, unless it stopped earlier, and the order of two replies makes no difference.
-- Given each category's totals:
-  - The adjusted means use the same weight for both languages, and that's zero unless the category
-    has enough requests in each. There's an adjusted gap whenever some category has.
+  it, unless it stopped earlier, and the order of two replies makes no difference (src/waiting.stet).
+- Given the totals that the database returns for each category, these hold of the report that
+  `GET /report` returns (src/report.stet, and the modules that it calls):
+  - It's made from the totals that were read for the period asked for, with the minimum asked for.
+  - Each category shows its own counts and means. Its one weight is for both languages, and is zero
+    unless it has enough requests in each.
+  - The adjusted means and gap are what the weights and means that are shown give. There's an
+    adjusted gap whenever some category has enough. The raw gap is that of the plain means.
   - If one group waits at least as long in every compared category, the adjusted gap never favours
     it. So if waits are equal in each, that gap is zero, whatever the groups ask for.
-  - Compared and excluded requests add up to all of those in the totals.
-  - The contributions add up exactly to the adjusted gap, are ranked by how much they widen it, and
-    are each within a second of that department's exact share.
+  - Compared and excluded requests add up to the number logged, and so do the categories' counts.
+  - Each department that has a category is listed exactly once, with counts and gaps from its own
+    categories. They're ranked by how much they widen the gap, and ties go by id.
+  - The contributions add up exactly to the adjusted gap. Each is within a second of that
+    department's exact share, never has the opposite sign, and is zero if that share is.
+  - The verdict says that a group waits longer exactly when the adjusted gap is past the margin on
+    its side, and `too_few_requests` exactly when there's no adjusted gap. The margin is never
+    negative, and comes from the compared categories alone. Its size is only tested.
+
+The report's proofs start after the query string and the database's rows have been read, and stop
+before the report is written as JSON. No proof sees what a SQL statement does.
 
 **Checked as it runs:**
 - Postgres refuses a write that stops a clock anywhere but at the earliest reply in the language
-  asked for, logs a reference twice, or rewrites or deletes a request or a reply.
-- Each report checks its `logged` against a plain count of the requests.
+  asked for, logs a reference twice, or rewrites, renumbers or deletes a request or a reply. Whoever
+  owns the tables can turn those checks off.
+- Each report checks its `logged` against a plain count of the requests. Both use the same condition
+  for the period, so this doesn't check that.
 
-**Only tested:** the SQL that measures waits and adds up each category (against a plain model), how
-the routes feed the proved functions and show their answers, the margin and verdict (against printed
-tables and simulated councils), who may do what, retries and writes at the same time.
-test/county.py runs the built program on 500,000 requests. A report on 5 million took 2 s.
+**Only tested:**
+- The SQL that measures waits, picks a period's requests and adds up each category, the margin's
+  size, and the report's JSON. Every figure is compared with a plain model (src/model.tests), over
+  several services, and periods that begin and end as the clocks change. The margin is also tested
+  against printed tables and simulated councils.
+- Who may do what, and that no reply shows a department anything of another's requests. The one known
+  exception is that gaps in ids show how many requests and replies the others have logged between
+  them (NOTES.md).
+- Retries, crashes while a reply is being logged, and writes at the same time.
+- Size: test/county.py runs the built program on 500,000 requests. A report on 5 million took 2 s.
