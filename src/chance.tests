@@ -47,6 +47,16 @@ test "waits that never vary leave no margin" {
     == Finding { verdict: :no_clear_gap, margin_seconds: 0 }
 }
 
+// Everyone waits one to three days, but for 6 of the 210, who wait 90. If language makes no
+// difference, none of those 6 is among the 10 Welsh speakers three times in four.
+test "a small group isn't called better served just because it missed the rare long waits" {
+  day = 86_400
+  few = List.filled_by(10, i => day * (1 + i % 3))
+  many = List.filled_by(200, i => if i < 6 { day * 90 } else { day * (1 + i % 3) })
+  expect test_gap([category(few, many)], 10).verdict == :no_clear_gap
+  expect test_gap([category(many, few)], 10).verdict == :no_clear_gap
+}
+
 // Waits are skewed, as real ones are: mostly short, with a few long ones.
 fn draw_waits(edit rng: random.Rng, count: Int, mean: F64) -> List<Int> {
   List.filled_by(count, _ => (-mean * (1.0 - rng.float()).ln()).to_int() else panic("it's finite"))
