@@ -93,3 +93,49 @@ test "rounding in the floats doesn't cost a whole degree of freedom" {
       == (3.182 * F64(longest) / 12.0.sqrt()).ceil().to_int()
   }
 }
+
+// ## Wrong verdicts
+
+type Shape = even | skewed | very_skewed | few_forgotten | mostly_at_once
+
+fn Shape.draw_days(self, edit rng: random.Rng) -> F64 {
+  skewed = -(1.0 - rng.float()).ln()
+  match self {
+    :even => rng.float()
+    :skewed => skewed
+    :very_skewed => skewed * skewed
+    :few_forgotten => if rng.below(50) == 0 { 45.0 } else { skewed }
+    :mostly_at_once => if rng.below(7) == 0 { skewed } else { 0.0 }
+  }
+}
+
+fn Shape.draw_waits(self, edit rng: random.Rng, count: Int, factor: F64) -> List<Int> {
+  List.filled_by(count, _ => {
+    (86_400.0 * factor * @draw_days(edit rng)).to_int() else panic("it's finite")
+  })
+}
+
+// A 95% margin allows 25 in 1,000 on each side, and 40 leaves room for the luck of the draw.
+test "a group that's served no worse is seldom said to wait longer, however few and uneven its waits" {
+  shape = each(Shape.all)
+  (welsh, english) = each((2, 50), (10, 10), (10, 200), (200, 10), (40, 200))
+  category_count = each(1, 4)
+  welsh_factor = each(1.0, 1.5)
+
+  var rng = random.new(1)
+  verdicts = List.filled_by(1000, _ => {
+    categories = List.filled_by(category_count, _ => {
+      category(
+        shape.draw_waits(edit rng, welsh, welsh_factor),
+        shape.draw_waits(edit rng, english, 1.0),
+      )
+    })
+
+    test_gap(categories, 2).verdict
+  })
+
+  expect verdicts.count(verdict => verdict == :english_speakers_wait_longer) <= 40
+  if welsh_factor == 1.0 {
+    expect verdicts.count(verdict => verdict == :welsh_speakers_wait_longer) <= 40
+  }
+}
