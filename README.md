@@ -60,12 +60,14 @@ is then its number of requests in both.
 | `requests` | How many were `logged`, `compared` and `excluded`, and why |
 | `raw` | Each language's plain mean, and the gap, over all requests that weren't withdrawn |
 | `adjusted` | The same, from the compared categories' means, under the one set of weights |
-| `finding` | The adjusted gap's 95% margin, by Welch's t-test, and a `verdict`: `welsh_speakers_wait_longer`, `english_speakers_wait_longer`, `no_clear_gap` or `too_few_requests` |
+| `finding` | The adjusted gap's 95% margin, and a `verdict`: `welsh_speakers_wait_longer`, `english_speakers_wait_longer`, `no_clear_gap` or `too_few_requests` |
 | `departments` | Each one's `contribution_seconds` to the adjusted gap, and its own counts and gaps. The one that widens the gap most is first |
 | `categories` | Each one's weight, and each language's requests, mean and number `still_waiting` |
 
 A gap is null if there's nothing to compare. A request that's still waiting counts with its wait up
 to `as_of`. `no_clear_gap` doesn't show that waits are equal, so look at how wide the margin is.
+The margin is the wider of Welch's t-test's and Student's, since Welch's alone is too sure of a
+small group that happened to miss the few long waits.
 
 ## How sure it is
 **Proved,** for each call that returns:
@@ -103,7 +105,7 @@ before the report is written as JSON. No proof sees what a SQL statement does.
 - The SQL that measures waits, picks a period's requests and adds up each category, the margin's
   size, and the report's JSON. Every figure is compared with a plain model (src/model.tests), over
   several services, and periods that begin and end as the clocks change. The margin is also tested
-  against printed tables and simulated councils.
+  against printed tables, and on simulated councils with few requests and very uneven waits.
 - Who may do what, and that no reply shows a department anything of another's requests. The one known
   exception is that gaps in ids show how many requests and replies the others have logged between
   them (NOTES.md).

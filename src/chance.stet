@@ -1,7 +1,7 @@
-// Tests whether the adjusted gap is more than chance would give. This is Welch's t-test, with each
+// Tests whether the adjusted gap is more than chance would give. This is a t-test, with each
 // compared category's two samples weighted as they are in the gap.
 import json { Json }
-import ./gap { Category, Gap, Minimum, has_enough, waits_as_long }
+import ./gap { Category, Gap, Minimum, Sample, has_enough, waits_as_long }
 
 pub type Verdict =
   | welsh_speakers_wait_longer
@@ -58,19 +58,44 @@ pub fn test_gap(categories: [Category], minimum: Minimum) -> Finding {
   Finding { verdict, margin_seconds }
 }
 
-// Returns the margin, rounded up to a whole second.
+// One part of the adjusted gap's variance, and the degrees of freedom that it was estimated with.
+data Term { variance: F64, freedom: Int }
+
+// Returns the wider of two margins. Welch's goes by each language's own spread, and so allows for
+// one that varies more. But a small sample often misses the few long waits, and then looks both
+// quick and steady. Student's allows for that, by pooling the spread of a category's two samples.
 fn margin(compared: [Category], minimum: Minimum) -> Int {
   claim result >= 0
 
   whole = F64(compared.sum(category => category.weight(minimum)))
-  var variance = 0.0, unsureness = 0.0
+  var own = List<Term>(), pooled = List<Term>()
   for category in compared {
     share = F64(category.weight(minimum)) / whole
     for sample in [category.welsh, category.english] {
-      term = share * share * sample.variance / F64(sample.requests)
-      variance += term
-      unsureness += term * term / F64(sample.requests - 1)
+      variance = share * share * sample.variance / F64(sample.requests)
+      own.push(Term { variance, freedom: sample.requests - 1 })
     }
+
+    pooled.push(pooled_term(category.welsh, category.english, share))
+  }
+
+  max(margin_from(own), margin_from(pooled))
+}
+
+fn pooled_term(a: Sample, b: Sample, share: F64) -> Term {
+  freedom = a.requests + b.requests - 2
+  spread = (F64(a.requests - 1) * a.variance + F64(b.requests - 1) * b.variance) / F64(freedom)
+  Term { variance: share * share * (spread / F64(a.requests) + spread / F64(b.requests)), freedom }
+}
+
+// The margin is rounded up to a whole second.
+fn margin_from(terms: [Term]) -> Int {
+  claim result >= 0
+
+  var variance = 0.0, unsureness = 0.0
+  for term in terms {
+    variance += term.variance
+    unsureness += term.variance * term.variance / F64(term.freedom)
   }
 
   if variance == 0.0 { return 0 }

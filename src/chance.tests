@@ -80,8 +80,8 @@ fn count_clear_gaps(factor: F64) -> Int {
   clear
 }
 
-test "about one fair council in twenty shows a gap, and nearly every unfair one does" {
-  expect 30 <= count_clear_gaps(1.0) <= 70
+test "at most one fair council in twenty shows a gap, and nearly every unfair one does" {
+  expect 20 <= count_clear_gaps(1.0) <= 50
   expect count_clear_gaps(1.5) >= 950
 }
 

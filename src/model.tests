@@ -187,21 +187,38 @@ fn student_t(degrees: F64) -> F64 {
   panic("95% is less than the whole")
 }
 
+fn squares_about_mean(waits: [F64]) -> F64 { waits.map(wait => (wait - mean(waits)).powi(2)).sum() }
+
+// Each term is a part of the gap's variance, and its degrees of freedom.
+fn t_margin(terms: [(F64, F64)]) -> F64 {
+  variance = terms.map(term => term.0).sum()
+  degrees = variance.powi(2) / terms.map(((part, freedom)) => part.powi(2) / freedom).sum()
+  student_t(if degrees < 4.0 { degrees.floor() } else { degrees }) * variance.sqrt()
+}
+
 fn welch_margin(compared: [Case], now: Moment) -> F64 {
-  var terms = List<(F64, F64)>()  // Each sample's part of the gap's variance, and its freedom.
+  var terms = List<(F64, F64)>()
   for cases in categories_of(compared) {
     for language in ["welsh", "english"] {
       waits = waits_in(cases, language, now)
       freedom = F64(waits.size - 1)
-      variance = waits.map(wait => (wait - mean(waits)).powi(2)).sum() / freedom
+      variance = squares_about_mean(waits) / freedom
       share = F64(cases.size) / F64(compared.size)
       terms.push((share.powi(2) * variance / F64(waits.size), freedom))
     }
   }
 
-  variance = terms.map(term => term.0).sum()
-  degrees = variance.powi(2) / terms.map(((part, freedom)) => part.powi(2) / freedom).sum()
-  student_t(if degrees < 4.0 { degrees.floor() } else { degrees }) * variance.sqrt()
+  t_margin(terms)
+}
+
+fn student_margin(compared: [Case], now: Moment) -> F64 {
+  t_margin(categories_of(compared).map(cases => {
+    (welsh, english) = (waits_in(cases, "welsh", now), waits_in(cases, "english", now))
+    freedom = F64(cases.size - 2)
+    variance = (squares_about_mean(welsh) + squares_about_mean(english)) / freedom
+    share = F64(cases.size) / F64(compared.size)
+    (share.powi(2) * variance * F64(cases.size) / F64(welsh.size * english.size), freedom)
+  }))
 }
 
 fn expect_finding(shown: Reply, compared: [Case], now: Moment) {
@@ -211,7 +228,8 @@ fn expect_finding(shown: Reply, compared: [Case], now: Moment) {
   }
 
   // The server's t is good to one part in 3,000, and it rounds the margin up to a second.
-  (margin, exact) = (shown.int_at("finding.margin_seconds"), welch_margin(compared, now))
+  margin = shown.int_at("finding.margin_seconds")
+  exact = max(welch_margin(compared, now), student_margin(compared, now))
   expect (F64(margin) - exact).abs() <= exact / 3000.0 + 1.0
 
   gap = shown.int_at("adjusted.gap_seconds")
