@@ -111,6 +111,40 @@ test "only officers hand out tokens, and a token ends when it's replaced or revo
   })
 }
 
+fn add_officer(name: Str) -> (Int, TestClient) {
+  account = json.object().put("name", name).put("role", "officer")
+  id = officer().post("/accounts", account.finish()).int_at("id")
+  (id, with_token(name, officer().post("/accounts/{id}/token", "").text_at("token")))
+}
+
+// The client begins its request, `meanwhile` runs, and then the rest of the body arrives.
+fn call_slowly(
+  client: TestClient,
+  method: Str,
+  path: Str,
+  meanwhile: concurrent fn() -> Reply,
+) -> Reply {
+  replies = tasks.map_index(2, task => {
+    if task == 0 {
+      return client.with_slow_body(1s).call(method, path, "\{        }")
+    }
+
+    wait(200ms)
+    meanwhile()
+  })
+
+  expect replies[1].status() is 201 | 204
+  replies[0]
+}
+
+test "an officer whose token is revoked can't get another by a request that had begun" {
+  with_server(() => {
+    (id, nia) = add_officer("Nia")
+    path = "/accounts/{id}/token"
+    expect call_slowly(nia, "POST", path, () => officer().delete(path)).status() == 401
+  })
+}
+
 test "revoking the first account's token doesn't lock out ADMIN_TOKEN" {
   with_server(() => {
     expect officer().delete("/accounts/1/token").status() == 204
@@ -359,8 +393,7 @@ test "an officer withdraws a mistake, which stays in the log and can be logged a
 test "a withdrawal names the officer who made it, and gives a reason of up to 1,000 characters" {
   with_server(() => {
     id = add_desk("Tai").post_request("A1").int_at("id")
-    account_id = officer().post("/accounts", `{"name":"Nia","role":"officer"}`).int_at("id")
-    nia = with_token("Nia", officer().post("/accounts/{account_id}/token", "").text_at("token"))
+    (account_id, nia) = add_officer("Nia")
     for (length, status) in [(1001, 400), (1000, 200)] {
       body = json.object().put("reason", "ŵ".repeat(length)).finish()
       expect nia.post("/requests/{id}/withdrawal", body).status() == status
