@@ -145,6 +145,52 @@ test "an officer whose token is revoked can't get another by a request that had 
   })
 }
 
+// This finds each route by itself. A route that's closed to the role refuses it before the body.
+test "on every route, a token that ends while a request is arriving does nothing" {
+  set_time_limit(120s)
+  is_clerk = each(true, false)
+  ending = each("DELETE", "POST")
+  with_server(() => {
+    tai = add_desk("Tai")
+    id = if is_clerk { tai.account_id } else { add_officer("Nia").0 }
+    token_path = "/accounts/{id}/token"
+    for (method, pattern) in scenarios.served_routes() {
+      if pattern == "/healthz" { continue }
+      path = pattern.replace(":id", "99")
+      client = with_token("leaver", officer().post(token_path, "").text_at("token"))
+      is_closed = client.call(method, path, "\{}").status() == 403
+      late = call_slowly(client, method, path, () => officer().call(ending, token_path, ""))
+      expect late.status() == if is_closed { 403 } else { 401 }
+    }
+  })
+}
+
+// Returns a client with the newest token that it could get.
+fn renew_repeatedly(client: TestClient, path: Str) -> TestClient {
+  var latest = copy client
+  for _ in 0..4 {
+    reply = latest.post(path, "")
+    if reply.status() == 401 { break }
+    latest = with_token("renewed", reply.text_at("token"))
+  }
+
+  latest
+}
+
+test "an officer can't outrun a revocation by renewing their token at the same time" {
+  with_server(() => {
+    (id, nia) = add_officer("Nia")
+    path = "/accounts/{id}/token"
+    clients = simulate(only: [], () => tasks.map_index(2, task => {
+      if task == 0 { return renew_repeatedly(nia, path) }
+      expect officer().delete(path).status() == 204
+      officer()
+    }))
+
+    expect clients[0].get("/accounts").status() == 401
+  })
+}
+
 test "revoking the first account's token doesn't lock out ADMIN_TOKEN" {
   with_server(() => {
     expect officer().delete("/accounts/1/token").status() == 204
