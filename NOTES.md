@@ -23,6 +23,7 @@
 5. The departments' contributions add up exactly to the adjusted gap.
 6. No request is counted twice, and nothing that's been logged is rewritten or quietly dropped.
 7. A department sees and answers only its own requests, and only a language officer sees the report.
+8. A token that's been revoked or replaced does nothing more, so it can't be used to get another.
 
 ## Other rules
 - A request's or a reply's time can't be before 2000, or more than five minutes ahead of the
@@ -42,4 +43,6 @@
   number, which widens it. A gap that equals the margin isn't clear.
 - Departments with equal contributions are listed by id. If the adjusted gap is zero, the one where
   Welsh speakers lose most is first. A department with no requests in the period isn't listed.
+- A request gets 401 if its token ends while it's still arriving. One whose transaction has already
+  begun may finish, and counts as made before the token ended.
 - `ADMIN_TOKEN` can't be revoked by a route. Change the setting and restart.

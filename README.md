@@ -109,5 +109,6 @@ before the report is written as JSON. No proof sees what a SQL statement does.
 - Who may do what, and that no reply shows a department anything of another's requests. The one known
   exception is that gaps in ids show how many requests and replies the others have logged between
   them (NOTES.md).
+- That a token stops working when it's revoked or replaced, even for a request that's still arriving.
 - Retries, crashes while a reply is being logged, and writes at the same time.
 - Size: test/county.py runs the built program on 500,000 requests. A report on 5 million took 2 s.

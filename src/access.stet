@@ -8,7 +8,6 @@ import sql { Row }
 import server/auth
 import server/db { Tx }
 import server/http { SignedIn, Staff }
-import server/row
 import server/row_ids
 import server/tables
 import server/verbs
@@ -21,32 +20,61 @@ pub Role is Json
 pub Role is Row
 
 // The first migration adds this account, which is an officer's.
-const admin_id: Str = "1"
+const admin_id = 1
+
+// The admin's token is a setting. Every other is stored, as its hash.
+type Token = admin | stored(hash: [u8; 32])
+
+// Who sent a request, and with which token.
+pub type Login { account_id: Int, token: Token }
+
+fn Login.account(self) -> Text { "{@account_id}" }
 
 data TokenOwner is Row { id: Int, role: Role }
 
-// The admin's token is a setting. Every other is stored, as its hash.
-pub fn sign_in(request: http.SignInRequest, admin_token: keys.Key) -> auth.SignIn<Text> {
+pub fn sign_in(request: http.SignInRequest, admin_token: keys.Key) -> auth.SignIn<Login> {
   proof = auth.verify_key("ADMIN_TOKEN", request.bearer(), admin_token) catch e {
     return auth.key_unavailable(e)
   }
 
   if proof is not none {
-    return auth.by_proof_lookup(proof, _ => :found(copy admin_id, Int(Role.officer)))
+    admin = Login { account_id: admin_id, token: :admin }
+    return auth.by_proof_lookup_with_id(
+      proof,
+      _ => :found(admin, Int(Role.officer)),
+      login => login.account(),
+    )
   }
 
-  auth.by_hash(request.bearer(), hash => {
-    owner = Accounts.whole().find_by_token<TokenOwner>("token_hash", hash) else return :unknown
-    :found("{owner.id}", Int(owner.role))
-  })
+  auth.by_hash_with_id(
+    request.bearer(),
+    hash => {
+      owner = Accounts.whole().find_by_token<TokenOwner>("token_hash", hash) else return :unknown
+      :found(Login { account_id: owner.id, token: :stored(hash) }, Int(owner.role))
+    },
+    login => login.account(),
+  )
 }
+
+// A language officer.
+pub check Officer { staff: Staff<Login> }
+
+pub Officer is verbs.Caller<Login> {
+  checks = ["officer"]
+  fn admit(take by: Staff<Login>, _given: (), edit tx: Tx) -> Officer {
+    if scope_of(http.caller_of_staff(by), edit tx) is not :council { fail error.forbidden() }
+    Officer { staff: by }
+  }
+}
+
+pub fn Officer.account_id(self) -> Int { @staff.id.account_id }
 
 // Someone who logs one department's requests and replies.
 pub check Clerk { pub readonly department_id: Int }
 
-pub Clerk is verbs.Caller<Text> {
+pub Clerk is verbs.Caller<Login> {
   checks = ["clerk"]
-  fn admit(take by: SignedIn<Text>, _given: (), edit tx: Tx) -> Clerk {
+  fn admit(take by: SignedIn<Login>, _given: (), edit tx: Tx) -> Clerk {
     :department(department_id) = scope_of(by, edit tx) else fail error.forbidden()
     Clerk { department_id }
   }
@@ -55,9 +83,9 @@ pub Clerk is verbs.Caller<Text> {
 // Someone who reads the log, which is all of it for an officer.
 pub check Viewer { scope: Scope }
 
-pub Viewer is verbs.Caller<Text> {
+pub Viewer is verbs.Caller<Login> {
   checks = ["account"]
-  fn admit(take by: SignedIn<Text>, _given: (), edit tx: Tx) -> Viewer {
+  fn admit(take by: SignedIn<Login>, _given: (), edit tx: Tx) -> Viewer {
     Viewer { scope: scope_of(by, edit tx) }
   }
 }
@@ -65,8 +93,13 @@ pub Viewer is verbs.Caller<Text> {
 type Scope = council | department(Int)
 data Post is Row { role: Role, department_id: Int? }
 
-fn scope_of(user: SignedIn<Text>, edit tx: Tx) -> Scope {
-  post = row.required(tx.one<Post>("select * from {Accounts.readable(user.owner())}"))
+// A token can end after `sign_in` has accepted it, so this looks again, in the request's own
+// transaction. Every kind of caller is admitted through here.
+fn scope_of(user: SignedIn<Login>, edit tx: Tx) -> Scope {
+  var account = Accounts.readable(user.owner())
+  if user.id.token is :stored(hash) { account = account.where("token_hash = {hash}") }
+  post = tx.one<Post>("select * from {account}")
+    else fail error.new(401, "That token was revoked or replaced.", code: "token_ended")
   match post.role {
     :officer => :council
     :clerk => :department(post.department_id else panic("a constraint gives each clerk one"))
@@ -82,8 +115,8 @@ Accounts is tables.OfMember {
   member_column = "id"
 }
 
-pub fn accounts_to_manage(officer: Staff<Text>) -> sql.Writable<Accounts, sql.Everyone> {
-  Accounts.whole().for_staff(officer)
+pub fn accounts_to_manage(officer: Officer) -> sql.Writable<Accounts, sql.Everyone> {
+  Accounts.whole().for_staff(officer.staff)
 }
 
 pub type Departments {}
@@ -97,7 +130,7 @@ pub Departments is row_ids.Table {
 // Everyone who's signed in may see which departments and services there are.
 pub fn departments() -> sql.Rows<Departments> { Departments.rows().read_only() }
 
-pub fn departments_to_manage(_: Staff<Text>) -> sql.Writable<Departments, sql.Everyone> {
+pub fn departments_to_manage(_: Officer) -> sql.Writable<Departments, sql.Everyone> {
   Departments.rows()
 }
 
@@ -117,9 +150,7 @@ pub fn services() -> sql.Rows<Services> { Services.rows().read_only() }
 
 // Only officers add services. A department could otherwise split a slow one into parts that are
 // too small to be compared.
-pub fn services_to_manage(_: Staff<Text>) -> sql.Writable<Services, sql.Everyone> {
-  Services.rows()
-}
+pub fn services_to_manage(_: Officer) -> sql.Writable<Services, sql.Everyone> { Services.rows() }
 
 pub fn own_services(clerk: Clerk) -> sql.Rows<Services> {
   services().where("department_id = {clerk.department_id}")
@@ -142,11 +173,9 @@ pub fn own_requests(clerk: Clerk) -> sql.Writable<Requests, sql.Everyone> {
 }
 
 // Only officers withdraw requests, or a department could drop its slowest from the report.
-pub fn requests_to_withdraw(_: Staff<Text>) -> sql.Writable<Requests, sql.Everyone> {
-  Requests.rows()
-}
+pub fn requests_to_withdraw(_: Officer) -> sql.Writable<Requests, sql.Everyone> { Requests.rows() }
 
-pub fn requests_to_report(_: Staff<Text>) -> sql.Rows<Requests> { Requests.rows().read_only() }
+pub fn requests_to_report(_: Officer) -> sql.Rows<Requests> { Requests.rows().read_only() }
 
 fn requests_in(scope: Scope) -> sql.Writable<Requests, sql.Everyone> {
   match scope {

@@ -4,15 +4,15 @@ import json { Json }
 import sql { Row }
 import server/auth
 import server/db { Page, Tx }
-import server/http { Created, Staff }
+import server/http { Created }
 import server/row
 import server/verbs { Verbs }
-import ./access { Role }
+import ./access { Login, Officer, Role }
 import ./catalog { Name, Paging }
 
-pub fn add_routes(edit router: http.Router<Text>) {
+pub fn add_routes(edit router: http.Router<Login>) {
   router.change("POST /accounts", add_account)
-  router.read("GET /accounts", list_accounts)
+  router.query("GET /accounts", list_accounts)
 
   // A token is never stored, so a retry can't be sent the same one. It gets a new one.
   router.change("POST /accounts/:id/token", replace_token, key: :ignored)
@@ -22,7 +22,7 @@ pub fn add_routes(edit router: http.Router<Text>) {
 data NewAccount is Json { name: Name, role: Role, department_id: Int? = none }
 data Added is Json, Row { id: Int }
 
-fn add_account(officer: Staff<Text>, edit tx: Tx, new: NewAccount) -> Created<Added> {
+fn add_account(officer: Officer, edit tx: Tx, new: NewAccount) -> Created<Added> {
   if (new.role == :clerk) != (new.department_id is not none) {
     fail error.bad_request("A clerk has a department_id, and an officer has none.")
   }
@@ -36,12 +36,12 @@ fn add_account(officer: Staff<Text>, edit tx: Tx, new: NewAccount) -> Created<Ad
 
 data Account is Json, Row { id: Int, name: Text, role: Role, department_id: Int? }
 
-fn list_accounts(officer: Staff<Text>, paging: Paging) -> Page<Account> {
-  db.page<Account>(access.accounts_to_manage(officer), "id", paging.page())
+fn list_accounts(officer: Officer, edit tx: Tx, paging: Paging) -> Page<Account> {
+  tx.page<Account>(access.accounts_to_manage(officer), "id", paging.page())
 }
 
 // The account's last token stops working. `must_change` fails with 404 if no row matches.
-fn replace_token(officer: Staff<Text>, edit tx: Tx, id: Int) -> http.Response {
+fn replace_token(officer: Officer, edit tx: Tx, id: Int) -> http.Response {
   token = auth.new_token()
   tx.must_change(
     "update {access.accounts_to_manage(officer)} set token_hash = {token.hash} where id = {id}"
@@ -49,7 +49,7 @@ fn replace_token(officer: Staff<Text>, edit tx: Tx, id: Int) -> http.Response {
   http.json_with_token(201, "token", token)
 }
 
-fn revoke_token(officer: Staff<Text>, edit tx: Tx, id: Int) {
+fn revoke_token(officer: Officer, edit tx: Tx, id: Int) {
   tx.must_change(
     "update {access.accounts_to_manage(officer)} set token_hash = null where id = {id}"
   )

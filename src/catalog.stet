@@ -4,17 +4,17 @@ import json { Json }
 import sql { Row }
 import unicode
 import server/db { Page, Tx }
-import server/http { Created, SignedIn, Staff }
+import server/http { Created }
 import server/owned
 import server/row_ids { Id }
 import server/verbs { Verbs }
-import ./access { Departments, Services }
+import ./access { Departments, Login, Officer, Services, Viewer }
 
-pub fn add_routes(edit router: http.Router<Text>) {
+pub fn add_routes(edit router: http.Router<Login>) {
   router.change("POST /departments", add_department)
-  router.read("GET /departments", list_departments)
+  router.query("GET /departments", list_departments)
   router.change("POST /services", add_service)
-  router.read("GET /services", list_services)
+  router.query("GET /services", list_services)
 }
 
 // Reads a list's `after` and `limit` from the query string.
@@ -31,7 +31,7 @@ pub type Name = Text
 data NewDepartment is Json { name: Name }
 data Department is Json, Row { id: Id<Departments>, name: Text }
 
-fn add_department(officer: Staff<Text>, edit tx: Tx, new: NewDepartment) -> Created<Department> {
+fn add_department(officer: Officer, edit tx: Tx, new: NewDepartment) -> Created<Department> {
   added = tx.execute_one<Department>("""
     insert into {access.departments_to_manage(officer)} (name, name_key)
     values ({new.name}, {unicode.name_key(new.name)})
@@ -40,8 +40,8 @@ fn add_department(officer: Staff<Text>, edit tx: Tx, new: NewDepartment) -> Crea
   Created(added else fail error.conflict("A department has that name.", code: "name_taken"))
 }
 
-fn list_departments(_: SignedIn<Text>, paging: Paging) -> Page<Department> {
-  db.page<Department>(access.departments(), "id", paging.page())
+fn list_departments(_: Viewer, edit tx: Tx, paging: Paging) -> Page<Department> {
+  tx.page<Department>(access.departments(), "id", paging.page())
 }
 
 pub fn check_department(edit tx: Tx, id: Int) {
@@ -52,7 +52,7 @@ pub fn check_department(edit tx: Tx, id: Int) {
 data NewService is Json { department_id: Int, name: Name }
 data Service is Json, Row { id: Id<Services>, department_id: Int, name: Text }
 
-fn add_service(officer: Staff<Text>, edit tx: Tx, new: NewService) -> Created<Service> {
+fn add_service(officer: Officer, edit tx: Tx, new: NewService) -> Created<Service> {
   check_department(edit tx, new.department_id)
   added = tx.execute_one<Service>("""
     insert into {access.services_to_manage(officer)} (department_id, name, name_key)
@@ -62,6 +62,6 @@ fn add_service(officer: Staff<Text>, edit tx: Tx, new: NewService) -> Created<Se
   Created(added else fail error.conflict("The department has that service.", code: "name_taken"))
 }
 
-fn list_services(_: SignedIn<Text>, paging: Paging) -> Page<Service> {
-  db.page<Service>(access.services(), "id", paging.page())
+fn list_services(_: Viewer, edit tx: Tx, paging: Paging) -> Page<Service> {
+  tx.page<Service>(access.services(), "id", paging.page())
 }

@@ -145,7 +145,7 @@ test "an officer whose token is revoked can't get another by a request that had 
   })
 }
 
-// This finds each route by itself. A route that's closed to the role refuses it before the body.
+// This finds each route by itself. An officer's route refuses a clerk before the body is read.
 test "on every route, a token that ends while a request is arriving does nothing" {
   set_time_limit(120s)
   is_clerk = each(true, false)
@@ -158,7 +158,7 @@ test "on every route, a token that ends while a request is arriving does nothing
       if pattern == "/healthz" { continue }
       path = pattern.replace(":id", "99")
       client = with_token("leaver", officer().post(token_path, "").text_at("token"))
-      is_closed = client.call(method, path, "\{}").status() == 403
+      is_closed = is_clerk and client.call(method, path, "\{}").status() == 403
       late = call_slowly(client, method, path, () => officer().call(ending, token_path, ""))
       expect late.status() == if is_closed { 403 } else { 401 }
     }

@@ -3,9 +3,10 @@ import error
 import json { Json }
 import time { Date }
 import server/db { Tx }
-import server/http { Staff }
+import server/http
 import server/row
 import server/verbs { Verbs }
+import ./access { Login, Officer }
 import ./catalog { Channel }
 import ./chance { Finding }
 import ./contributions { Contribution }
@@ -14,7 +15,7 @@ import ./gap {
 }
 import ./summary { Line, Period }
 
-pub fn add_routes(edit router: http.Router<Text>) { router.query("GET /report", show_report) }
+pub fn add_routes(edit router: http.Router<Login>) { router.query("GET /report", show_report) }
 
 type Day = Date where it.year >= 1, "can't be in the year 0"  // Postgres has no such year.
 
@@ -35,7 +36,7 @@ data Report {
 
 Report is Json { writes_null = true }
 
-fn show_report(officer: Staff<Text>, edit tx: Tx, wanted: Wanted) -> Report {
+fn show_report(officer: Officer, edit tx: Tx, wanted: Wanted) -> Report {
   // The report is made from the summary of the period that was asked for, with the minimum that was
   // asked for, and is only sent if its number logged is a plain count's.
   spec asked = Period { from: wanted.from, to: wanted.to }

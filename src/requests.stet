@@ -4,14 +4,14 @@ import json { Json }
 import sql { Row }
 import unicode
 import server/db { Page, Tx }
-import server/http { Created, Staff }
+import server/http { Created }
 import server/row_ids { Id }
 import server/verbs { Verbs }
-import ./access { Clerk, Requests, Viewer }
+import ./access { Clerk, Login, Officer, Requests, Viewer }
 import ./catalog { Channel, Name, Paging }
 import ./waiting { Language, Reply, ReplyLanguage }
 
-pub fn add_routes(edit router: http.Router<Text>) {
+pub fn add_routes(edit router: http.Router<Login>) {
   router.change("POST /requests", log_request)
   router.query("GET /requests", list_requests)
   router.query("GET /requests/:id", show_request)
@@ -155,10 +155,10 @@ data Withdrawal is Json { reason: Reason }
 
 // This is how a mistake is mended. The request stays in the log, and its reference is free to be
 // logged again.
-fn withdraw(officer: Staff<Text>, edit tx: Tx, id: Int, withdrawal: Withdrawal) -> Request {
+fn withdraw(officer: Officer, edit tx: Tx, id: Int, withdrawal: Withdrawal) -> Request {
   requests = access.requests_to_withdraw(officer)
   check_not_withdrawn(find(edit tx, requests.read_only(), id))
-  account_id = officer.id.to_int() else panic("sign_in names each caller by their account's id")
+  account_id = officer.account_id()
   tx.must_change("""
     update {requests}
     set withdrawn_at = now(), withdrawn_by = {account_id}, withdrawn_because = {withdrawal.reason}

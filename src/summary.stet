@@ -2,9 +2,8 @@
 import sql { Row }
 import time { Date }
 import server/db { Tx }
-import server/http { Staff }
 import server/row
-import ./access { Requests }
+import ./access { Officer, Requests }
 import ./catalog { Channel }
 import ./gap { Category, Sample, Total }
 import ./requests
@@ -58,7 +57,7 @@ pub fn Line.category(self) -> Category {
   }
 }
 
-fn received_in(officer: Staff<Text>, period: Period) -> sql.Rows<Requests> {
+fn received_in(officer: Officer, period: Period) -> sql.Rows<Requests> {
   var rows = access.requests_to_report(officer)
   if period.from is some(day) {
     rows = rows.where("received_at >= {day}::date::timestamp at time zone 'Europe/London'")
@@ -71,12 +70,12 @@ fn received_in(officer: Staff<Text>, period: Period) -> sql.Rows<Requests> {
   rows
 }
 
-pub fn count_logged(edit tx: Tx, officer: Staff<Text>, period: Period) -> Int {
+pub fn count_logged(edit tx: Tx, officer: Officer, period: Period) -> Int {
   row.required(tx.one<Int>("select count(*) from {received_in(officer, period)}"))
 }
 
 // Returns a line for each category that has any requests in the period.
-pub fn lines(edit tx: Tx, officer: Staff<Text>, period: Period) -> List<Line> {
+pub fn lines(edit tx: Tx, officer: Officer, period: Period) -> List<Line> {
   tx.all<Line>("""
     select department.id as department_id, department.name as department,
       service.name as service, totals.*
