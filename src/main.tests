@@ -410,6 +410,16 @@ test "the database itself refuses to stop a clock at the wrong reply" {
   })
 }
 
+// An import or a restore can add rows with their ids, and leave the counter behind them.
+test "a new request isn't called already logged because an imported one has the next id" {
+  with_server(() => {
+    tai = add_desk("Tai")
+    expect not is_refused("insert into request values (1, 1, 'old', 1, 'web', 'welsh', now())")
+    expect tai.post_request("A1").status() == 500
+    expect tai.post_request("A1").int_at("id") == 2
+  })
+}
+
 // ## Mistakes
 
 fn withdraw(client: TestClient, id: Int) -> Reply {
