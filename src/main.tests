@@ -420,6 +420,34 @@ test "a new request isn't called already logged because an imported one has the 
   })
 }
 
+// Sends something new to the route that adds rows to this table.
+fn Desk.add_to(self, table_name: Str) -> Reply {
+  match table_name {
+    "department" => post_department(officer(), "Treth")
+    "service" => post_service(officer(), @department_id, "Repairs")
+    "account" => officer().post("/accounts", `{"name":"Nia","role":"officer"}`)
+    "request" => @post_request("A2")
+    "reply" => @post_reply(1, "welsh", 1h)
+    else => panic("no route adds to that table")
+  }
+}
+
+// A client gives up after a 409, and tries again after a 500.
+test "nothing new is said to be there already, whichever table's id counter is behind" {
+  table_name = each("department", "service", "account", "request", "reply")
+  with_server(() => {
+    tai = add_desk("Tai")
+    _ = tai.post_reply(tai.post_request("A1").int_at("id"), "english", 1h)
+    expect not is_refused("""
+      select setval('department_id_seq', 1, false), setval('service_id_seq', 1, false),
+        setval('account_id_seq', 2, false), setval('request_id_seq', 1, false),
+        setval('reply_id_seq', 1, false)
+      """)
+    expect tai.add_to(table_name).status() == 500
+    expect tai.add_to(table_name).status() == 201
+  })
+}
+
 // ## Mistakes
 
 fn withdraw(client: TestClient, id: Int) -> Reply {
