@@ -30,6 +30,8 @@
   server's clock. A reply can't be sent before its request was received.
 - A reference is unique in its department, among requests that aren't withdrawn, and is compared
   exactly. Logging it again gets 409.
+- If an import or a restore leaves a table's id counter behind, a write whose id is taken gets 500,
+  and never 409. Nothing is saved, and the log names the key.
 - Departments' names, and services' names in one department, are unique whatever their case. Neither
   can be renamed or removed.
 - A name or a reference has 1 to 100 characters, with no space at either end. A withdrawal's reason

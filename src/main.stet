@@ -3,6 +3,7 @@
 // Any number of copies can share the database.
 
 import cores
+import error
 import keys
 import settings
 import system
@@ -22,6 +23,14 @@ fn add_routes(edit router: http.Router<Login>) {
   requests.add_routes(edit router)
   report.add_routes(edit router)
   router.health("/healthz", () => true)
+}
+
+// A route looks for each duplicate that its caller can cause, and gives its own 409. Any other is
+// our fault, such as an id counter that an import left behind, and mustn't pass for "already done".
+fn show_error(request: http.Request, e: error.Error) -> http.Response {
+  :duplicate(key) = e.cause else return http.json_errors(request, e)
+  Log.line("a new row clashed on {key}: is its table's id counter behind?")
+  http.json_errors(request, error.new(500))
 }
 
 // HOSTS lists the names that the server answers to, and DATABASE_URL names the database.
@@ -53,7 +62,7 @@ fn main() {
         port,
         http_config,
         request => access.sign_in(request, admin_token),
-        http.json_errors,
+        show_error,
         add_routes,
       )
     }

@@ -78,7 +78,7 @@ fn log_request(clerk: Clerk, edit tx: Tx, new: NewRequest) -> Created<Request> {
       (department_id, reference, service_id, channel, language, received_at)
     values ({clerk.department_id}, {new.reference}, {service_id}, {new.channel}, {new.language},
       {new.received_at})
-    on conflict do nothing returning id
+    on conflict (reference, department_id) where withdrawn_at is null do nothing returning id
     """)
   id = added else fail error.conflict("That reference is already logged.", code: "already_logged")
   Created(find(edit tx, access.own_requests(clerk).read_only(), id))
