@@ -13,6 +13,14 @@
 - **May a department learn how busy the others are?** Here it may. Requests are numbered from one
   counter, and replies from another, so gaps in its own ids show how many the rest of the council
   has logged. Hiding that would take ids that are random, or counted for each department.
+- **May an officer act as someone else?** Here any officer can issue a token for any account, even the
+  first, and a withdrawal made with it names that account. Such a token outlasts the officer's own,
+  and a change of `ADMIN_TOKEN`. So to shut out an officer who isn't trusted, replace every account's
+  token. The alternative is that only `ADMIN_TOKEN` manages accounts.
+- **Will another program write to the database?** Here Postgres doesn't refuse it an unknown channel,
+  an implausible time, or a reply to a withdrawn request if that leaves the clock alone. One unknown
+  channel makes each report on its period fail, until the tables' owner turns the checks off to mend
+  the row. Constraints would stop all three, but then a new channel would need a migration.
 
 ## Rules that must always hold
 1. A reply in the wrong language never stops my waiting clock. The earliest reply in my language does.
@@ -47,4 +55,6 @@
   Welsh speakers lose most is first. A department with no requests in the period isn't listed.
 - A request gets 401 if its token ends while it's still arriving. One whose transaction has already
   begun may finish, and counts as made before the token ended.
+- A query parameter that a route doesn't take is ignored, and so is an empty filter. So
+  `/report?department_id=1` is the whole council's, and `/requests?reference=` lists every request.
 - `ADMIN_TOKEN` can't be revoked by a route. Change the setting and restart.

@@ -97,7 +97,8 @@ before the report is written as JSON. No proof sees what a SQL statement does.
 **Checked as it runs:**
 - Postgres refuses a write that stops a clock anywhere but at the earliest reply in the language
   asked for, logs a reference twice, or rewrites, renumbers or deletes a request or a reply. Whoever
-  owns the tables can turn those checks off.
+  owns the tables can turn those checks off. Only the routes check a channel, that a time is
+  plausible, and that a withdrawn request takes no reply.
 - Each report checks its `logged` against a plain count of the requests. Both use the same condition
   for the period, so this doesn't check that.
 
@@ -110,5 +111,6 @@ before the report is written as JSON. No proof sees what a SQL statement does.
   exception is that gaps in ids show how many requests and replies the others have logged between
   them (NOTES.md).
 - That a token stops working when it's revoked or replaced, even for a request that's still arriving.
-- Retries, crashes while a reply is being logged, and writes at the same time.
+- Retries, crashes while a reply is being logged, writes at the same time, and id counters that an
+  import has left behind.
 - Size: test/county.py runs the built program on 500,000 requests. A report on 5 million took 2 s.
