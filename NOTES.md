@@ -1,26 +1,10 @@
 # Notes
 
 ## Open questions about the spec
-- **Does a request that's still waiting count?** Here it does, with its wait so far. Leaving it out
-  would hide a Welsh request that was only ever answered in English. The cost is that a report on a
-  past period keeps changing until all of its requests have been answered.
-- **Does a bilingual reply stop the clock?** Here it does, since it has the language asked for.
-- **How many requests are "enough"?** Here it's 10 in each language, and a report may ask for another
-  number, from 2 up.
-- **Which mix are both languages reweighted to?** Here it's that of all the compared requests, in both
-  languages together.
-- **Is a wait counted in working hours?** Here it isn't. Nights, weekends and holidays count.
-- **May a department learn how busy the others are?** Here it may. Requests are numbered from one
-  counter, and replies from another, so gaps in its own ids show how many the rest of the council
-  has logged. Hiding that would take ids that are random, or counted for each department.
 - **May an officer act as someone else?** Here any officer can issue a token for any account, even the
   first, and a withdrawal made with it names that account. Such a token outlasts the officer's own,
   and a change of `ADMIN_TOKEN`. So to shut out an officer who isn't trusted, replace every account's
   token. The alternative is that only `ADMIN_TOKEN` manages accounts.
-- **Will another program write to the database?** Here Postgres doesn't refuse it an unknown channel,
-  an implausible time, or a reply to a withdrawn request if that leaves the clock alone. One unknown
-  channel makes each report on its period fail, until the tables' owner turns the checks off to mend
-  the row. Constraints would stop all three, but then a new channel would need a migration.
 
 ## Rules that must always hold
 1. A reply in the wrong language never stops my waiting clock. The earliest reply in my language does.
@@ -34,6 +18,14 @@
 8. A token that's been revoked or replaced does nothing more, so it can't be used to get another.
 
 ## Other rules
+- A request that's still waiting counts, with its wait so far. So a report on a past period keeps
+  changing until all of its requests have been answered.
+- A bilingual reply stops the clock.
+- "Enough" is 10 requests in each language, unless the report asks for another number, from 2 up.
+- Both languages are reweighted to the mix of all the compared requests.
+- A wait is elapsed time, nights, weekends and holidays included.
+- Gaps in ids may show a department how busy the rest of the council is.
+- Only this service writes to its database, so that needs no further constraints.
 - A request's or a reply's time can't be before 2000, or more than five minutes ahead of the
   server's clock. A reply can't be sent before its request was received.
 - A reference is unique in its department, among requests that aren't withdrawn, and is compared

@@ -5,7 +5,8 @@ council's replies. Departments log requests and replies. The language officer ge
 gap after comparing like with like, and the departments that add most to it.
 
 ## Running it
-Build it with `stet release`. It needs Postgres 14 or later, and makes its own tables.
+Build it with `stet release`. It needs Postgres 14 or later, and makes its own tables. Only this
+service may write to its database, since some of the rules are checked by the routes alone.
 
     export DATABASE_URL=postgres://localhost/languages ADMIN_TOKEN=$(openssl rand -hex 16)
     out/main &

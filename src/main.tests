@@ -843,7 +843,7 @@ fn outsiders_to_tai() -> (Desk, List<TestClient>) {
 }
 
 // Ids come from one counter, so the id that POST /requests gives a department does tell it how many
-// requests the others have logged between them. NOTES.md asks the owner about that.
+// requests the others have logged between them. NOTES.md allows that.
 test "nothing that a department reads shows that another has logged a request" {
   set_time_limit(5m)
   two_worlds.run(
