@@ -26,7 +26,10 @@ fn with_token(name: Str, token: Str) -> TestClient {
   as_user(name).with_header("authorization", "Bearer {token}")
 }
 
-fn officer() -> TestClient { with_token("officer", admin_token) }
+fn admin() -> TestClient { with_token("admin", admin_token) }
+
+// The admin is an officer too, and the only one that a new database has.
+fn officer() -> TestClient { admin() }
 
 fn post_department(client: TestClient, name: Str) -> Reply {
   client.post("/departments", json.object().put("name", name).finish())
@@ -62,8 +65,8 @@ fn add_desk(name: Str) -> Desk {
   department_id = post_department(officer(), name).int_at("id")
   service_id = post_service(officer(), department_id, "Enquiries").int_at("id")
   account = json.object().put("name", name).put("role", "clerk").put("department_id", department_id)
-  account_id = officer().post("/accounts", account.finish()).int_at("id")
-  token = officer().post("/accounts/{account_id}/token", "").text_at("token")
+  account_id = admin().post("/accounts", account.finish()).int_at("id")
+  token = admin().post("/accounts/{account_id}/token", "").text_at("token")
   clerk = with_token(name, token)
   Desk { department_id, department: name, service_id, service: "Enquiries", account_id, clerk }
 }
@@ -88,10 +91,10 @@ test "a clerk has a department, and an officer has none" {
       `{"name":"ann","role":"clerk","department_id":99}`,
       `{"name":"ann","role":"officer","department_id":1}`,
     ] {
-      expect officer().post("/accounts", body).status() == 400
+      expect admin().post("/accounts", body).status() == 400
     }
 
-    expect officer().post("/accounts", `{"name":"ann","role":"officer"}`).status() == 201
+    expect admin().post("/accounts", `{"name":"ann","role":"officer"}`).status() == 201
     expect officer().get("/accounts").int_at("items.size") == 3
   })
 }
@@ -103,18 +106,18 @@ test "only officers hand out tokens, and a token ends when it's replaced or revo
     expect tai.clerk.post(path, "").status() == 403
     expect tai.clerk.delete(path).status() == 403
 
-    renewed = with_token("renewed", officer().post(path, "").text_at("token"))
+    renewed = with_token("renewed", admin().post(path, "").text_at("token"))
     expect tai.clerk.get("/services").status() == 401
     expect renewed.get("/services").status() == 200
-    expect officer().delete(path).status() == 204
+    expect admin().delete(path).status() == 204
     expect renewed.get("/services").status() == 401
   })
 }
 
 fn add_officer(name: Str) -> (Int, TestClient) {
   account = json.object().put("name", name).put("role", "officer")
-  id = officer().post("/accounts", account.finish()).int_at("id")
-  (id, with_token(name, officer().post("/accounts/{id}/token", "").text_at("token")))
+  id = admin().post("/accounts", account.finish()).int_at("id")
+  (id, with_token(name, admin().post("/accounts/{id}/token", "").text_at("token")))
 }
 
 // The client begins its request, `meanwhile` runs, and then the rest of the body arrives.
@@ -141,7 +144,7 @@ test "an officer whose token is revoked can't get another by a request that had 
   with_server(() => {
     (id, nia) = add_officer("Nia")
     path = "/accounts/{id}/token"
-    expect call_slowly(nia, "POST", path, () => officer().delete(path)).status() == 401
+    expect call_slowly(nia, "POST", path, () => admin().delete(path)).status() == 401
   })
 }
 
@@ -157,9 +160,9 @@ test "on every route, a token that ends while a request is arriving does nothing
     for (method, pattern) in scenarios.served_routes() {
       if pattern == "/healthz" { continue }
       path = pattern.replace(":id", "99")
-      client = with_token("leaver", officer().post(token_path, "").text_at("token"))
+      client = with_token("leaver", admin().post(token_path, "").text_at("token"))
       is_closed = is_clerk and client.call(method, path, "\{}").status() == 403
-      late = call_slowly(client, method, path, () => officer().call(ending, token_path, ""))
+      late = call_slowly(client, method, path, () => admin().call(ending, token_path, ""))
       expect late.status() == if is_closed { 403 } else { 401 }
     }
   })
@@ -183,8 +186,8 @@ test "an officer can't outrun a revocation by renewing their token at the same t
     path = "/accounts/{id}/token"
     clients = simulate(only: [], () => tasks.map_index(2, task => {
       if task == 0 { return renew_repeatedly(nia, path) }
-      expect officer().delete(path).status() == 204
-      officer()
+      expect admin().delete(path).status() == 204
+      admin()
     }))
 
     expect clients[0].get("/accounts").status() == 401
@@ -193,7 +196,7 @@ test "an officer can't outrun a revocation by renewing their token at the same t
 
 test "revoking the first account's token doesn't lock out ADMIN_TOKEN" {
   with_server(() => {
-    expect officer().delete("/accounts/1/token").status() == 204
+    expect admin().delete("/accounts/1/token").status() == 204
     expect officer().get("/report").status() == 200
   })
 }
@@ -425,7 +428,7 @@ fn Desk.add_to(self, table_name: Str) -> Reply {
   match table_name {
     "department" => post_department(officer(), "Treth")
     "service" => post_service(officer(), @department_id, "Repairs")
-    "account" => officer().post("/accounts", `{"name":"Nia","role":"officer"}`)
+    "account" => admin().post("/accounts", `{"name":"Nia","role":"officer"}`)
     "request" => @post_request("A2")
     "reply" => @post_reply(1, "welsh", 1h)
     else => panic("no route adds to that table")
@@ -802,6 +805,71 @@ test "a report adds up while requests are being logged and withdrawn" {
 
 // ## Access
 
+// The clerk has account 2, and the officer account 3. Request 1 is answered, and 2 is waiting.
+fn set_up_autumn() -> (Desk, TestClient) {
+  tai = add_desk("Tai")
+  (_, nia) = add_officer("Nia")
+  _ = tai.post_request("A1", at: model.at("2026-10-05T09:00:00Z"))
+  _ = tai.post_request("A2", at: model.at("2026-11-05T09:00:00Z"))
+  expect tai.post_reply(1, "welsh", 0s).status() == 201
+  (tai, nia)
+}
+
+test "an officer can't add an account, or issue or end a token, even their own" {
+  with_server(() => {
+    (tai, nia) = set_up_autumn()
+    for id in [1, 2, 3, 99] {
+      expect nia.post("/accounts/{id}/token", "").status() == 403
+      expect nia.delete("/accounts/{id}/token").status() == 403
+    }
+
+    expect nia.post("/accounts", `{"name": "Ail", "role": "officer"}`).status() == 403
+    expect tai.clerk.get("/departments").status() == 200
+    expect nia.get("/accounts").int_at("items.size") == 3
+  })
+}
+
+test "an officer does the rest in their own name, until one revocation shuts them out" {
+  with_server(() => {
+    (_, nia) = set_up_autumn()
+    expect post_department(nia, "Treth").status() == 201
+    expect post_service(nia, 2, "Refunds").status() == 201
+    withdrawn = withdraw(nia, 2)
+    expect withdrawn.status() == 200 and withdrawn.int_at("withdrawn_by") == 3
+    expect admin().delete("/accounts/3/token").status() == 204
+    expect nia.get("/report").status() == 401
+  })
+}
+
+test "the first account has no token to issue or end, but only its setting" {
+  with_server(() => {
+    for method in ["POST", "DELETE"] {
+      refused = admin().call(method, "/accounts/1/token", "")
+      expect refused.status() == 409 and not refused.body.contains(`"token"`)
+      expect refused.text_at("error").contains("Change the ADMIN_TOKEN setting")
+    }
+
+    expect admin().post("/accounts/99/token", "").status() == 404
+  })
+}
+
+// Earlier builds issued a token for any account, and stored it like this.
+const old_tokens: List<Sql> = [
+  "insert into department (name, name_key) values ('Tai', 'tai')",
+  "insert into account (name, role, department_id) values ('Tai', 'clerk', 1)",
+  "update account set token_hash = sha256(('the old token of account ' || id)::bytea)",
+]
+
+fn with_old_token(id: Int) -> TestClient { with_token("old {id}", "the old token of account {id}") }
+
+test "a token that was issued for the first account stops working, and the others don't" {
+  test_db.run(main, database.Migrations.steps, inserts: old_tokens, () => {
+    expect with_old_token(2).get("/departments").status() == 200
+    expect admin().get("/departments").status() == 200
+    expect with_old_token(1).get("/departments").status() == 401
+  })
+}
+
 fn set_up_department(name: Str) -> Customer {
   desk = add_desk(name)
   for reference in ["{name} 1", "{name} 2"] {
@@ -810,7 +878,7 @@ fn set_up_department(name: Str) -> Customer {
   }
 
   _ = withdraw(officer(), desk.post_request("{name} 3").int_at("id"))
-  _ = officer().post("/accounts", json.object().put("name", name).put("role", "officer").finish())
+  _ = admin().post("/accounts", json.object().put("name", name).put("role", "officer").finish())
   Customer {
     people: [desk.clerk],
     staff: [officer()],
