@@ -870,6 +870,17 @@ test "a token that was issued for the first account stops working, and the other
   })
 }
 
+// An older build that's still serving could store such a token after this one has started.
+test "on every route, no stored token signs in as the first account" {
+  with_server(() => {
+    for statement in old_tokens { expect not is_refused(statement) }
+    for (method, pattern) in scenarios.served_routes() {
+      if pattern == "/healthz" { continue }
+      expect with_old_token(1).call(method, pattern.replace(":id", "2"), "\{}").status() == 401
+    }
+  })
+}
+
 fn set_up_department(name: Str) -> Customer {
   desk = add_desk(name)
   for reference in ["{name} 1", "{name} 2"] {
@@ -878,23 +889,27 @@ fn set_up_department(name: Str) -> Customer {
   }
 
   _ = withdraw(officer(), desk.post_request("{name} 3").int_at("id"))
-  _ = admin().post("/accounts", json.object().put("name", name).put("role", "officer").finish())
+  (_, own_officer) = add_officer(name)
   Customer {
     people: [desk.clerk],
-    staff: [officer()],
+    staff: [admin(), own_officer],
+    never_changes: [([desk.clerk, own_officer], "select account::text from account order by id")],
     staff_only: [
       "/accounts/*", "/report", "POST /departments", "POST /services", "/requests/:id/withdrawal",
     ],
   }
 }
 
-// This finds each route by itself, and fails if one department can see or change another's data.
-test "each route keeps departments apart" {
+// This finds each route by itself. It fails if one department can see or change another's data, or
+// if anyone but the admin can add an account or change one, its token included.
+test "each route keeps departments apart, and lets only the admin change an account" {
   set_time_limit(5m)
-  access_test.run(with_server, set_up_department, [
-    :shared("GET /departments"),
-    :shared("GET /services"),
-  ])
+  access_test.run(
+    with_server,
+    set_up_department,
+    [:shared("GET /departments"), :shared("GET /services")],
+    read_rows: test_db.rows,
+  )
 }
 
 // ## What another department can tell
