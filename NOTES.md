@@ -1,10 +1,7 @@
 # Notes
 
 ## Open questions about the spec
-- **May an officer act as someone else?** Here any officer can issue a token for any account, even the
-  first, and a withdrawal made with it names that account. Such a token outlasts the officer's own,
-  and a change of `ADMIN_TOKEN`. So to shut out an officer who isn't trusted, replace every account's
-  token. The alternative is that only `ADMIN_TOKEN` manages accounts.
+None.
 
 ## Rules that must always hold
 1. A reply in the wrong language never stops my waiting clock. The earliest reply in my language does.
@@ -16,6 +13,9 @@
 6. No request is counted twice, and nothing that's been logged is rewritten or quietly dropped.
 7. A department sees and answers only its own requests, and only a language officer sees the report.
 8. A token that's been revoked or replaced does nothing more, so it can't be used to get another.
+9. Nobody but the holder of `ADMIN_TOKEN` can make an account, or issue or end a token. So an officer
+   whose token is revoked has no way back in.
+10. Only `ADMIN_TOKEN` signs in as the first account, so the log names who really acted.
 
 ## Other rules
 - A request that's still waiting counts, with its wait so far. So a report on a past period keeps
@@ -49,4 +49,5 @@
   begun may finish, and counts as made before the token ended.
 - A query parameter that a route doesn't take is ignored, and so is an empty filter. So
   `/report?department_id=1` is the whole council's, and `/requests?reference=` lists every request.
-- `ADMIN_TOKEN` can't be revoked by a route. Change the setting and restart.
+- An officer gets 403 for adding an account, or for issuing or ending a token, even if the account is
+  their own or doesn't exist.

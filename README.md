@@ -12,7 +12,7 @@ service may write to its database, since some of the rules are checked by the ro
     out/main &
 
 It listens on `HOST` and `PORT`, which are 127.0.0.1 and 8080 unless set. `ADMIN_TOKEN` signs in the
-first language officer, who sets up a department, a service and a clerk:
+admin, who is the first language officer, and sets up a department, a service and a clerk:
 
     officer() { curl -s -H "Authorization: Bearer $ADMIN_TOKEN" "127.0.0.1:8080$@"; }
     officer /departments --json '{"name": "Tai / Housing"}'
@@ -36,8 +36,9 @@ stops it at a day:
 | `POST /departments` | Officer | `name` |
 | `POST /services` | Officer | `department_id`, `name` |
 | `GET /departments`, `GET /services` | Either | |
-| `POST /accounts`, `GET /accounts` | Officer | `name`, `role` (`officer` or `clerk`), and a clerk's `department_id` |
-| `POST` or `DELETE /accounts/:id/token` | Officer | Nothing. Both end the account's last token |
+| `POST /accounts` | Admin | `name`, `role` (`officer` or `clerk`), and a clerk's `department_id` |
+| `GET /accounts` | Officer | |
+| `POST` or `DELETE /accounts/:id/token` | Admin | Nothing. Both end the account's last token |
 | `POST /requests` | Clerk | `reference`, `service_id`, `channel`, `language`, `received_at` |
 | `POST /requests/:id/replies` | Clerk | `language`, `sent_at` |
 | `GET /requests` | Either | Any of `department_id`, `service_id`, `reference`, `channel`, `language`, `is_waiting`, `is_withdrawn` |
@@ -50,6 +51,16 @@ A language is `welsh` or `english`, and a reply's may be `bilingual`. A channel 
 `letter`, `web`, `in_person` or `social_media`. A clerk reaches only their own department's requests.
 Lists take `limit`, up to 200, and `after`, which is the last page's `next`. To retry a write
 safely, send an `Idempotency-Key` header.
+
+## Accounts and tokens
+Only the admin adds accounts, and issues or ends tokens, so one revocation shuts out someone who
+leaves. The admin's own account is the first, and only `ADMIN_TOKEN` signs in as it. Its two token
+routes give 409: to replace that token, change the setting and restart.
+
+**If you ran a build in which any officer could issue tokens,** stop every copy of it. A token that it
+issued for the first account now gets 401, but the other accounts' tokens still work. So replace each
+one that an officer may have issued, and end the token of any account in `GET /accounts` that you
+don't know.
 
 ## Reading the report
 Waits are in seconds, and a positive gap means that Welsh speakers wait longer. A *category* is one
@@ -111,6 +122,7 @@ before the report is written as JSON. No proof sees what a SQL statement does.
 - Who may do what, and that no reply shows a department anything of another's requests. The one known
   exception is that gaps in ids show how many requests and replies the others have logged between
   them (NOTES.md).
+- That only the admin changes accounts and tokens, and that no other token signs in as the admin.
 - That a token stops working when it's revoked or replaced, even for a request that's still arriving.
 - Retries, crashes while a reply is being logged, writes at the same time, and id counters that an
   import has left behind.

@@ -19,8 +19,8 @@ pub type Role = clerk | officer
 pub Role is Json
 pub Role is Row
 
-// The first migration adds this account, which is an officer's.
-const admin_id = 1
+// The first migration adds this account, which is an officer's. Only ADMIN_TOKEN signs in as it.
+pub const admin_id = 1
 
 // The admin's token is a setting. Every other is stored, as its hash.
 type Token = admin | stored(hash: [u8; 32])
@@ -50,6 +50,7 @@ pub fn sign_in(request: http.SignInRequest, admin_token: keys.Key) -> auth.SignI
     request.bearer(),
     hash => {
       owner = Accounts.whole().find_by_token<TokenOwner>("token_hash", hash) else return :unknown
+      if owner.id == admin_id { return :unknown }  // An older build may have issued it one.
       :found(Login { account_id: owner.id, token: :stored(hash) }, Int(owner.role))
     },
     login => login.account(),
@@ -68,6 +69,18 @@ pub Officer is verbs.Caller<Login> {
 }
 
 pub fn Officer.account_id(self) -> Int { @staff.id.account_id }
+
+// The officer who holds ADMIN_TOKEN.
+pub check Admin { officer: Officer }
+
+pub Admin is verbs.Caller<Login> {
+  checks = ["officer", "admin"]
+  fn admit(take by: Staff<Login>, given: (), edit tx: Tx) -> Admin {
+    officer = Officer.admit(by, given, edit tx)
+    if officer.staff.id.token is not :admin { fail error.forbidden() }
+    Admin { officer }
+  }
+}
 
 // Someone who logs one department's requests and replies.
 pub check Clerk { pub readonly department_id: Int }
@@ -115,8 +128,14 @@ Accounts is tables.OfMember {
   member_column = "id"
 }
 
-pub fn accounts_to_manage(officer: Officer) -> sql.Writable<Accounts, sql.Everyone> {
-  Accounts.whole().for_staff(officer.staff)
+// Only the admin changes accounts. An officer could otherwise act in another's name, and keep a way
+// in after their own token was revoked.
+pub fn accounts_to_manage(admin: Admin) -> sql.Writable<Accounts, sql.Everyone> {
+  Accounts.whole().for_staff(admin.officer.staff)
+}
+
+pub fn accounts_to_list(officer: Officer) -> sql.Rows<Accounts> {
+  Accounts.whole().for_staff(officer.staff).read_only()
 }
 
 pub type Departments {}

@@ -99,7 +99,7 @@ test "a clerk has a department, and an officer has none" {
   })
 }
 
-test "only officers hand out tokens, and a token ends when it's replaced or revoked" {
+test "a clerk can't hand out tokens, and a token ends when it's replaced or revoked" {
   with_server(() => {
     tai = add_desk("Tai")
     path = "/accounts/{tai.account_id}/token"
@@ -168,36 +168,32 @@ test "on every route, a token that ends while a request is arriving does nothing
   })
 }
 
-// Returns a client with the newest token that it could get.
-fn renew_repeatedly(client: TestClient, path: Str) -> TestClient {
-  var latest = copy client
+// Each try is forbidden, until the token has ended.
+fn try_to_renew(client: TestClient, path: Str) {
   for _ in 0..4 {
-    reply = latest.post(path, "")
+    reply = client.post(path, "")
     if reply.status() == 401 { break }
-    latest = with_token("renewed", reply.text_at("token"))
+    expect reply.status() == 403
   }
-
-  latest
 }
 
 test "an officer can't outrun a revocation by renewing their token at the same time" {
   with_server(() => {
     (id, nia) = add_officer("Nia")
     path = "/accounts/{id}/token"
-    clients = simulate(only: [], () => tasks.map_index(2, task => {
-      if task == 0 { return renew_repeatedly(nia, path) }
+    _ = simulate(only: [], () => tasks.map_index(2, task => {
+      if task == 0 { return try_to_renew(nia, path) }
       expect admin().delete(path).status() == 204
-      admin()
     }))
 
-    expect clients[0].get("/accounts").status() == 401
+    expect nia.get("/accounts").status() == 401
   })
 }
 
 test "revoking the first account's token doesn't lock out ADMIN_TOKEN" {
   with_server(() => {
-    expect admin().delete("/accounts/1/token").status() == 204
-    expect officer().get("/report").status() == 200
+    expect admin().delete("/accounts/1/token").status() == 409
+    expect admin().get("/report").status() == 200
   })
 }
 
@@ -829,13 +825,18 @@ test "an officer can't add an account, or issue or end a token, even their own" 
   })
 }
 
+const all_accounts: Sql = "select account::text from account order by id"
+
 test "an officer does the rest in their own name, until one revocation shuts them out" {
   with_server(() => {
     (_, nia) = set_up_autumn()
+    accounts_before = test_db.rows(all_accounts)
     expect post_department(nia, "Treth").status() == 201
     expect post_service(nia, 2, "Refunds").status() == 201
     withdrawn = withdraw(nia, 2)
     expect withdrawn.status() == 200 and withdrawn.int_at("withdrawn_by") == 3
+    expect test_db.rows(all_accounts) == accounts_before
+
     expect admin().delete("/accounts/3/token").status() == 204
     expect nia.get("/report").status() == 401
   })
@@ -893,7 +894,7 @@ fn set_up_department(name: Str) -> Customer {
   Customer {
     people: [desk.clerk],
     staff: [admin(), own_officer],
-    never_changes: [([desk.clerk, own_officer], "select account::text from account order by id")],
+    never_changes: [([desk.clerk, own_officer], all_accounts)],
     staff_only: [
       "/accounts/*", "/report", "POST /departments", "POST /services", "/requests/:id/withdrawal",
     ],
