@@ -913,6 +913,50 @@ test "each route keeps departments apart, and lets only the admin change an acco
   )
 }
 
+// ## Queries
+
+// Returns the name of the parameter that the request was refused for.
+fn refused_field(client: TestClient, target: Str) -> Text {
+  reply = client.get(target)
+  expect reply.status() == 400
+  reply.text_at("field")
+}
+
+test "a report whose query is misspelt or left empty is refused" {
+  with_server(() => {
+    (_, nia) = set_up_autumn()
+    expect refused_field(nia, "/report?form=2026-11-01") == "form"
+    expect refused_field(nia, "/report?department_id=1") == "department_id"
+    expect refused_field(nia, "/report?From=2026-11-01") == "From"
+    expect refused_field(nia, "/report?from=&to=2026-11-30") == "from"
+    expect nia.get("/report?from=2026-11-01").int_at("requests.logged") == 1
+    expect nia.get("/report").int_at("requests.logged") == 2
+  })
+}
+
+test "a list of requests whose query is misspelt or left empty is refused, but for `after=`" {
+  with_server(() => {
+    (tai, _) = set_up_autumn()
+    expect refused_field(tai.clerk, "/requests?waiting=true") == "waiting"
+    expect refused_field(tai.clerk, "/requests?reference=") == "reference"
+    found = tai.clerk.get("/requests?is_waiting=true&limit=5&after=")
+    expect found.int_at("items.size") == 1 and found.int_at("items.0.id") == 2
+  })
+}
+
+test "a caller is refused before their query is, and other routes ignore what they don't take" {
+  with_server(() => {
+    (tai, nia) = set_up_autumn()
+    expect tai.clerk.get("/report?form=2026-11-01").status() == 403
+    expect anonymous().get("/report?form=2026-11-01").status() == 401
+    expect anonymous().get("/requests?waiting=true").status() == 401
+    expect anonymous().get("/healthz?x=1").status() == 200
+    for path in ["/accounts", "/departments", "/services", "/requests/1", "/requests/1/replies"] {
+      expect nia.get("{path}?x=1").status() == 200
+    }
+  })
+}
+
 // ## What another department can tell
 
 const searches: List<Text> = [
