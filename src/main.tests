@@ -957,6 +957,113 @@ test "a caller is refused before their query is, and other routes ignore what th
   })
 }
 
+// A parameter that a route takes, and the ids of the requests that it lets through.
+data Asked { name: Text, value: Text, keeps: List<Int> = [1, 2, 3, 4] }
+
+fn Asked.pair(self) -> Text { "{@name}={@value}" }
+
+fn log_four_requests() {
+  (tai, _) = set_up_autumn()
+  _ = tai.post_request("A3", "english", "phone")
+  _ = withdraw(officer(), add_desk("Treth").post_request("A2", channel: "phone").int_at("id"))
+}
+
+const report_query: List<Asked> = [
+  Asked { name: "from", value: "2026-11-01", keeps: [2, 3, 4] },
+  Asked { name: "to", value: "2026-11-30", keeps: [1, 2] },
+  Asked { name: "min_requests", value: "3" },
+]
+
+const list_query: List<Asked> = [
+  Asked { name: "department_id", value: "1", keeps: [1, 2, 3] },
+  Asked { name: "service_id", value: "2", keeps: [4] },
+  Asked { name: "reference", value: "A2", keeps: [2, 4] },
+  Asked { name: "channel", value: "email", keeps: [1, 2] },
+  Asked { name: "language", value: "welsh", keeps: [1, 2, 4] },
+  Asked { name: "is_waiting", value: "true", keeps: [2, 3] },
+  Asked { name: "is_withdrawn", value: "false", keeps: [1, 2, 3] },
+  Asked { name: "limit", value: "1" },
+]
+
+fn query_of(parameters: [Asked]) -> Text { parameters.map(asked => asked.pair()).join("&") }
+
+fn kept_by(parameters: [Asked]) -> List<Int> {
+  [1, 2, 3, 4].filter(id => parameters.all(asked => asked.keeps.has(id)))
+}
+
+fn subsets_of(parameters: [Asked]) -> List<List<Asked>> {
+  var subsets: List<List<Asked>> = [[]]
+  for asked in parameters { subsets.append(subsets.map(subset => subset + [copy asked])) }
+  subsets
+}
+
+test "a report uses everything that its query asks for" {
+  with_server(() => {
+    log_four_requests()
+    for parameters in subsets_of(report_query) {
+      shown = officer().get("/report?{query_of(parameters)}")
+      expect shown.int_at("requests.logged") == kept_by(parameters).size
+      for asked in parameters {
+        expect shown.json_at(asked.name).trim_chars("\"") == asked.value
+      }
+    }
+  })
+}
+
+test "a list of requests uses everything that its query asks for" {
+  with_server(() => {
+    log_four_requests()
+    for parameters in subsets_of(list_query) {
+      shown = officer().get("/requests?{query_of(parameters)}")
+      ids = List.filled_by(shown.int_at("items.size"), index => shown.int_at("items.{index}.id"))
+      limit = if parameters.any(asked => asked.name == "limit") { 1 } else { 200 }
+      expect ids == kept_by(parameters).first_items(limit)
+    }
+
+    next = officer().get("/requests?limit=1").text_at("next")
+    expect officer().get("/requests?after={next}").int_at("items.0.id") == 2
+  })
+}
+
+// The ways to get a parameter wrong, each with the name that it's refused under.
+fn Asked.slips(self) -> List<(Text, Text)> {
+  misspelt = [
+    @name.upper_ascii(),
+    @name[1..] + "x",
+    "{@name}s",
+    "{@name}[]",
+    "?{@name}",
+    "{@name} ",
+  ]
+  var slips = misspelt.map(name => ("{name.percent_encode()}={@value}", copy name))
+  for empty in ["{@name}=", copy @name] { slips.push((copy empty, copy @name)) }
+  slips
+}
+
+test "a query is refused for any one thing that can't be used, wherever in it that is" {
+  (path, own, foreign) = each(
+    ("/report", report_query, list_query + [Asked { name: "after", value: "" }]),
+    ("/requests", list_query, report_query),
+  )
+  with_server(() => {
+    log_four_requests()
+    for asked in own {
+      others = query_of(own.filter(other => other.name != asked.name))
+      for (slip, field) in asked.slips() {
+        for query in [copy slip, "{slip}&{others}", "{others}&{slip}"] {
+          expect refused_field(officer(), "{path}?{query}") == field
+        }
+      }
+
+      expect refused_field(officer(), "{path}?{asked.pair()}&{asked.pair()}0") == asked.name
+    }
+
+    for asked in foreign {
+      expect refused_field(officer(), "{path}?{query_of(own)}&{asked.pair()}") == asked.name
+    }
+  })
+}
+
 // ## What another department can tell
 
 const searches: List<Text> = [
