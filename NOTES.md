@@ -16,6 +16,7 @@ None.
 9. Nobody but the holder of `ADMIN_TOKEN` can make an account, or issue or end a token. So an officer
    whose token is revoked has no way back in.
 10. Only `ADMIN_TOKEN` signs in as the first account, so the log names who really acted.
+11. A report or a list of requests either uses everything that my query asked for, or is refused.
 
 ## Other rules
 - A request that's still waiting counts, with its wait so far. So a report on a past period keeps
@@ -47,7 +48,8 @@ None.
   Welsh speakers lose most is first. A department with no requests in the period isn't listed.
 - A request gets 401 if its token ends while it's still arriving. One whose transaction has already
   begun may finish, and counts as made before the token ended.
-- A query parameter that a route doesn't take is ignored, and so is an empty filter. So
-  `/report?department_id=1` is the whole council's, and `/requests?reference=` lists every request.
+- A caller who'd get 401 or 403 gets that before their query is looked at. If several parameters are
+  wrong, any one is named. Routes other than the report and the list of requests ignore a parameter
+  that they don't take.
 - An officer gets 403 for adding an account, or for issuing or ending a token, even if the account is
   their own or doesn't exist.

@@ -52,6 +52,10 @@ A language is `welsh` or `english`, and a reply's may be `bilingual`. A channel 
 Lists take `limit`, up to 200, and `after`, which is the last page's `next`. To retry a write
 safely, send an `Idempotency-Key` header.
 
+`GET /report` and `GET /requests` refuse a parameter that they don't take, or whose value is empty,
+with 400 and its name in `field`. Names are matched exactly. Only `after` may be empty, which asks for
+the first page.
+
 ## Accounts and tokens
 Only the admin adds accounts, and issues or ends tokens, so one revocation shuts out someone who
 leaves. The admin's own account is the first, and only `ADMIN_TOKEN` signs in as it. Its two token
@@ -122,6 +126,7 @@ before the report is written as JSON. No proof sees what a SQL statement does.
 - Who may do what, and that no reply shows a department anything of another's requests. The one known
   exception is that gaps in ids show how many requests and replies the others have logged between
   them (NOTES.md).
+- That a report or a list of requests uses all of its query, or refuses it.
 - That only the admin changes accounts and tokens, and that no other token signs in as the admin.
 - That a token stops working when it's revoked or replaced, even for a request that's still arriving.
 - Retries, crashes while a reply is being logged, writes at the same time, and id counters that an

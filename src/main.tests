@@ -775,7 +775,10 @@ test "the report agrees with a plain model, for each period and after a restart"
     start([])
     for (from, to) in periods {
       for minimum in 2..=5 {
-        shown = officer().get("/report?from={from else ""}&to={to else ""}&min_requests={minimum}")
+        var target = "/report?min_requests={minimum}"
+        if from is some(day) { target.add("&from={day}") }
+        if to is some(day) { target.add("&to={day}") }
+        shown = officer().get(target)
         model.expect_report(shown, log, Question { from, to, minimum })
       }
     }

@@ -13,6 +13,7 @@ import ./contributions { Contribution }
 import ./gap {
   Counts, Gap, Minimum, Sample, has_enough, mean_of, nearest, weight_of, weighted_gap_of,
 }
+import ./queries
 import ./summary { Line, Period }
 
 pub fn add_routes(edit router: http.Router<Login>) { router.query("GET /report", show_report) }
@@ -36,7 +37,7 @@ data Report {
 
 Report is Json { writes_null = true }
 
-fn show_report(officer: Officer, edit tx: Tx, wanted: Wanted) -> Report {
+fn show_report(officer: Officer, edit tx: Tx, request: http.Request, wanted: Wanted) -> Report {
   // The report is made from the summary of the period that was asked for, with the minimum that was
   // asked for, and is only sent if its number logged is a plain count's.
   spec asked = Period { from: wanted.from, to: wanted.to }
@@ -53,6 +54,7 @@ fn show_report(officer: Officer, edit tx: Tx, wanted: Wanted) -> Report {
     }
   }
 
+  queries.check_all_used(request, queries.names_in<Wanted>)
   if wanted.from is some(from) and wanted.to is some(to) and to.is_before(from) {
     fail error.bad_request("The period ends before it begins.")
   }

@@ -9,6 +9,7 @@ import server/row_ids { Id }
 import server/verbs { Verbs }
 import ./access { Clerk, Login, Officer, Requests, Viewer }
 import ./catalog { Channel, Name, Paging }
+import ./queries
 import ./waiting { Language, Reply, ReplyLanguage }
 
 pub fn add_routes(edit router: http.Router<Login>) {
@@ -98,7 +99,14 @@ data Filter is http.Query {
   is_withdrawn: Bool? = none,
 }
 
-fn list_requests(viewer: Viewer, edit tx: Tx, filter: Filter, paging: Paging) -> Page<Request> {
+fn list_requests(
+  viewer: Viewer,
+  edit tx: Tx,
+  sent: http.Request,
+  filter: Filter,
+  paging: Paging,
+) -> Page<Request> {
+  queries.check_all_used(sent, queries.names_in<Filter> + queries.names_in<Paging>)
   var rows = access.visible_requests(viewer)
   if filter.department_id is some(id) { rows = rows.where("department_id = {id}") }
   if filter.reference is some(reference) { rows = rows.where("reference = {reference}") }
