@@ -52,4 +52,5 @@ None.
   wrong, any one is named. Routes other than the report and the list of requests ignore a parameter
   that they don't take.
 - An officer gets 403 for adding an account, or for issuing or ending a token, even if the account is
-  their own or doesn't exist.
+  their own or doesn't exist. The exception is a retry, within a day and under the same
+  `Idempotency-Key`, of one that an older build carried out. That gets 409, and changes nothing.
