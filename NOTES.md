@@ -13,8 +13,8 @@ None.
 6. No request is counted twice, and nothing that's been logged is rewritten or quietly dropped.
 7. A department sees and answers only its own requests, and only a language officer sees the report.
 8. A token that's been revoked or replaced does nothing more, so it can't be used to get another.
-9. Nobody but the holder of `ADMIN_TOKEN` can make an account, or issue or end a token. So an officer
-   whose token is revoked has no way back in.
+9. Nobody but the holder of `ADMIN_TOKEN` can make an account, or issue or end a token. So an
+   officer whose token is revoked has no way back in.
 10. Only `ADMIN_TOKEN` signs in as the first account, so the log names who really acted.
 11. A report or a list of requests either uses everything that my query asked for, or is refused.
 
@@ -51,6 +51,6 @@ None.
 - A caller who'd get 401 or 403 gets that before their query is looked at. If several parameters are
   wrong, any one is named. Routes other than the report and the list of requests ignore a parameter
   that they don't take.
-- An officer gets 403 for adding an account, or for issuing or ending a token, even if the account is
-  their own or doesn't exist. The exception is a retry, within a day and under the same
+- An officer gets 403 for adding an account, or for issuing or ending a token, even if the account
+  is their own or doesn't exist. The exception is a retry, within a day and under the same
   `Idempotency-Key`, of one that an older build carried out. That gets 409, and changes nothing.

@@ -53,18 +53,18 @@ Lists take `limit`, up to 200, and `after`, which is the last page's `next`. To 
 safely, send an `Idempotency-Key` header.
 
 `GET /report` and `GET /requests` refuse a parameter that they don't take, or whose value is empty,
-with 400 and its name in `field`. Names are matched exactly. Only `after` may be empty, which asks for
-the first page.
+with 400 and its name in `field`. Names are matched exactly. Only `after` may be empty, which asks
+for the first page.
 
 ## Accounts and tokens
 Only the admin adds accounts, and issues or ends tokens, so one revocation shuts out someone who
 leaves. The admin's own account is the first, and only `ADMIN_TOKEN` signs in as it. Its two token
 routes give 409: to replace that token, change the setting and restart.
 
-**If you ran a build in which any officer could issue tokens,** stop every copy of it. A token that it
-issued for the first account now gets 401, but the other accounts' tokens still work. So replace each
-one that an officer may have issued, and end the token of any account in `GET /accounts` that you
-don't know.
+**If you ran a build in which any officer could issue tokens,** stop every copy of it. A token that
+it issued for the first account now gets 401, but the other accounts' tokens still work. So replace
+each one that an officer may have issued, and end the token of any account in `GET /accounts` that
+you don't know.
 
 ## Reading the report
 Waits are in seconds, and a positive gap means that Welsh speakers wait longer. A *category* is one
