@@ -17,6 +17,13 @@ None.
    officer whose token is revoked has no way back in.
 10. Only `ADMIN_TOKEN` signs in as the first account, so the log names who really acted.
 11. A report or a list of requests either uses everything that my query asked for, or is refused.
+12. A late request counts once, however late. So once all of a period's requests are due, time
+    passing never changes its lateness figures.
+13. Rules 2 to 5 hold for lateness too, where "enough" counts only the requests that are due.
+14. No target changes a wait, or any figure of the report outside `lateness`.
+15. A target is never changed or removed, only overridden, and only an officer sets one.
+16. The margin for lateness is never zero. Where both languages are equally likely to be late, about
+    1 report in 20 at most finds a gap.
 
 ## Other rules
 - A request that's still waiting counts, with its wait so far. So a report on a past period keeps
@@ -54,3 +61,13 @@ None.
 - An officer gets 403 for adding an account, or for issuing or ending a token, even if the account
   is their own or doesn't exist. The exception is a retry, within a day and under the same
   `Idempotency-Key`, of one that an older build carried out. That gets 409, and changes nothing.
+- In a new target, a null is the same as a field that's left out. Setting the same target twice makes
+  two, and the second overrides the first.
+- A target that starts in the past changes when requests already logged are due, even answered ones.
+  So it changes a past period's lateness, as does a reply or a withdrawal that's logged afterward.
+- A request whose reply is dated after `due_at` is late at once, even if a clock that's ahead has put
+  both times in the future. The report leaves it out until it's due.
+- `is_late=false` lists every request that isn't late, including those that are withdrawn or have no
+  target.
+- `lateness` lists the same departments and categories as the rest of the report, even those with
+  nothing due.
