@@ -39,6 +39,8 @@ stops it at a day:
 | `POST /accounts` | Admin | `name`, `role` (`officer` or `clerk`), and a clerk's `department_id` |
 | `GET /accounts` | Officer | |
 | `POST` or `DELETE /accounts/:id/token` | Admin | Nothing. Both end the account's last token |
+| `POST /targets` | Officer | `channel`, `from` (a day from 2000 on), optionally `service_id`, and either `seconds` (1 to 31,536,000) or `working_days` (1 to 250) |
+| `GET /targets` | Either | |
 | `POST /requests` | Clerk | `reference`, `service_id`, `channel`, `language`, `received_at` |
 | `POST /requests/:id/replies` | Clerk | `language`, `sent_at` |
 | `GET /requests` | Either | Any of `department_id`, `service_id`, `reference`, `channel`, `language`, `is_waiting`, `is_withdrawn` |

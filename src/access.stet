@@ -175,6 +175,15 @@ pub fn own_services(clerk: Clerk) -> sql.Rows<Services> {
   services().where("department_id = {clerk.department_id}")
 }
 
+pub type Targets {}
+Targets is tables.Shared { name = "target" }
+
+// Everyone who's signed in may see what the council has promised.
+pub fn targets() -> sql.Rows<Targets> { Targets.rows().read_only() }
+
+// Only officers set targets, or a department could give itself longer.
+pub fn targets_to_set(_: Officer) -> sql.Writable<Targets, sql.Everyone> { Targets.rows() }
+
 pub type Requests {}
 
 Requests is tables.Shared {

@@ -65,3 +65,8 @@ fn add_service(officer: Officer, edit tx: Tx, new: NewService) -> Created<Servic
 fn list_services(_: Viewer, edit tx: Tx, paging: Paging) -> Page<Service> {
   tx.page<Service>(access.services(), "id", paging.page())
 }
+
+pub fn check_service(edit tx: Tx, id: Int) {
+  found = tx.find<Service>(access.services(), id)
+  _ = error.check_field("service_id", found, "must be a service's id")
+}

@@ -123,5 +123,22 @@ pub Migrations is db.Schema {
     db_rules.on_delete("reply_is_kept", "reply", "false"),
     db.step("index_received_at", "create index request_by_time on request (received_at)"),
     db_rules.on_update("request_keeps_its_id", "request", "new.id = old.id"),
+    db.step(
+      "create_target",
+      """
+        create table target (
+          id bigserial primary key,
+          channel text not null,
+          first_day date not null,
+          service_id bigint references service,
+          seconds integer,
+          working_days integer,
+          set_by bigint not null references account,
+          set_at timestamptz not null,
+          constraint targets_have_one_limit check (num_nulls(seconds, working_days) = 1))
+        """,
+    ),
+    db_rules.on_update("target_is_final", "target", "false"),
+    db_rules.on_delete("target_is_kept", "target", "false"),
   ]
 }

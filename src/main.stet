@@ -16,10 +16,12 @@ import ./catalog
 import ./database
 import ./report
 import ./requests
+import ./targets
 
 fn add_routes(edit router: http.Router<Login>) {
   accounts.add_routes(edit router)
   catalog.add_routes(edit router)
+  targets.add_routes(edit router)
   requests.add_routes(edit router)
   report.add_routes(edit router)
   router.health("/healthz", () => true)

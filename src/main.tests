@@ -427,20 +427,22 @@ fn Desk.add_to(self, table_name: Str) -> Reply {
     "account" => admin().post("/accounts", `{"name":"Nia","role":"officer"}`)
     "request" => @post_request("A2")
     "reply" => @post_reply(1, "welsh", 1h)
+    "target" => officer().post("/targets", phone_target)
     else => panic("no route adds to that table")
   }
 }
 
 // A client gives up after a 409, and tries again after a 500.
 test "nothing new is said to be there already, whichever table's id counter is behind" {
-  table_name = each("department", "service", "account", "request", "reply")
+  table_name = each("department", "service", "account", "request", "reply", "target")
   with_server(() => {
     tai = add_desk("Tai")
     _ = tai.post_reply(tai.post_request("A1").int_at("id"), "english", 1h)
+    set_target(email_target)
     expect not is_refused("""
       select setval('department_id_seq', 1, false), setval('service_id_seq', 1, false),
         setval('account_id_seq', 2, false), setval('request_id_seq', 1, false),
-        setval('reply_id_seq', 1, false)
+        setval('reply_id_seq', 1, false), setval('target_id_seq', 1, false)
       """)
     expect tai.add_to(table_name).status() == 500
     expect tai.add_to(table_name).status() == 201
@@ -545,6 +547,93 @@ test "the database itself refuses to empty the log" {
     _ = tai.post_reply(tai.post_request("A1").int_at("id"), "english", 1h)
     expect is_refused("truncate reply")
     expect is_refused("truncate request cascade")
+  })
+}
+
+// ## Targets
+
+const email_target: Str = `{"channel": "email", "from": "2026-10-01", "working_days": 2}`
+const phone_target: Str = `{"channel": "phone", "from": "2026-10-01", "seconds": 600}`
+
+fn set_target(body: Str) { expect officer().post("/targets", body).status() == 201 }
+
+test "only an officer sets a target, in their own name, and anyone who's signed in lists them" {
+  with_server(() => {
+    tai = add_desk("Tai")
+    first = officer().post("/targets", email_target)
+    expect first.status() == 201
+    for (field, value) in [
+      ("id", "1"),
+      ("channel", `"email"`),
+      ("from", `"2026-10-01"`),
+      ("service_id", "null"),
+      ("seconds", "null"),
+      ("working_days", "2"),
+      ("set_by", "1"),
+    ] {
+      expect first.json_at(field) == value
+    }
+
+    expect 0s <= Clock.now() - model.at(first.text_at("set_at")) < 1s
+    (account_id, nia) = add_officer("Nia")
+    expect nia.post("/targets", phone_target).int_at("set_by") == account_id
+    expect tai.clerk.post("/targets", email_target).status() == 403
+
+    expect anonymous().get("/targets").status() == 401
+    expect tai.clerk.get("/targets").int_at("items.size") == 2
+    page = tai.clerk.get("/targets?limit=1")
+    expect page.json_at("items") == "[{first.body}]"
+    expect tai.clerk.get("/targets?after={page.text_at("next")}").int_at("items.0.seconds") == 600
+  })
+}
+
+test "a target needs a channel, a day from 2000 on, and exactly one limit that's in range" {
+  with_server(() => {
+    _ = add_desk("Tai")
+    for body in [
+      `{"channel":"email","from":"2026-10-01","working_days":2,"seconds":600}`,
+      `{"channel":"email","from":"2026-10-01"}`,
+      `{"channel":"email","from":"2026-10-01","working_days":null,"seconds":null}`,
+      `{"channel":"email","from":"2026-10-01","working_days":0}`,
+      `{"channel":"email","from":"2026-10-01","working_days":251}`,
+      `{"channel":"email","from":"2026-10-01","working_days":1.5}`,
+      `{"channel":"email","from":"2026-10-01","seconds":0}`,
+      `{"channel":"email","from":"2026-10-01","seconds":31536001}`,
+      `{"channel":"email","from":"2026-10-01","working_days":2,"service_id":99}`,
+      `{"channel":"email","from":"2026-10-01","working_days":2,"service":1}`,
+      `{"channel":"email","from":"1999-12-31","working_days":2}`,
+      `{"channel":"email","from":"2026-02-29","working_days":2}`,
+      `{"channel":"email","from":"2026-10-01T00:00:00Z","working_days":2}`,
+      `{"channel":"email","working_days":2}`,
+      `{"channel":"pigeon","from":"2026-10-01","working_days":2}`,
+      `{"from":"2026-10-01","working_days":2}`,
+    ] {
+      expect officer().post("/targets", body).status() == 400
+    }
+
+    expect officer().get("/targets").int_at("items.size") == 0
+    set_target(`{"channel":"web","from":"2000-01-01","seconds":1,"service_id":1}`)
+    set_target(`{"channel":"web","from":"9999-12-31","seconds":31536000}`)
+    set_target(`{"channel":"web","from":"2026-10-01","working_days":1,"seconds":null}`)
+    set_target(`{"channel":"web","from":"2026-10-01","working_days":250,"service_id":null}`)
+  })
+}
+
+test "a target that's retried under one key is set once" {
+  with_server(() => {
+    client = officer().with_header("idempotency-key", "k")
+    _ = simulate(only: [:lost_reply], () => client.post("/targets", email_target))
+    expect client.post("/targets", email_target).status() == 201
+    expect officer().get("/targets").int_at("items.size") == 1
+  })
+}
+
+test "the database itself refuses to change or remove a target" {
+  with_server(() => {
+    set_target(email_target)
+    expect is_refused("update target set working_days = 3")
+    expect is_refused("delete from target")
+    expect is_refused("truncate target")
   })
 }
 
@@ -894,12 +983,14 @@ fn set_up_department(name: Str) -> Customer {
 
   _ = withdraw(officer(), desk.post_request("{name} 3").int_at("id"))
   (_, own_officer) = add_officer(name)
+  for body in [email_target, phone_target] { set_target(body) }
   Customer {
     people: [desk.clerk],
     staff: [admin(), own_officer],
     never_changes: [([desk.clerk, own_officer], all_accounts)],
     staff_only: [
-      "/accounts/*", "/report", "POST /departments", "POST /services", "/requests/:id/withdrawal",
+      "/accounts/*", "/report", "POST /departments", "POST /services", "POST /targets",
+      "/requests/:id/withdrawal",
     ],
   }
 }
@@ -911,7 +1002,7 @@ test "each route keeps departments apart, and lets only the admin change an acco
   access_test.run(
     with_server,
     set_up_department,
-    [:shared("GET /departments"), :shared("GET /services")],
+    [:shared("GET /departments"), :shared("GET /services"), :shared("GET /targets")],
     read_rows: test_db.rows,
   )
 }
