@@ -43,7 +43,7 @@ stops it at a day:
 | `GET /targets` | Either | |
 | `POST /requests` | Clerk | `reference`, `service_id`, `channel`, `language`, `received_at` |
 | `POST /requests/:id/replies` | Clerk | `language`, `sent_at` |
-| `GET /requests` | Either | Any of `department_id`, `service_id`, `reference`, `channel`, `language`, `is_waiting`, `is_withdrawn` |
+| `GET /requests` | Either | Any of `department_id`, `service_id`, `reference`, `channel`, `language`, `is_waiting`, `is_withdrawn`, `is_late` |
 | `GET /requests/:id`, `GET /requests/:id/replies` | Either | |
 | `POST /requests/:id/withdrawal` | Officer | `reason`. To mend a mistake, withdraw the request and log it again |
 | `GET /report` | Officer | Any of `from`, `to` (days received, in UK time, both included) and `min_requests` (10) |
@@ -67,6 +67,22 @@ routes give 409: to replace that token, change the setting and restart.
 it issued for the first account now gets 401, but the other accounts' tokens still work. So replace
 each one that an officer may have issued, and end the token of any account in `GET /accounts` that
 you don't know.
+
+## Targets
+A target says how soon a reply is promised. To change one, set another, since none is ever removed:
+
+    officer /targets --json '{"channel": "email", "from": "2026-10-01", "working_days": 2}'
+    clerk '/requests?is_late=true&is_waiting=true'
+
+A request's target is one for its channel, and for its service or none, whose `from` is on or before
+the UK day it was received. One that names its service is preferred, then the latest `from`, then
+the highest id. That goes for requests already logged too. Every request shows:
+- `due_at`, which is null if it's withdrawn or has no target. It's `seconds` after `received_at`, or
+  for `working_days` of N, the UK midnight that ends the Nth working day after the day received.
+- `is_late`, which is true if its clock stopped after `due_at`, or is still running after it.
+
+**Bank holidays count as working days.** The service has no calendar of them, and only skips
+Saturdays and Sundays.
 
 ## Reading the report
 Waits are in seconds, and a positive gap means that Welsh speakers wait longer. A *category* is one

@@ -140,5 +140,6 @@ pub Migrations is db.Schema {
     ),
     db_rules.on_update("target_is_final", "target", "false"),
     db_rules.on_delete("target_is_kept", "target", "false"),
+    db.step("index_targets", "create index target_by_service on target (service_id, channel)"),
   ]
 }

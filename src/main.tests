@@ -637,6 +637,126 @@ test "the database itself refuses to change or remove a target" {
   })
 }
 
+// ## Due times
+
+fn Desk.due_times(self) -> List<Moment?> {
+  listed = @clerk.get("/requests")
+  List.filled_by(listed.int_at("items.size"), index => {
+    json.decode<Moment?>(listed.json_at("items.{index}.due_at"))
+  })
+}
+
+fn ids_listed(client: TestClient, query: Str) -> List<Int> {
+  listed = client.get("/requests?{query}")
+  List.filled_by(listed.int_at("items.size"), index => listed.int_at("items.{index}.id"))
+}
+
+// Returns Tai's desk and Treth's.
+fn set_up_targets() -> (Desk, Desk) {
+  for body in [email_target, phone_target] { set_target(body) }
+  (add_desk("Tai"), add_desk("Treth"))
+}
+
+fn Desk.log_four_emails(self) {
+  for text in [
+    "2026-10-22T09:00:00Z",  // the Thursday before the clocks change
+    "2026-10-07T23:30:00Z",  // already Thursday in the UK
+    "2026-10-10T12:00:00Z",  // a Saturday
+    "2026-09-30T22:59:59Z",  // the last second before the target begins
+  ] {
+    expect @post_request(text, at: model.at(text)).status() == 201
+  }
+}
+
+test "working days end at a UK midnight, and skip weekends" {
+  with_server(() => {
+    (tai, _) = set_up_targets()
+    tai.log_four_emails()
+    expect tai.due_times() == [
+      model.at("2026-10-27T00:00:00Z"),
+      model.at("2026-10-12T23:00:00Z"),
+      model.at("2026-10-13T23:00:00Z"),
+      none,
+    ]
+    expect ids_listed(tai.clerk, "is_late=true") == [1, 2, 3]
+    expect tai.clerk.get("/requests/4").json_at("is_late") == "false"
+  })
+}
+
+test "a service's own target is preferred, then the latest day, then the highest id" {
+  with_server(() => {
+    (tai, _) = set_up_targets()
+    tai.log_four_emails()
+    var expected = tai.due_times()
+    set_target(`{"channel":"email","from":"2026-10-15","service_id":1,"working_days":5}`)
+    set_target(`{"channel":"email","from":"2026-10-20","working_days":1}`)
+    expected[0] = model.at("2026-10-30T00:00:00Z")
+    expect tai.due_times() == expected
+
+    set_target(`{"channel":"email","from":"2026-10-15","service_id":1,"seconds":3600}`)
+    expected[0] = model.at("2026-10-22T10:00:00Z")
+    expect tai.due_times() == expected
+    expect tai.clerk.get("/targets").int_at("items.size") == 5
+  })
+}
+
+test "a request is late unless a reply in its language came by its due time, or it's withdrawn" {
+  with_server(() => {
+    (tai, treth) = set_up_targets()
+    received_at = model.at("2026-11-02T09:00:00Z")
+    for reference in ["A", "B", "C"] {
+      expect tai.post_request(reference, "welsh", "phone", received_at).text_at("due_at")
+        == "2026-11-02T09:10:00.000Z"
+    }
+
+    for (id, language, after, is_late) in [
+      (1, "bilingual", 600s, false),
+      (2, "english", 60s, true),
+      (2, "welsh", 601s, true),
+      (3, "english", 60s, true),
+    ] {
+      expect tai.post_reply(id, language, received_at + after - opening).json_at("is_late")
+        == "{is_late}"
+    }
+
+    expect ids_listed(tai.clerk, "channel=phone&is_late=true") == [2, 3]
+    expect ids_listed(tai.clerk, "channel=phone&is_late=true&is_waiting=true") == [3]
+    expect ids_listed(treth.clerk, "channel=phone&is_late=true").is_empty()
+    expect refused_field(tai.clerk, "/requests?is_late=") == "is_late"
+
+    withdrawn = withdraw(officer(), 3)
+    expect withdrawn.json_at("due_at") == "null" and withdrawn.json_at("is_late") == "false"
+  })
+}
+
+test "a waiting request turns late when its due time passes, or its reply is dated after that" {
+  with_server(() => {
+    (tai, _) = set_up_targets()
+    received_at = Clock.now() - 599s
+    for reference in ["A", "B"] {
+      _ = tai.post_request(reference, "welsh", "phone", received_at)
+    }
+
+    _ = tai.post_reply(2, "welsh", received_at + 601s - opening)
+    expect ids_listed(tai.clerk, "is_late=true") == [2]
+    wait(2s)
+    expect ids_listed(tai.clerk, "is_late=true") == [1, 2]
+  })
+}
+
+test "of targets that are set while requests are being logged, the highest id holds for them all" {
+  with_server(() => {
+    tai = add_desk("Tai")
+    _ = simulate(only: [], () => tasks.map_index(3, task => {
+      set_target("\{\"channel\":\"email\",\"from\":\"2026-10-01\",\"seconds\":{task + 1}}")
+      expect tai.post_request("A{task}").status() == 201
+    }))
+
+    seconds = tai.clerk.get("/targets").int_at("items.2.seconds")
+    expect tai.due_times() == [some(opening + 1s * seconds); 3]
+  })
+}
+
 // ## The report
 
 // Logs a request for each wait, and its reply in the right language.
@@ -1058,6 +1178,7 @@ fn Asked.pair(self) -> Text { "{@name}={@value}" }
 
 fn log_four_requests() {
   (tai, _) = set_up_autumn()
+  set_target(email_target)
   _ = tai.post_request("A3", "english", "phone")
   _ = withdraw(officer(), add_desk("Treth").post_request("A2", channel: "phone").int_at("id"))
 }
@@ -1076,6 +1197,7 @@ const list_query: List<Asked> = [
   Asked { name: "language", value: "welsh", keeps: [1, 2, 4] },
   Asked { name: "is_waiting", value: "true", keeps: [2, 3] },
   Asked { name: "is_withdrawn", value: "false", keeps: [1, 2, 3] },
+  Asked { name: "is_late", value: "false", keeps: [3, 4] },
   Asked { name: "limit", value: "1" },
 ]
 
@@ -1108,8 +1230,7 @@ test "a list of requests uses everything that its query asks for" {
   with_server(() => {
     log_four_requests()
     for parameters in subsets_of(list_query) {
-      shown = officer().get("/requests?{query_of(parameters)}")
-      ids = List.filled_by(shown.int_at("items.size"), index => shown.int_at("items.{index}.id"))
+      ids = ids_listed(officer(), query_of(parameters))
       limit = if parameters.any(asked => asked.name == "limit") { 1 } else { 200 }
       expect ids == kept_by(parameters).first_items(limit)
     }
@@ -1163,10 +1284,11 @@ test "a query is refused for any one thing that can't be used, wherever in it th
 const searches: List<Text> = [
   "/requests?limit=1", "/requests?is_waiting=true&limit=1", "/requests?is_withdrawn=true",
   "/requests?language=english", "/requests?channel=phone", "/requests?reference=secret",
+  "/requests?is_late=true&limit=1",
 ]
 
 fn outsiders_to_tai() -> (Desk, List<TestClient>) {
-  (tai, treth) = (add_desk("Tai"), add_desk("Treth"))
+  (tai, treth) = set_up_targets()
   _ = treth.post_request("B1")
   (tai, [treth.clerk, anonymous()])
 }

@@ -1,5 +1,6 @@
 // The log of residents' requests, and of the replies to them.
 import error
+import format { Flat }
 import json { Json }
 import sql { Row }
 import unicode
@@ -10,6 +11,7 @@ import server/verbs { Verbs }
 import ./access { Clerk, Login, Officer, Requests, Viewer }
 import ./catalog { Channel, Name, Paging }
 import ./queries
+import ./targets
 import ./waiting { Language, Reply, ReplyLanguage }
 
 pub fn add_routes(edit router: http.Router<Login>) {
@@ -21,7 +23,7 @@ pub fn add_routes(edit router: http.Router<Login>) {
   router.change("POST /requests/:id/withdrawal", withdraw)
 }
 
-pub data Request {
+pub data Logged {
   id: Id<Requests>,
   department_id: Int,
   reference: Text,
@@ -36,13 +38,18 @@ pub data Request {
   withdrawn_because: Text?,
 }
 
+pub Logged is Row
+Logged is Json { writes_null = true }
+
+// A request as it's shown. Only `due_at` and `is_late` depend on the targets.
+pub data Request { logged: Flat<Logged>, due_at: Moment?, is_late: Bool }
 pub Request is Row
 Request is Json { writes_null = true }
 
 // Gives each request its wait, in whole seconds. One that's unanswered has waited until now, which
 // is no time at all if a department's clock was ahead and it's yet to be received by ours. One
 // that's withdrawn has no wait.
-pub fn with_waits(requests: sql.Rows<Requests>) -> sql.Rows<Request> {
+pub fn with_waits(requests: sql.Rows<Requests>) -> sql.Rows<Logged> {
   """
     select request.*,
       case when withdrawn_at is null then
@@ -52,8 +59,12 @@ pub fn with_waits(requests: sql.Rows<Requests>) -> sql.Rows<Request> {
     """
 }
 
+fn as_shown(requests: sql.Rows<Requests>) -> sql.Rows<Request> {
+  targets.with_due_times(with_waits(requests), :few)
+}
+
 fn find(edit tx: Tx, requests: sql.Rows<Requests>, id: Int) -> Request {
-  error.found(tx.find<Request>(with_waits(requests), id))
+  error.found(tx.find<Request>(as_shown(requests), id))
 }
 
 // The reference is the department's own case number, which keeps a request from being logged twice.
@@ -97,6 +108,7 @@ data Filter is http.Query {
   language: Language? = none,
   is_waiting: Bool? = none,
   is_withdrawn: Bool? = none,
+  is_late: Bool? = none,
 }
 
 fn list_requests(
@@ -121,20 +133,24 @@ fn list_requests(
     rows = rows.where("(withdrawn_at is not null) = {wanted}")
   }
 
-  tx.page<Request>(with_waits(rows), "id", paging.page())
+  var shown = as_shown(rows)
+  if filter.is_late is some(wanted) { shown = shown.where("is_late = {wanted}") }
+  tx.page<Request>(shown, "id", paging.page())
 }
 
-fn check_not_withdrawn(request: Request) {
+fn find_not_withdrawn(edit tx: Tx, requests: sql.Rows<Requests>, id: Int) -> Logged {
+  request = error.found(tx.find<Logged>(with_waits(requests), id))
   if request.withdrawn_at is not none {
     fail error.conflict("That request was withdrawn.", code: "withdrawn")
   }
+
+  request
 }
 
 // Returns the request, so that the department sees whether its clock is still running.
 fn log_reply(clerk: Clerk, edit tx: Tx, id: Int, reply: Reply) -> Created<Request> {
   requests = access.own_requests(clerk)
-  request = find(edit tx, requests.read_only(), id)
-  check_not_withdrawn(request)
+  request = find_not_withdrawn(edit tx, requests.read_only(), id)
   check_time("sent_at", reply.sent_at)
   in_order = if reply.sent_at >= request.received_at { some(reply.sent_at) } else { none }
   sent_at = error.check_field("sent_at", in_order, "can't be before the request was received")
@@ -165,7 +181,7 @@ data Withdrawal is Json { reason: Reason }
 // logged again.
 fn withdraw(officer: Officer, edit tx: Tx, id: Int, withdrawal: Withdrawal) -> Request {
   requests = access.requests_to_withdraw(officer)
-  check_not_withdrawn(find(edit tx, requests.read_only(), id))
+  _ = find_not_withdrawn(edit tx, requests.read_only(), id)
   account_id = officer.account_id()
   tx.must_change("""
     update {requests}
