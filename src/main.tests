@@ -10,6 +10,7 @@ import server/db { Schema }
 import server/scenarios { Reply, TestClient, anonymous, as_user, kill, start, wait }
 import server/test_db
 import server/two_worlds
+import ./late_model { Target }
 import ./model { Case, Question }
 
 with scenarios
@@ -932,11 +933,11 @@ fn set_up_council() -> List<Desk> {
 // October.
 const busy_days: List<Text> = ["2026-03-29", "2026-03-30", "2026-10-25", "2026-10-26"]
 
-fn log_random_case(edit rng: random.Rng, desks: [Desk], reference: Str) -> Case {
+fn log_random_case(edit rng: random.Rng, desks: [Desk], days: [Text], reference: Str) -> Case {
   desk = desks[rng.below(desks.size)]
   channel = ["email", "phone"][rng.below(2)]
   language = ["welsh", "english"][rng.below(2)]
-  midnight = model.at("{busy_days[rng.below(busy_days.size)]}T00:00:00Z")
+  midnight = model.at("{days[rng.below(days.size)]}T00:00:00Z")
   received_at = midnight - 2h + 1ms * rng.below(4 * 3_600_000)
   id = desk.post_request(reference, language, channel, received_at).int_at("id")
   var replies = List<(Text, Moment)>()
@@ -962,6 +963,41 @@ fn log_random_case(edit rng: random.Rng, desks: [Desk], reference: Str) -> Case 
   }
 }
 
+// Most allow about as long as replies take. The rest allow up to the longest that a target may.
+fn set_random_target(edit rng: random.Rng, desks: [Desk], days: [Text]) -> Target {
+  (is_in_seconds, is_long) = (rng.below(2) == 0, rng.below(4) == 0)
+  seconds = 1 + rng.below(if is_long { 31_536_000 } else { 2_000_000 })
+  working_days = 1 + rng.below(if is_long { 250 } else { 15 })
+  target = Target {
+    channel: ["email", "phone"][rng.below(2)],
+    from: time.Date.parse(days[rng.below(days.size)]) else panic("it's a day"),
+    service_id: if rng.below(2) == 0 { desks[rng.below(desks.size)].service_id } else { none },
+    seconds: if is_in_seconds { seconds } else { none },
+    working_days: if is_in_seconds { none } else { working_days },
+  }
+
+  set_target(json.encode(target))
+  target
+}
+
+// Every day of the week, around each change of the clocks.
+const changing_weeks: List<Text> =
+  List.filled_by(7, i => "2026-03-{25 + i}") + List.filled_by(7, i => "2026-10-{21 + i}")
+
+test "due times agree with a plain model, as more and more targets are set" {
+  set_time_limit(120s)
+  var rng = random.new(each(0..3))
+  with_server(() => {
+    desks = set_up_council()
+    log = List.filled_by(60, index => log_random_case(edit rng, desks, changing_weeks, "A{index}"))
+    var so_far = List<Target>()
+    for _ in 0..30 {
+      so_far.push(set_random_target(edit rng, desks, changing_weeks))
+      late_model.expect_requests(officer().get("/requests"), log, so_far, Clock.now())
+    }
+  })
+}
+
 // The last two have few requests, and none.
 const periods: List<(Text?, Text?)> = [
   (none, none),
@@ -979,7 +1015,7 @@ test "the report agrees with a plain model, for each period and after a restart"
   var rng = random.new(each(0..8))
   with_server(() => {
     desks = set_up_council()
-    log = List.filled_by(80, index => log_random_case(edit rng, desks, "A{index}"))
+    log = List.filled_by(80, index => log_random_case(edit rng, desks, busy_days, "A{index}"))
     kill()
     start([])
     for (from, to) in periods {

@@ -22,18 +22,19 @@ pub data Question { from: Text?, to: Text?, minimum: Int }
 
 pub fn at(text: Str) -> Moment { time.parse(text) else panic("it's a time") }
 
-// This only knows the summer time of 2026.
-fn Case.day_received(self) -> Text {
-  is_summer = at("2026-03-29T01:00:00Z") <= @received_at < at("2026-10-25T01:00:00Z")
-  "{time.date(if is_summer { @received_at + 1h } else { @received_at })}"
+// This only knows the summer times of 2026 and 2027.
+pub fn uk_day(moment: Moment) -> time.Date {
+  is_summer = at("2026-03-29T01:00:00Z") <= moment < at("2026-10-25T01:00:00Z")
+    or at("2027-03-28T01:00:00Z") <= moment < at("2027-10-31T01:00:00Z")
+  time.date(if is_summer { moment + 1h } else { moment })
 }
 
 fn Question.covers(self, case: Case) -> Bool {
-  day = case.day_received()
+  day = "{uk_day(case.received_at)}"
   (@from else day) <= day <= (@to else day)
 }
 
-fn Case.answered_at(self) -> Moment? {
+pub fn Case.answered_at(self) -> Moment? {
   answers = @replies.filter(((language, _)) => language == @language or language == "bilingual")
   answers.map(((_, sent_at)) => sent_at).min()
 }
