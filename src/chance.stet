@@ -1,7 +1,7 @@
 // Tests whether the adjusted gap is more than chance would give. This is a t-test, with each
 // compared category's two samples weighted as they are in the gap.
 import json { Json }
-import ./gap { Category, Gap, Minimum, Sample, has_enough, waits_as_long }
+import ./gap { Category, Gap, Minimum, Sample, has_enough, is_as_high }
 
 pub type Verdict =
   | welsh_speakers_wait_longer
@@ -18,7 +18,7 @@ pub spec fn follows_from(finding: Finding, adjusted: Gap?) -> Bool {
   some(shown) =
     adjusted else return finding.verdict == :too_few_requests and finding.margin_seconds is none
   some(give_or_take) = finding.margin_seconds else return false
-  (low, high) = (shown.gap_seconds - give_or_take, shown.gap_seconds + give_or_take)
+  (low, high) = (shown.difference - give_or_take, shown.difference + give_or_take)
   low <= high and match finding.verdict {
     :welsh_speakers_wait_longer => low > 0
     :english_speakers_wait_longer => high < 0
@@ -37,19 +37,19 @@ pub fn test_gap(categories: [Category], minimum: Minimum) -> Finding {
 
   // A group is only said to wait longer if it really does in some compared category.
   claim if result.verdict == :welsh_speakers_wait_longer {
-    categories.any(c => has_enough(c, minimum) and not waits_as_long(c.english, c.welsh))
+    categories.any(c => has_enough(c, minimum) and not is_as_high(c.english, c.welsh))
   }
 
   claim if result.verdict == :english_speakers_wait_longer {
-    categories.any(c => has_enough(c, minimum) and not waits_as_long(c.welsh, c.english))
+    categories.any(c => has_enough(c, minimum) and not is_as_high(c.welsh, c.english))
   }
 
   adjusted = gap.adjusted(categories, minimum)
     else return Finding { verdict: :too_few_requests, margin_seconds: none }
   margin_seconds = margin(categories.filter(category => category.is_compared(minimum)), minimum)
-  verdict: Verdict = if adjusted.gap_seconds > margin_seconds {
+  verdict: Verdict = if adjusted.difference > margin_seconds {
     :welsh_speakers_wait_longer
-  } else if adjusted.gap_seconds < -margin_seconds {
+  } else if adjusted.difference < -margin_seconds {
     :english_speakers_wait_longer
   } else {
     :no_clear_gap

@@ -1,27 +1,27 @@
 // Splits the adjusted gap among the departments.
 import ./gap { Category, Minimum, nearest, weight_of, weighted_gap_of }
 
-pub data Contribution { department_id: Int, seconds: Int }
+pub data Contribution { department_id: Int, amount: Int }
 
 // A department's exact contribution, times the weight of all the compared categories.
 spec fn weighted_gap_in(categories: [Category], department_id: Int, minimum: Int) -> Int {
   categories.filter(c => c.department_id == department_id).sum(c => weighted_gap_of(c, minimum))
 }
 
-// Whether `seconds` is within one of `total / whole`, and never on the other side of zero.
-spec fn is_close(seconds: Int, total: Int, whole: Int) -> Bool {
+// Whether `amount` is within one of `total / whole`, and never on the other side of zero.
+spec fn is_close(amount: Int, total: Int, whole: Int) -> Bool {
   opaque
-  if whole <= 0 { return seconds == 0 }
-  -whole <= seconds * whole - total <= whole
-    and (total > 0 or seconds <= 0)
-    and (total < 0 or seconds >= 0)
+  if whole <= 0 { return amount == 0 }
+  -whole <= amount * whole - total <= whole
+    and (total > 0 or amount <= 0)
+    and (total < 0 or amount >= 0)
 }
 
 // Whether a part is close to its exact value. So a department with no gap of its own, or nothing to
 // compare, is given none.
 pub spec fn is_fair(part: Contribution, categories: [Category], minimum: Int) -> Bool {
   whole = categories.sum(c => weight_of(c, minimum))
-  is_close(part.seconds, weighted_gap_in(categories, part.department_id, minimum), whole)
+  is_close(part.amount, weighted_gap_in(categories, part.department_id, minimum), whole)
 }
 
 // Whether the parts name each department that has a category, once, and no other.
@@ -38,10 +38,10 @@ pub spec fn lists_each_once(parts: [Contribution], categories: [Category]) -> Bo
 // Whether the parts that widen the gap most come first, with ties in order of id.
 pub spec fn is_ranked(parts: [Contribution]) -> Bool {
   every i in 1..parts.size {
-    if parts[i - 1].seconds == parts[i].seconds {
+    if parts[i - 1].amount == parts[i].amount {
       parts[i - 1].department_id < parts[i].department_id
     } else {
-      (parts[i - 1].seconds > parts[i].seconds) == (parts.sum(part => part.seconds) >= 0)
+      (parts[i - 1].amount > parts[i].amount) == (parts.sum(part => part.amount) >= 0)
     }
   }
 }
@@ -50,10 +50,10 @@ pub spec fn is_ranked(parts: [Contribution]) -> Bool {
 // Those that narrow it come last.
 pub fn ranked(categories: [Category], minimum: Minimum) -> List<Contribution> {
   spec whole = categories.sum(c => weight_of(c, minimum))
-  claim result.sum(part => part.seconds)
+  claim result.sum(part => part.amount)
     == nearest(categories.sum(c => weighted_gap_of(c, minimum)), whole)
   claim if gap.adjusted(categories, minimum) is some(adjusted) {
-    result.sum(part => part.seconds) == adjusted.gap_seconds
+    result.sum(part => part.amount) == adjusted.difference
   }
 
   // No department is blamed for another's waits.
@@ -63,9 +63,9 @@ pub fn ranked(categories: [Category], minimum: Minimum) -> List<Contribution> {
   claim is_ranked(result)
 
   var parts = split(categories, minimum)
-  are_welsh_ahead = parts.sum(part => part.seconds) < 0
+  are_welsh_ahead = parts.sum(part => part.amount) < 0
   parts.sort_by(part => {
-    (if are_welsh_ahead { part.seconds } else { -part.seconds }, part.department_id)
+    (if are_welsh_ahead { part.amount } else { -part.amount }, part.department_id)
   })
 
   parts
@@ -75,7 +75,7 @@ pub fn ranked(categories: [Category], minimum: Minimum) -> List<Contribution> {
 // total, and gives each department the step that it makes in that.
 fn split(categories: [Category], minimum: Minimum) -> List<Contribution> {
   spec whole = categories.sum(c => weight_of(c, minimum))
-  claim result.sum(part => part.seconds)
+  claim result.sum(part => part.amount)
     == nearest(categories.sum(c => weighted_gap_of(c, minimum)), whole)
   claim every part in result { is_fair(part, categories, minimum) }
   claim lists_each_once(result, categories)
@@ -87,18 +87,17 @@ fn split(categories: [Category], minimum: Minimum) -> List<Contribution> {
   proof sum_by_groups(categories, c => c.department_id, groups, c => weighted_gap_of(c, minimum))
   for at, department in departments {
     invariant running == departments[..at].sum(d => d.value.sum(c => weighted_gap_of(c, minimum)))
-    invariant given == nearest(running, whole) and given == parts.sum(part => part.seconds)
+    invariant given == nearest(running, whole) and given == parts.sum(part => part.amount)
     invariant every part in parts { is_fair(part, categories, minimum) }
     invariant parts.size == at
     invariant every i in 0..at { parts[i].department_id == departments[i].key }
 
     own = gap.mix(department.value, minimum)
-    running += own.welsh_seconds - own.english_seconds
+    running += own.welsh - own.english
     rounded = if weight == 0 { 0 } else { gap.divide(running, weight) }
-    prove own.welsh_seconds - own.english_seconds
-      == weighted_gap_in(categories, department.key, minimum)
-    proof step_is_close(running - (own.welsh_seconds - own.english_seconds), running, whole)
-    parts.push(Contribution { department_id: department.key, seconds: rounded - given })
+    prove own.welsh - own.english == weighted_gap_in(categories, department.key, minimum)
+    proof step_is_close(running - (own.welsh - own.english), running, whole)
+    parts.push(Contribution { department_id: department.key, amount: rounded - given })
     given = rounded
   }
 

@@ -1,7 +1,7 @@
 import ./samples { category }
 
 fn ranking(categories: [Category]) -> List<(Int, Int)> {
-  ranked(categories, 2).map(part => (part.department_id, part.seconds))
+  ranked(categories, 2).map(part => (part.department_id, part.amount))
 }
 
 test "a busy department with a small gap can outrank a quiet one with a large gap" {

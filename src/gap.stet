@@ -1,12 +1,13 @@
-// Compares the two languages' waits, from a summary of each category. A category is one service by
-// one channel. Waits are in whole seconds, and a gap is positive if Welsh speakers wait longer.
+// Compares the two languages' means of some measure, such as a wait in seconds, from a summary of
+// each category. A category is one service by one channel. Means are whole numbers, and a gap is
+// positive if Welsh speakers' is higher.
 import json { Json }
 
 pub type Total = Int where it >= 0
 
 // One language's requests in one category. The variance is that of a sample, so it's over one
 // less than their number, and it's zero if there are under two.
-pub data Sample { requests: Size, total_seconds: Total, variance: F64 }
+pub data Sample { requests: Size, total: Total, variance: F64 }
 
 pub data Category {
   department_id: Int,
@@ -40,15 +41,15 @@ pub spec fn nearest(total: Int, count: Int) -> Int {
   if total >= 0 { (2 * total + count) / (2 * count) } else { -((count - 2 * total) / (2 * count)) }
 }
 
-pub spec fn mean_of(sample: Sample) -> Int { nearest(sample.total_seconds, sample.requests) }
+pub spec fn mean_of(sample: Sample) -> Int { nearest(sample.total, sample.requests) }
 
 pub spec fn weighted_gap_of(category: Category, minimum: Int) -> Int {
   weight_of(category, minimum) * (mean_of(category.welsh) - mean_of(category.english))
 }
 
 // Whether a's exact mean is at least b's.
-pub spec fn waits_as_long(a: Sample, b: Sample) -> Bool {
-  a.total_seconds * b.requests >= b.total_seconds * a.requests
+pub spec fn is_as_high(a: Sample, b: Sample) -> Bool {
+  a.total * b.requests >= b.total * a.requests
 }
 
 // ## One category
@@ -64,7 +65,7 @@ pub fn Sample.mean(self) -> Int {
   require @requests >= 1
   claim result == mean_of(self)
 
-  divide(@total_seconds, @requests)
+  divide(@total, @requests)
 }
 
 pub fn Category.is_compared(self, minimum: Minimum) -> Bool {
@@ -112,8 +113,14 @@ pub fn count(categories: [Category], minimum: Minimum) -> Counts {
 
 // ## Gaps
 
-pub data Gap { welsh_seconds: Int, english_seconds: Int, gap_seconds: Int }
-pub Gap is Json
+pub data Gap { welsh: Int, english: Int, difference: Int }
+
+// These names are for waits. A gap in any other measure needs a record of its own to be shown in.
+pub Gap is Json {
+  welsh as "welsh_seconds"
+  english as "english_seconds"
+  difference as "gap_seconds"
+}
 
 // The difference of the plain means, over every category. It's none if a language has no requests.
 pub fn raw(categories: [Category]) -> Gap? {
@@ -121,38 +128,36 @@ pub fn raw(categories: [Category]) -> Gap? {
   spec english_count = categories.sum(c => c.english.requests)
   claim (result is none) == (welsh_count == 0 or english_count == 0)
   claim if result is some(gap) {
-    gap.welsh_seconds == nearest(categories.sum(c => c.welsh.total_seconds), welsh_count)
-      and gap.english_seconds
-        == nearest(categories.sum(c => c.english.total_seconds), english_count)
-      and gap.gap_seconds == gap.welsh_seconds - gap.english_seconds
+    gap.welsh == nearest(categories.sum(c => c.welsh.total), welsh_count)
+      and gap.english == nearest(categories.sum(c => c.english.total), english_count)
+      and gap.difference == gap.welsh - gap.english
   }
 
   welsh_requests = categories.sum(c => c.welsh.requests)
   english_requests = categories.sum(c => c.english.requests)
   if welsh_requests == 0 or english_requests == 0 { return none }
 
-  welsh_seconds = divide(categories.sum(c => c.welsh.total_seconds), welsh_requests)
-  english_seconds = divide(categories.sum(c => c.english.total_seconds), english_requests)
-  Gap { welsh_seconds, english_seconds, gap_seconds: welsh_seconds - english_seconds }
+  welsh = divide(categories.sum(c => c.welsh.total), welsh_requests)
+  english = divide(categories.sum(c => c.english.total), english_requests)
+  Gap { welsh, english, difference: welsh - english }
 }
 
-// What each language's total wait would be, if every compared request had been made in it.
-pub data Mix { weight: Int, welsh_seconds: Int, english_seconds: Int }
+// What each language's total would be, if every compared request had been made in it.
+pub data Mix { weight: Int, welsh: Int, english: Int }
 
 pub fn mix(categories: [Category], minimum: Minimum) -> Mix {
   claim result.weight == categories.sum(c => weight_of(c, minimum))
-  claim result.welsh_seconds == categories.sum(c => weight_of(c, minimum) * mean_of(c.welsh))
-  claim result.english_seconds == categories.sum(c => weight_of(c, minimum) * mean_of(c.english))
-  claim result.welsh_seconds - result.english_seconds
-    == categories.sum(c => weighted_gap_of(c, minimum))
+  claim result.welsh == categories.sum(c => weight_of(c, minimum) * mean_of(c.welsh))
+  claim result.english == categories.sum(c => weight_of(c, minimum) * mean_of(c.english))
+  claim result.welsh - result.english == categories.sum(c => weighted_gap_of(c, minimum))
 
-  var totals = Mix { weight: 0, welsh_seconds: 0, english_seconds: 0 }
+  var totals = Mix { weight: 0, welsh: 0, english: 0 }
   for category in categories {
     if not category.is_compared(minimum) { continue }
     weight = category.weight(minimum)
     totals.weight += weight
-    totals.welsh_seconds += weight * category.welsh.mean()
-    totals.english_seconds += weight * category.english.mean()
+    totals.welsh += weight * category.welsh.mean()
+    totals.english += weight * category.english.mean()
   }
 
   totals
@@ -163,32 +168,31 @@ pub fn adjusted(categories: [Category], minimum: Minimum) -> Gap? {
   spec whole = categories.sum(c => weight_of(c, minimum))
   claim (result is not none) == categories.any(c => has_enough(c, minimum))
   claim if result is some(gap) {
-    gap.welsh_seconds
-        == nearest(categories.sum(c => weight_of(c, minimum) * mean_of(c.welsh)), whole)
-      and gap.english_seconds
+    gap.welsh == nearest(categories.sum(c => weight_of(c, minimum) * mean_of(c.welsh)), whole)
+      and gap.english
         == nearest(categories.sum(c => weight_of(c, minimum) * mean_of(c.english)), whole)
-      and gap.gap_seconds == nearest(categories.sum(c => weighted_gap_of(c, minimum)), whole)
+      and gap.difference == nearest(categories.sum(c => weighted_gap_of(c, minimum)), whole)
   }
 
   // Whatever each group asks for, one that waits as long in every compared category is never shown
   // as better served. So equal waits give a gap of zero.
   claim if result is some(gap)
-      and categories.all(c => not has_enough(c, minimum) or waits_as_long(c.welsh, c.english)) {
-    gap.gap_seconds >= 0
+      and categories.all(c => not has_enough(c, minimum) or is_as_high(c.welsh, c.english)) {
+    gap.difference >= 0
   }
 
   claim if result is some(gap)
-      and categories.all(c => not has_enough(c, minimum) or waits_as_long(c.english, c.welsh)) {
-    gap.gap_seconds <= 0
+      and categories.all(c => not has_enough(c, minimum) or is_as_high(c.english, c.welsh)) {
+    gap.difference <= 0
   }
 
   proof same_side_in_total(categories, minimum)
   totals = mix(categories, minimum)
   if totals.weight == 0 { return none }
   Gap {
-    welsh_seconds: divide(totals.welsh_seconds, totals.weight),
-    english_seconds: divide(totals.english_seconds, totals.weight),
-    gap_seconds: divide(totals.welsh_seconds - totals.english_seconds, totals.weight),
+    welsh: divide(totals.welsh, totals.weight),
+    english: divide(totals.english, totals.weight),
+    difference: divide(totals.welsh - totals.english, totals.weight),
   }
 }
 
@@ -196,33 +200,27 @@ pub fn adjusted(categories: [Category], minimum: Minimum) -> Gap? {
 
 proof fn rounding_keeps_order(a: Sample, b: Sample) {
   require a.requests >= 1, b.requests >= 1
-  claim if waits_as_long(a, b) { mean_of(a) >= mean_of(b) }
+  claim if is_as_high(a, b) { mean_of(a) >= mean_of(b) }
 
-  prove 2 * b.requests * mean_of(b) <= 2 * b.total_seconds + b.requests
-  prove if waits_as_long(a, b) {
-    2 * a.requests * mean_of(b) <= 2 * a.total_seconds + a.requests
-  }
+  prove 2 * b.requests * mean_of(b) <= 2 * b.total + b.requests
+  prove if is_as_high(a, b) { 2 * a.requests * mean_of(b) <= 2 * a.total + a.requests }
 }
 
 proof fn same_side(category: Category, minimum: Minimum) {
-  claim if waits_as_long(category.welsh, category.english) {
-    weighted_gap_of(category, minimum) >= 0
-  }
+  claim if is_as_high(category.welsh, category.english) { weighted_gap_of(category, minimum) >= 0 }
 
-  claim if waits_as_long(category.english, category.welsh) {
-    weighted_gap_of(category, minimum) <= 0
-  }
+  claim if is_as_high(category.english, category.welsh) { weighted_gap_of(category, minimum) <= 0 }
 
   if has_enough(category, minimum) { rounding_keeps_order(category.welsh, category.english) }
 }
 
 proof fn same_side_in_total(categories: [Category], minimum: Minimum) {
   spec total = categories.sum(c => weighted_gap_of(c, minimum))
-  claim if categories.all(c => not has_enough(c, minimum) or waits_as_long(c.welsh, c.english)) {
+  claim if categories.all(c => not has_enough(c, minimum) or is_as_high(c.welsh, c.english)) {
     total >= 0
   }
 
-  claim if categories.all(c => not has_enough(c, minimum) or waits_as_long(c.english, c.welsh)) {
+  claim if categories.all(c => not has_enough(c, minimum) or is_as_high(c.english, c.welsh)) {
     total <= 0
   }
 

@@ -94,14 +94,14 @@ fn assemble(lines: [Line], period: Period, minimum: Minimum, as_of: Moment) -> R
   claim shown.sum(view => view.welsh.requests + view.english.requests + view.withdrawn)
     == result.requests.logged
   claim if result.adjusted is some(adjusted) {
-    adjusted.welsh_seconds == nearest(weighted_welsh(shown), result.requests.compared)
-      and adjusted.english_seconds == nearest(weighted_english(shown), result.requests.compared)
-      and adjusted.gap_seconds
+    adjusted.welsh == nearest(weighted_welsh(shown), result.requests.compared)
+      and adjusted.english == nearest(weighted_english(shown), result.requests.compared)
+      and adjusted.difference
         == nearest(weighted_welsh(shown) - weighted_english(shown), result.requests.compared)
   }
 
   claim result.departments.sum(view => view.contribution_seconds)
-    == (result.adjusted?.gap_seconds else 0)
+    == (result.adjusted?.difference else 0)
   claim chance.follows_from(result.finding, result.adjusted)
 
   categories = lines.map(line => line.category())
@@ -132,7 +132,7 @@ data DepartmentView {
 DepartmentView is Json { writes_null = true }
 
 spec fn DepartmentView.part(self) -> Contribution {
-  Contribution { department_id: @id, seconds: @contribution_seconds }
+  Contribution { department_id: @id, amount: @contribution_seconds }
 }
 
 spec fn shows_department(view: DepartmentView, lines: [Line], minimum: Minimum) -> Bool {
@@ -162,8 +162,8 @@ fn view_departments(lines: [Line], minimum: Minimum) -> List<DepartmentView> {
     view_department(part, own, minimum)
   })
 
-  prove every i in 0..parts.size { views[i].contribution_seconds == parts[i].seconds }
-  prove views.sum(view => view.contribution_seconds) == parts.sum(part => part.seconds)
+  prove every i in 0..parts.size { views[i].contribution_seconds == parts[i].amount }
+  prove views.sum(view => view.contribution_seconds) == parts.sum(part => part.amount)
   views
 }
 
@@ -174,7 +174,7 @@ fn view_department(part: Contribution, lines: [Line], minimum: Minimum) -> Depar
   DepartmentView {
     id: part.department_id,
     name: lines[0].department,
-    contribution_seconds: part.seconds,
+    contribution_seconds: part.amount,
     requests: gap.count(categories, minimum),
     raw: gap.raw(categories),
     adjusted: gap.adjusted(categories, minimum),

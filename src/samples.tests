@@ -6,7 +6,7 @@ pub fn sample(waits: [Int]) -> Sample {
   var squares = 0.0
   for wait in waits { squares += (F64(wait) - mean).powi(2) }
   variance = if waits.size < 2 { 0.0 } else { squares / F64(waits.size - 1) }
-  Sample { requests: waits.size, total_seconds: waits.sum(), variance }
+  Sample { requests: waits.size, total: waits.sum(), variance }
 }
 
 pub fn category(

@@ -31,9 +31,7 @@ pub data Line {
 Line is Row
 
 spec fn holds(sample: Sample, requests: Int, seconds: Int, variance: F64) -> Bool {
-  sample.requests == requests
-    and sample.total_seconds == seconds
-    and identical(sample.variance, variance)
+  sample.requests == requests and sample.total == seconds and identical(sample.variance, variance)
 }
 
 pub fn Line.category(self) -> Category {
@@ -43,14 +41,10 @@ pub fn Line.category(self) -> Category {
 
   Category {
     department_id: @department_id,
-    welsh: Sample {
-      requests: @welsh_requests,
-      total_seconds: @welsh_seconds,
-      variance: @welsh_variance,
-    },
+    welsh: Sample { requests: @welsh_requests, total: @welsh_seconds, variance: @welsh_variance },
     english: Sample {
       requests: @english_requests,
-      total_seconds: @english_seconds,
+      total: @english_seconds,
       variance: @english_variance,
     },
     withdrawn: @withdrawn,
