@@ -103,6 +103,22 @@ to `as_of`. `no_clear_gap` doesn't show that waits are equal, so look at how wid
 The margin is the wider of Welch's t-test's and Student's, since Welch's alone is too sure of a
 small group that happened to miss the few long waits.
 
+### Lateness
+A few forgotten requests can swamp the mean waits. So `lateness` compares how often each language is
+answered late, and counts a late request once, however late. It judges only *due* requests, whose
+`due_at` is before `as_of`. Others are left out even if they've been answered, since counting only
+the quick ones would flatter a recent period.
+
+A rate is late requests per 10,000 due, and a positive gap means that Welsh is late more often. Here
+a category is compared if it has `min_requests` due in each language, and its weight is its due
+requests in both.
+
+| Field | What it says |
+|-|-|
+| `requests` | As above. An excluded request counts under the first that fits of `withdrawn`, `no_target`, `not_yet_due` and `too_few_in_category` |
+| `raw`, `adjusted` | `welsh_per_10000`, `english_per_10000` and `gap_per_10000`. `raw` is over all due requests |
+| `categories` | Each one's weight, and each language's `due`, `late` and `late_per_10000` |
+
 ## How sure it is
 **Proved,** for each call that returns:
 - Given a request and a reply, one in the wrong language leaves the clock as it was. Any other stops

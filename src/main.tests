@@ -916,6 +916,112 @@ test "the margin comes from how each language's own waits vary" {
   })
 }
 
+// ## Lateness
+
+// Logs a request, and any reply, which is in its language. Returns its id.
+fn Desk.log(self, language: Str, channel: Str, at: Moment, reply_after: Duration?) -> Int {
+  id = @post_request("{Random.below(1 << 60)}", language, channel, at).int_at("id")
+  if reply_after is some(after) {
+    expect @post_reply(id, language, at + after - opening).status() == 201
+  }
+
+  id
+}
+
+fn Desk.log_emails(self, day: Str, language: Str, count: Int, late: Int) {
+  at = model.at("{day}T09:00:00Z")
+  for index in 0..count {
+    _ = @log(language, "email", at, if index < late { 24h * 7 } else { 1h })
+  }
+}
+
+fn rates(welsh: Int, english: Int, difference: Int) -> Text {
+  json.object()
+    .put("welsh_per_10000", welsh)
+    .put("english_per_10000", english)
+    .put("gap_per_10000", difference)
+    .finish()
+}
+
+// Welsh is late more often in each department, but mostly goes to the one that's seldom late.
+fn set_up_november() -> Desk {
+  (tai, treth) = set_up_targets()
+  tai.log_emails("2026-11-02", "welsh", 30, late: 6)
+  tai.log_emails("2026-11-02", "english", 10, late: 1)
+  treth.log_emails("2026-11-02", "welsh", 10, late: 7)
+  treth.log_emails("2026-11-02", "english", 50, late: 30)
+  tai
+}
+
+test "lateness is compared like with like" {
+  with_server(() => {
+    _ = set_up_november()
+    shown = officer().get("/report")
+    expect shown.json_at("lateness.raw") == rates(3250, 5167, -1917)
+    expect shown.json_at("lateness.adjusted") == rates(5000, 4000, 1000)
+    expect shown.int_at("lateness.categories.0.weight") == 40
+    expect shown.int_at("lateness.categories.1.weight") == 60
+    expect shown.json_at("lateness.categories.0.welsh")
+      == `{"due":30,"late":6,"late_per_10000":2000}`
+  })
+}
+
+test "lateness judges only requests that are due, and says why each other is excluded" {
+  with_server(() => {
+    tai = set_up_november()
+    at = model.at("2026-11-02T09:00:00Z")
+    _ = tai.log("welsh", "letter", at, 1h)
+    _ = withdraw(officer(), tai.log("welsh", "letter", at, 1h))
+    _ = tai.log("welsh", "phone", at, none)
+    _ = tai.log("welsh", "email", Clock.now(), 0s)
+
+    shown = officer().get("/report")
+    expect shown.int_at("lateness.requests.logged") == 104
+    expect shown.int_at("lateness.requests.compared") == 100
+    expect shown.json_at("lateness.requests.excluded")
+      == `{"total":4,"withdrawn":1,"no_target":1,"not_yet_due":1,"too_few_in_category":1}`
+    expect shown.json_at("lateness.raw") == rates(3415, 5167, -1752)
+    expect shown.json_at("lateness.adjusted") == rates(5000, 4000, 1000)
+    expect shown.json_at("lateness.categories.1.welsh")
+      == `{"due":0,"late":0,"late_per_10000":null}`
+    expect shown.int_at("requests.compared") == 101
+
+    stricter = officer().get("/report?min_requests=11")
+    expect stricter.int_at("lateness.requests.excluded.too_few_in_category") == 101
+    expect stricter.json_at("lateness.adjusted") == "null"
+  })
+}
+
+test "a request whose reply is already dated late isn't counted until it's due" {
+  with_server(() => {
+    (tai, _) = set_up_targets()
+    _ = tai.log("welsh", "phone", Clock.now() - 599s, 601s)
+    expect officer().get("/report").json_at("lateness.categories.0.welsh")
+      == `{"due":0,"late":0,"late_per_10000":null}`
+    wait(2s)
+    expect officer().get("/report").json_at("lateness.categories.0.welsh")
+      == `{"due":1,"late":1,"late_per_10000":10000}`
+  })
+}
+
+test "a request that's never answered counts once, however much time passes" {
+  with_server(() => {
+    tai = set_up_november()
+    tai.log_emails("2026-12-01", "welsh", 40, late: 30)
+    tai.log_emails("2026-12-01", "english", 39, late: 0)
+    _ = tai.log("english", "email", model.at("2026-12-01T09:00:00Z"), none)
+
+    path = "/report?from=2026-12-01&to=2026-12-01"
+    shown = officer().get(path)
+    expect shown.json_at("lateness.adjusted") == rates(7500, 250, 7250)
+
+    scenarios.move_clock(24h * 1000)
+    later = officer().get(path)
+    expect later.json_at("lateness") == shown.json_at("lateness")
+    expect later.json_at("adjusted") != shown.json_at("adjusted")
+  })
+}
+
 // ## Against a plain model
 
 // Returns a desk for each service. Their ids interleave, and one department has a single service.

@@ -13,8 +13,10 @@ import ./contributions { Contribution }
 import ./gap {
   Counts, Gap, Minimum, Sample, has_enough, mean_of, nearest, weight_of, weighted_gap_of,
 }
+import ./lateness { Lateness }
 import ./queries
 import ./summary { Line, Period }
+import ./tallies { Tally }
 
 pub fn add_routes(edit router: http.Router<Login>) { router.query("GET /report", show_report) }
 
@@ -33,24 +35,30 @@ data Report {
   finding: Finding,
   departments: List<DepartmentView>,
   categories: List<CategoryView>,
+  lateness: Lateness,
 }
 
 Report is Json { writes_null = true }
 
 fn show_report(officer: Officer, edit tx: Tx, request: http.Request, wanted: Wanted) -> Report {
-  // The report is made from the summary of the period that was asked for, with the minimum that was
-  // asked for, and is only sent if its number logged is a plain count's.
+  // The report is made from the summary and the tallies of the period that was asked for, with the
+  // minimum that was asked for, and is only sent if its numbers logged are a plain count's.
   spec asked = Period { from: wanted.from, to: wanted.to }
   claim if succeeds {
     any summary.lines(_, _, days) returned summed {
-      days == asked
-        and identical(result, assemble(summed, asked, wanted.min_requests, result.as_of))
+      any tallies.in_period(_, _, same_days) returned tallied {
+        days == asked
+          and same_days == asked
+          and identical(result, assemble(summed, tallied, asked, wanted.min_requests, result.as_of))
+      }
     }
   }
 
   claim if succeeds {
     any summary.count_logged(_, _, days) returned logged {
-      days == asked and logged == result.requests.logged
+      days == asked
+        and logged == result.requests.logged
+        and logged == result.lateness.requests.logged
     }
   }
 
@@ -61,18 +69,26 @@ fn show_report(officer: Officer, edit tx: Tx, request: http.Request, wanted: Wan
 
   period = Period { from: wanted.from, to: wanted.to }
   lines = summary.lines(edit tx, officer, period)
+  due_and_late = tallies.in_period(edit tx, officer, period)
   as_of = row.required(tx.one<Moment>("select now()"))
-  report = assemble(lines, period, wanted.min_requests, as_of)
+  report = assemble(lines, due_and_late, period, wanted.min_requests, as_of)
 
-  // A proof can't see what a statement does, so the summary is checked against a plain count.
-  if report.requests.logged != summary.count_logged(edit tx, officer, period) {
-    panic("the summary doesn't count each request once")
+  // A proof can't see what a statement does, so both are checked against a plain count.
+  count = summary.count_logged(edit tx, officer, period)
+  if report.requests.logged != count or report.lateness.requests.logged != count {
+    panic("the report doesn't count each request once")
   }
 
   report
 }
 
-fn assemble(lines: [Line], period: Period, minimum: Minimum, as_of: Moment) -> Report {
+fn assemble(
+  lines: [Line],
+  due_and_late: [Tally],
+  period: Period,
+  minimum: Minimum,
+  as_of: Moment,
+) -> Report {
   spec all = lines.map(line => line.category())
   claim result.from == period.from and result.to == period.to and result.as_of == as_of
   claim result.min_requests == minimum
@@ -85,6 +101,7 @@ fn assemble(lines: [Line], period: Period, minimum: Minimum, as_of: Moment) -> R
   claim every view in result.departments { shows_department(view, lines, minimum) }
   claim result.categories.size == lines.size
   claim every i in 0..lines.size { shows_category(result.categories[i], lines[i], minimum) }
+  claim result.lateness == lateness.assemble(due_and_late, minimum)
 
   // An officer who checks the report against itself finds that it adds up, and gets the adjusted
   // figures from the weights and the means that it shows.
@@ -116,6 +133,7 @@ fn assemble(lines: [Line], period: Period, minimum: Minimum, as_of: Moment) -> R
     finding: chance.test_gap(categories, minimum),
     departments: view_departments(lines, minimum),
     categories: view_categories(lines, minimum),
+    lateness: lateness.assemble(due_and_late, minimum),
   }
 }
 

@@ -51,7 +51,7 @@ pub fn Line.category(self) -> Category {
   }
 }
 
-fn received_in(officer: Officer, period: Period) -> sql.Rows<Requests> {
+pub fn received_in(officer: Officer, period: Period) -> sql.Rows<Requests> {
   var rows = access.requests_to_report(officer)
   if period.from is some(day) {
     rows = rows.where("received_at >= {day}::date::timestamp at time zone 'Europe/London'")

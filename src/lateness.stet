@@ -1,0 +1,176 @@
+// The part of the report that compares how often each language is answered late. A rate is the mean
+// of 10,000 for each late request and 0 for any other that's due. So it's rounded and weighted by
+// the same code as a mean wait.
+import json { Json }
+import ./catalog { Channel }
+import ./gap { Gap, Minimum, Sample, has_enough, mean_of, nearest, weight_of }
+import ./tallies { Tally }
+
+pub data Lateness {
+  requests: Counts,
+  raw: RateGap?,
+  adjusted: RateGap?,
+  categories: List<CategoryView>,
+}
+
+pub Lateness is Json { writes_null = true }
+
+pub fn assemble(tallies: [Tally], minimum: Minimum) -> Lateness {
+  spec all = tallies.map(tally => tally.category())
+
+  // Each figure is the one that's proved in its own module.
+  claim result.requests == count(tallies, minimum)
+  claim shows_gap(result.raw, gap.raw(all))
+  claim shows_gap(result.adjusted, gap.adjusted(all, minimum))
+  claim result.categories.size == tallies.size
+  claim every i in 0..tallies.size { shows_category(result.categories[i], tallies[i], minimum) }
+
+  // An officer who checks these figures against each other finds that they add up.
+  spec shown = result.categories
+  spec welsh = shown.sum(view => view.weight * (view.welsh.late_per_10000 else 0))
+  spec english = shown.sum(view => view.weight * (view.english.late_per_10000 else 0))
+  claim result.requests.compared + result.requests.excluded.total == result.requests.logged
+  claim shown.sum(view => view.weight) == result.requests.compared
+  claim if result.adjusted is some(adjusted) {
+    adjusted.welsh_per_10000 == nearest(welsh, result.requests.compared)
+      and adjusted.english_per_10000 == nearest(english, result.requests.compared)
+      and adjusted.gap_per_10000 == nearest(welsh - english, result.requests.compared)
+  }
+
+  categories = tallies.map(tally => tally.category())
+  Lateness {
+    requests: count(tallies, minimum),
+    raw: view_gap(gap.raw(categories)),
+    adjusted: view_gap(gap.adjusted(categories, minimum)),
+    categories: view_categories(tallies, minimum),
+  }
+}
+
+// ## Counts and gaps
+
+data Excluded {
+  total: Int,
+  withdrawn: Int,
+  no_target: Int,
+  not_yet_due: Int,
+  too_few_in_category: Int,
+}
+
+pub data Counts { logged: Int, compared: Int, excluded: Excluded }
+
+fn count(tallies: [Tally], minimum: Minimum) -> Counts {
+  spec out = result.excluded
+  claim result.compared + out.total == result.logged
+  claim result.logged
+    == tallies.sum(t => t.welsh_due + t.english_due + t.withdrawn + t.no_target + t.not_yet_due)
+  claim result.compared == tallies.map(t => t.category()).sum(c => weight_of(c, minimum))
+  claim out.withdrawn == tallies.sum(t => t.withdrawn)
+  claim out.no_target == tallies.sum(t => t.no_target)
+  claim out.not_yet_due == tallies.sum(t => t.not_yet_due)
+  claim out.withdrawn + out.no_target + out.not_yet_due + out.too_few_in_category == out.total
+
+  no_target = tallies.sum(tally => tally.no_target)
+  not_yet_due = tallies.sum(tally => tally.not_yet_due)
+  rest = gap.count(tallies.map(tally => tally.category()), minimum)
+  Counts {
+    logged: rest.logged + no_target + not_yet_due,
+    compared: rest.compared,
+    excluded: Excluded {
+      total: rest.excluded.total + no_target + not_yet_due,
+      withdrawn: rest.excluded.withdrawn,
+      no_target,
+      not_yet_due,
+      too_few_in_category: rest.excluded.too_few_in_category,
+    },
+  }
+}
+
+data RateGap { welsh_per_10000: Int, english_per_10000: Int, gap_per_10000: Int }
+
+spec fn shows_gap(view: RateGap?, found: Gap?) -> Bool {
+  some(rates) = found else return view is none
+  view is some(shown)
+    and shown.welsh_per_10000 == rates.welsh
+    and shown.english_per_10000 == rates.english
+    and shown.gap_per_10000 == rates.difference
+}
+
+fn view_gap(found: Gap?) -> RateGap? {
+  rates = try found
+  RateGap {
+    welsh_per_10000: rates.welsh,
+    english_per_10000: rates.english,
+    gap_per_10000: rates.difference,
+  }
+}
+
+// ## Categories
+
+data CategoryView {
+  department_id: Int,
+  department: Text,
+  service_id: Int,
+  service: Text,
+  channel: Channel,
+  is_compared: Bool,
+  weight: Int,
+  welsh: SampleView,
+  english: SampleView,
+}
+
+data SampleView { due: Int, late: Int, late_per_10000: Int? }
+SampleView is Json { writes_null = true }
+
+spec fn shows_category(view: CategoryView, tally: Tally, minimum: Int) -> Bool {
+  view.department_id == tally.department_id
+    and view.department == tally.department
+    and view.service_id == tally.service_id
+    and view.service == tally.service
+    and view.channel == tally.channel
+    and view.is_compared == has_enough(tally.category(), minimum)
+    and view.weight == weight_of(tally.category(), minimum)
+    and shows_sample(view.welsh, tally.welsh_due, tally.welsh_late)
+    and shows_sample(view.english, tally.english_due, tally.english_late)
+}
+
+spec fn shows_sample(view: SampleView, due: Int, late: Int) -> Bool {
+  view.due == due and view.late == late and match view.late_per_10000 {
+    some(rate) => due >= 1 and rate == nearest(10_000 * late, due)
+    none => due == 0
+  }
+}
+
+fn view_categories(tallies: [Tally], minimum: Minimum) -> List<CategoryView> {
+  spec all = tallies.map(tally => tally.category())
+  claim result.size == tallies.size
+  claim every i in 0..tallies.size { shows_category(result[i], tallies[i], minimum) }
+  claim result.sum(view => view.weight) == all.sum(c => weight_of(c, minimum))
+  claim result.sum(view => view.weight * (view.welsh.late_per_10000 else 0))
+    == all.sum(c => weight_of(c, minimum) * mean_of(c.welsh))
+  claim result.sum(view => view.weight * (view.english.late_per_10000 else 0))
+    == all.sum(c => weight_of(c, minimum) * mean_of(c.english))
+
+  tallies.map(tally => view_category(tally, minimum))
+}
+
+fn view_category(tally: Tally, minimum: Minimum) -> CategoryView {
+  claim shows_category(result, tally, minimum)
+
+  category = tally.category()
+  CategoryView {
+    department_id: tally.department_id,
+    department: tally.department,
+    service_id: tally.service_id,
+    service: tally.service,
+    channel: tally.channel,
+    is_compared: category.is_compared(minimum),
+    weight: category.weight(minimum),
+    welsh: view_sample(category.welsh, tally.welsh_late),
+    english: view_sample(category.english, tally.english_late),
+  }
+}
+
+fn view_sample(sample: Sample, late: Int) -> SampleView {
+  late_per_10000 = if sample.requests == 0 { none } else { some(sample.mean()) }
+  SampleView { due: sample.requests, late, late_per_10000 }
+}

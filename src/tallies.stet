@@ -1,0 +1,77 @@
+// Has the database count each category's due and late requests. Waits are added up by another
+// statement, in summary.stet, which never reads a target.
+import sql { Row }
+import server/db { Tx }
+import ./access { Officer }
+import ./catalog { Channel }
+import ./gap { Category, Sample }
+import ./requests
+import ./summary { Period }
+import ./targets
+
+pub data Tally {
+  department_id: Int,
+  department: Text,
+  service_id: Int,
+  service: Text,
+  channel: Channel,
+  welsh_due: Size,
+  welsh_late: Size,
+  english_due: Size,
+  english_late: Size,
+  withdrawn: Size,
+  no_target: Size,
+  not_yet_due: Size,
+}
+
+Tally is Row
+
+// The rate when every request is late.
+pub const always_late = 10_000
+
+// A late request scores `always_late`, and any other that's due scores 0.
+pub fn scores(due: Size, late: Size) -> Sample {
+  squares = F64(always_late).powi(2) * F64(late) * F64(due - late) / F64(due)
+  variance = if due < 2 { 0.0 } else { squares / F64(due - 1) }
+  Sample { requests: due, total: always_late * late, variance }
+}
+
+pub fn Tally.category(self) -> Category {
+  claim result.department_id == @department_id and result.withdrawn == @withdrawn
+  claim result.welsh.requests == @welsh_due and result.welsh.total == 10_000 * @welsh_late
+  claim result.english.requests == @english_due and result.english.total == 10_000 * @english_late
+
+  Category {
+    department_id: @department_id,
+    welsh: scores(@welsh_due, @welsh_late),
+    english: scores(@english_due, @english_late),
+    withdrawn: @withdrawn,
+  }
+}
+
+// Returns a tally for each category that has any requests in the period.
+pub fn in_period(edit tx: Tx, officer: Officer, period: Period) -> List<Tally> {
+  logged = requests.with_waits(summary.received_in(officer, period))
+  tx.all<Tally>("""
+    select department.id as department_id, department.name as department,
+      service.name as service, totals.*
+    from (
+      select service_id, channel,
+        coalesce(sum(size) filter (where is_due and language = 'welsh'), 0)::bigint as welsh_due,
+        coalesce(sum(late) filter (where is_due and language = 'welsh'), 0)::bigint as welsh_late,
+        coalesce(sum(size) filter (where is_due and language = 'english'), 0)::bigint as english_due,
+        coalesce(sum(late) filter (where is_due and language = 'english'), 0)::bigint as english_late,
+        coalesce(sum(size) filter (where is_withdrawn), 0)::bigint as withdrawn,
+        coalesce(sum(size) filter (where is_due is null and not is_withdrawn), 0)::bigint as no_target,
+        coalesce(sum(size) filter (where not is_due), 0)::bigint as not_yet_due
+      from (
+        select service_id, channel, language, withdrawn_at is not null as is_withdrawn,
+          due_at < now() as is_due, count(*) as size, count(*) filter (where is_late) as late
+        from {targets.with_due_times(logged, :all)} as request
+        group by service_id, channel, language, is_withdrawn, is_due) as alike
+      group by service_id, channel) as totals
+    join {access.services()} on service.id = totals.service_id
+    join {access.departments()} on department.id = service.department_id
+    order by department.id, service.id, totals.channel
+    """)
+}
