@@ -117,6 +117,7 @@ requests in both.
 |-|-|
 | `requests` | As above. An excluded request counts under the first that fits of `withdrawn`, `no_target`, `not_yet_due` and `too_few_in_category` |
 | `raw`, `adjusted` | `welsh_per_10000`, `english_per_10000` and `gap_per_10000`. `raw` is over all due requests |
+| `departments` | Each one's `contribution_per_10000`, and its own counts and gaps, ranked as above |
 | `categories` | Each one's weight, and each language's `due`, `late` and `late_per_10000` |
 
 ## How sure it is

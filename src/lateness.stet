@@ -3,13 +3,15 @@
 // the same code as a mean wait.
 import json { Json }
 import ./catalog { Channel }
-import ./gap { Gap, Minimum, Sample, has_enough, mean_of, nearest, weight_of }
+import ./contributions { Contribution }
+import ./gap { Gap, Minimum, Sample, has_enough, mean_of, nearest, weight_of, weighted_gap_of }
 import ./tallies { Tally }
 
 pub data Lateness {
   requests: Counts,
   raw: RateGap?,
   adjusted: RateGap?,
+  departments: List<DepartmentView>,
   categories: List<CategoryView>,
 }
 
@@ -22,6 +24,8 @@ pub fn assemble(tallies: [Tally], minimum: Minimum) -> Lateness {
   claim result.requests == count(tallies, minimum)
   claim shows_gap(result.raw, gap.raw(all))
   claim shows_gap(result.adjusted, gap.adjusted(all, minimum))
+  claim result.departments.map(view => view.part()) == contributions.ranked(all, minimum)
+  claim every view in result.departments { shows_department(view, tallies, minimum) }
   claim result.categories.size == tallies.size
   claim every i in 0..tallies.size { shows_category(result.categories[i], tallies[i], minimum) }
 
@@ -37,11 +41,15 @@ pub fn assemble(tallies: [Tally], minimum: Minimum) -> Lateness {
       and adjusted.gap_per_10000 == nearest(welsh - english, result.requests.compared)
   }
 
+  claim result.departments.sum(view => view.contribution_per_10000)
+    == (result.adjusted?.gap_per_10000 else 0)
+
   categories = tallies.map(tally => tally.category())
   Lateness {
     requests: count(tallies, minimum),
     raw: view_gap(gap.raw(categories)),
     adjusted: view_gap(gap.adjusted(categories, minimum)),
+    departments: view_departments(tallies, minimum),
     categories: view_categories(tallies, minimum),
   }
 }
@@ -101,6 +109,70 @@ fn view_gap(found: Gap?) -> RateGap? {
     welsh_per_10000: rates.welsh,
     english_per_10000: rates.english,
     gap_per_10000: rates.difference,
+  }
+}
+
+// ## Departments
+
+// The gaps are the department's own, as if it were the whole council.
+data DepartmentView {
+  id: Int,
+  name: Text,
+  contribution_per_10000: Int,
+  requests: Counts,
+  raw: RateGap?,
+  adjusted: RateGap?,
+}
+
+DepartmentView is Json { writes_null = true }
+
+spec fn DepartmentView.part(self) -> Contribution {
+  Contribution { department_id: @id, amount: @contribution_per_10000 }
+}
+
+spec fn shows_department(view: DepartmentView, tallies: [Tally], minimum: Minimum) -> Bool {
+  shows_own(view, tallies.filter(tally => tally.department_id == view.id), minimum)
+}
+
+spec fn shows_own(view: DepartmentView, own: [Tally], minimum: Minimum) -> Bool {
+  opaque
+  categories = own.map(tally => tally.category())
+  own.any(tally => tally.department == view.name)
+    and view.requests == count(own, minimum)
+    and shows_gap(view.raw, gap.raw(categories))
+    and shows_gap(view.adjusted, gap.adjusted(categories, minimum))
+}
+
+fn view_departments(tallies: [Tally], minimum: Minimum) -> List<DepartmentView> {
+  spec all = tallies.map(tally => tally.category())
+  claim result.map(view => view.part()) == contributions.ranked(all, minimum)
+  claim every view in result { shows_department(view, tallies, minimum) }
+  claim result.sum(view => view.contribution_per_10000)
+    == nearest(all.sum(c => weighted_gap_of(c, minimum)), all.sum(c => weight_of(c, minimum)))
+
+  by_department = tallies.group_by(tally => tally.department_id)
+  parts = contributions.ranked(tallies.map(tally => tally.category()), minimum)
+  views = parts.map(part => {
+    own = by_department.get(part.department_id) else panic("each part is from some tallies")
+    view_department(part, own, minimum)
+  })
+
+  prove every i in 0..parts.size { views[i].contribution_per_10000 == parts[i].amount }
+  prove views.sum(view => view.contribution_per_10000) == parts.sum(part => part.amount)
+  views
+}
+
+fn view_department(part: Contribution, tallies: [Tally], minimum: Minimum) -> DepartmentView {
+  claim result.part() == part and shows_own(result, tallies, minimum)
+
+  categories = tallies.map(tally => tally.category())
+  DepartmentView {
+    id: part.department_id,
+    name: tallies[0].department,
+    contribution_per_10000: part.amount,
+    requests: count(tallies, minimum),
+    raw: view_gap(gap.raw(categories)),
+    adjusted: view_gap(gap.adjusted(categories, minimum)),
   }
 }
 

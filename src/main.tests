@@ -953,7 +953,7 @@ fn set_up_november() -> Desk {
   tai
 }
 
-test "lateness is compared like with like" {
+test "lateness is compared like with like, and its gap is shared among the departments" {
   with_server(() => {
     _ = set_up_november()
     shown = officer().get("/report")
@@ -963,6 +963,13 @@ test "lateness is compared like with like" {
     expect shown.int_at("lateness.categories.1.weight") == 60
     expect shown.json_at("lateness.categories.0.welsh")
       == `{"due":30,"late":6,"late_per_10000":2000}`
+    for index, (name, part) in [("Treth", 600), ("Tai", 400)] {
+      expect shown.text_at("lateness.departments.{index}.name") == name
+      expect shown.int_at("lateness.departments.{index}.contribution_per_10000") == part
+    }
+
+    expect shown.int_at("lateness.departments.0.requests.compared") == 60
+    expect shown.json_at("lateness.departments.0.adjusted") == rates(7000, 6000, 1000)
   })
 }
 
