@@ -117,8 +117,18 @@ requests in both.
 |-|-|
 | `requests` | As above. An excluded request counts under the first that fits of `withdrawn`, `no_target`, `not_yet_due` and `too_few_in_category` |
 | `raw`, `adjusted` | `welsh_per_10000`, `english_per_10000` and `gap_per_10000`. `raw` is over all due requests |
+| `finding` | The adjusted gap's 95% `margin_per_10000`, and a `verdict`: `welsh_late_more_often`, `english_late_more_often`, `no_clear_gap` or `too_few_requests` |
 | `departments` | Each one's `contribution_per_10000`, and its own counts and gaps, ranked as above |
 | `categories` | Each one's weight, and each language's `due`, `late` and `late_per_10000` |
+
+The margin is the first whole number past the wider of these two, so it's never zero. Both weight
+the categories as the gap does.
+- 1.96 standard deviations of the gap, if each category's late requests were dealt out at random
+  between the languages. Half of the most that moving one of them could change the gap is added, as
+  in Yates's correction. This keeps false findings to about 1 report in 20, and fewer in small groups.
+- Price and Bonett's interval, which goes by each language's own rates, after adding two late
+  requests and two on time, spread evenly over the categories and languages. Its variances are over
+  n - 1. This keeps the margin wide for a small group in which none happened to be late.
 
 ## How sure it is
 **Proved,** for each call that returns:

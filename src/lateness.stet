@@ -5,12 +5,14 @@ import json { Json }
 import ./catalog { Channel }
 import ./contributions { Contribution }
 import ./gap { Gap, Minimum, Sample, has_enough, mean_of, nearest, weight_of, weighted_gap_of }
+import ./late_chance { Finding }
 import ./tallies { Tally }
 
 pub data Lateness {
   requests: Counts,
   raw: RateGap?,
   adjusted: RateGap?,
+  finding: Finding,
   departments: List<DepartmentView>,
   categories: List<CategoryView>,
 }
@@ -24,6 +26,7 @@ pub fn assemble(tallies: [Tally], minimum: Minimum) -> Lateness {
   claim result.requests == count(tallies, minimum)
   claim shows_gap(result.raw, gap.raw(all))
   claim shows_gap(result.adjusted, gap.adjusted(all, minimum))
+  claim result.finding == late_chance.test_gap(all, minimum)
   claim result.departments.map(view => view.part()) == contributions.ranked(all, minimum)
   claim every view in result.departments { shows_department(view, tallies, minimum) }
   claim result.categories.size == tallies.size
@@ -43,12 +46,14 @@ pub fn assemble(tallies: [Tally], minimum: Minimum) -> Lateness {
 
   claim result.departments.sum(view => view.contribution_per_10000)
     == (result.adjusted?.gap_per_10000 else 0)
+  claim late_chance.follows_from(result.finding, result.adjusted?.gap_per_10000)
 
   categories = tallies.map(tally => tally.category())
   Lateness {
     requests: count(tallies, minimum),
     raw: view_gap(gap.raw(categories)),
     adjusted: view_gap(gap.adjusted(categories, minimum)),
+    finding: late_chance.test_gap(categories, minimum),
     departments: view_departments(tallies, minimum),
     categories: view_categories(tallies, minimum),
   }

@@ -959,6 +959,7 @@ test "lateness is compared like with like, and its gap is shared among the depar
     shown = officer().get("/report")
     expect shown.json_at("lateness.raw") == rates(3250, 5167, -1917)
     expect shown.json_at("lateness.adjusted") == rates(5000, 4000, 1000)
+    expect shown.text_at("lateness.finding.verdict") == "no_clear_gap"
     expect shown.int_at("lateness.categories.0.weight") == 40
     expect shown.int_at("lateness.categories.1.weight") == 60
     expect shown.json_at("lateness.categories.0.welsh")
@@ -996,6 +997,8 @@ test "lateness judges only requests that are due, and says why each other is exc
     stricter = officer().get("/report?min_requests=11")
     expect stricter.int_at("lateness.requests.excluded.too_few_in_category") == 101
     expect stricter.json_at("lateness.adjusted") == "null"
+    expect stricter.json_at("lateness.finding")
+      == `{"verdict":"too_few_requests","margin_per_10000":null}`
   })
 }
 
@@ -1021,11 +1024,24 @@ test "a request that's never answered counts once, however much time passes" {
     path = "/report?from=2026-12-01&to=2026-12-01"
     shown = officer().get(path)
     expect shown.json_at("lateness.adjusted") == rates(7500, 250, 7250)
+    expect shown.text_at("lateness.finding.verdict") == "welsh_late_more_often"
 
     scenarios.move_clock(24h * 1000)
     later = officer().get(path)
     expect later.json_at("lateness") == shown.json_at("lateness")
     expect later.json_at("adjusted") != shown.json_at("adjusted")
+  })
+}
+
+// Chance alone splits four requests this cleanly one time in eight.
+test "two late requests in one language and none in the other aren't a clear gap" {
+  with_server(() => {
+    tai = set_up_november()
+    tai.log_emails("2026-12-02", "welsh", 2, late: 2)
+    tai.log_emails("2026-12-02", "english", 2, late: 0)
+    shown = officer().get("/report?from=2026-12-02&to=2026-12-02&min_requests=2")
+    expect shown.int_at("lateness.adjusted.gap_per_10000") == 10_000
+    expect shown.text_at("lateness.finding.verdict") == "no_clear_gap"
   })
 }
 

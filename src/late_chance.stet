@@ -1,0 +1,104 @@
+// Tests whether the adjusted gap in lateness is more than chance would give. The t-test for waits
+// won't do, since it's certain of any group whose requests happen to be all late, or all on time.
+import json { Json }
+import ./gap { Category, Minimum, Sample, has_enough, is_as_high }
+import ./tallies { always_late }
+
+pub type Verdict = welsh_late_more_often | english_late_more_often | no_clear_gap | too_few_requests
+
+pub data Finding { verdict: Verdict, margin_per_10000: Int? }
+pub Finding is Json { writes_null = true }
+
+// Whether the verdict is the one that a reader would draw from this gap and the finding's margin,
+// which is never zero.
+pub spec fn follows_from(finding: Finding, adjusted_gap: Int?) -> Bool {
+  some(shown) = adjusted_gap
+    else return finding.verdict == :too_few_requests and finding.margin_per_10000 is none
+  some(give_or_take) = finding.margin_per_10000 else return false
+  (low, high) = (shown - give_or_take, shown + give_or_take)
+  low < high and match finding.verdict {
+    :welsh_late_more_often => low > 0
+    :english_late_more_often => high < 0
+    :no_clear_gap => low <= 0 <= high
+    :too_few_requests => false
+  }
+}
+
+pub fn test_gap(categories: [Category], minimum: Minimum) -> Finding {
+  claim follows_from(result, gap.adjusted(categories, minimum)?.difference)
+
+  // A category with too few requests due has no say in the margin.
+  claim if result.margin_per_10000 is some(shown) {
+    shown == margin(categories.filter(c => has_enough(c, minimum)), minimum)
+  }
+
+  // A language is only said to be late more often if it really is in some compared category.
+  claim if result.verdict == :welsh_late_more_often {
+    categories.any(c => has_enough(c, minimum) and not is_as_high(c.english, c.welsh))
+  }
+
+  claim if result.verdict == :english_late_more_often {
+    categories.any(c => has_enough(c, minimum) and not is_as_high(c.welsh, c.english))
+  }
+
+  adjusted = gap.adjusted(categories, minimum)
+    else return Finding { verdict: :too_few_requests, margin_per_10000: none }
+  margin_per_10000 = margin(categories.filter(category => category.is_compared(minimum)), minimum)
+  verdict: Verdict = if adjusted.difference > margin_per_10000 {
+    :welsh_late_more_often
+  } else if adjusted.difference < -margin_per_10000 {
+    :english_late_more_often
+  } else {
+    :no_clear_gap
+  }
+
+  Finding { verdict, margin_per_10000 }
+}
+
+// The 97.5th percentile of the normal distribution.
+const critical_z = 1.959964
+
+// Returns the first whole number past the wider of two margins.
+//
+// The pooled one is how far chance moves the gap if language makes no difference. Whole requests
+// move it in steps, so this has half of the largest step added, as in Yates's correction.
+//
+// The other goes by each language's own rate, and so is right when there really is a gap. It's
+// Price and Bonett's interval, which adds two late requests and two on time, spread over all the
+// samples. A small group with none late then isn't taken for one that's never late.
+fn margin(compared: [Category], minimum: Minimum) -> Int {
+  claim result >= 1
+
+  whole = F64(compared.sum(category => category.weight(minimum)))
+  var pooled = 0.0, own = 0.0, largest_step = 0.0
+  for category in compared {
+    share = F64(category.weight(minimum)) / whole
+    pooled += share * share * pooled_variance(category.welsh, category.english)
+    step = share / F64(category.welsh.requests) + share / F64(category.english.requests)
+    if step > largest_step { largest_step = step }
+    for sample in [category.welsh, category.english] {
+      own += share * share * own_variance(sample, 1.0 / F64(compared.size))
+    }
+  }
+
+  wider = max(critical_z * pooled.sqrt() + largest_step / 2.0, critical_z * own.sqrt())
+  rate = (F64(always_late) * wider).floor().to_int() else panic("each sample has some requests")
+  rate + 1
+}
+
+fn count_late(sample: Sample) -> F64 { F64(sample.total / always_late) }
+
+// How the difference of two samples' chances of being late would vary, if their late requests were
+// dealt out between them at random.
+fn pooled_variance(a: Sample, b: Sample) -> F64 {
+  (due, late) = (F64(a.requests + b.requests), count_late(a) + count_late(b))
+  late * (due - late) / (due - 1.0) / F64(a.requests) / F64(b.requests)
+}
+
+// How a sample's chance of being late varies, given `added` more late requests and as many on time.
+// Price and Bonett divide by `due`, which leaves the margin too narrow over many small samples.
+fn own_variance(sample: Sample, added: F64) -> F64 {
+  due = F64(sample.requests) + 2.0 * added
+  chance = (count_late(sample) + added) / due
+  chance * (1.0 - chance) / (due - 1.0)
+}

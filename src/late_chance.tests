@@ -1,0 +1,121 @@
+import random
+
+// Each language has its number late, and then its number due.
+fn category(welsh: (Int, Int), english: (Int, Int)) -> Category {
+  Category {
+    department_id: 1,
+    welsh: tallies.scores(welsh.1, welsh.0),
+    english: tallies.scores(english.1, english.0),
+    withdrawn: 0,
+  }
+}
+
+// The pooled variance is 31 * 49 / 79 / 1600, and half a step is 1 / 40.
+test "a large gap between fair-sized groups is clear, in either direction" {
+  expect test_gap([category((30, 40), (1, 40))], 10)
+    == Finding { verdict: :welsh_late_more_often, margin_per_10000: 2399 }
+  expect test_gap([category((1, 40), (30, 40)), category((9, 9), (0, 900))], 10)
+    == Finding { verdict: :english_late_more_often, margin_per_10000: 2399 }
+}
+
+// Each sample counts as 1 in 12, so its variance is 1 / 144.
+test "there's a margin even if no request is late, or every one is" {
+  for late in [0, 10] {
+    expect test_gap([category((late, 10), (late, 10))], 10).margin_per_10000 == 2310
+  }
+
+  expect test_gap([category((0, 1 << 30), (0, 1 << 30))], 10).margin_per_10000 == 1
+}
+
+test "one late request is never a clear gap" {
+  (welsh, english) = (each(2, 10, 200), each(2, 10, 200, 500_000))
+  expect test_gap([category((1, welsh), (0, english))], 2).verdict == :no_clear_gap
+}
+
+// ## Wrong verdicts
+
+// The chance of each number of late requests, from none up.
+fn binomial(due: Int, chance: F64) -> List<F64> {
+  var odds: List<F64> = [(1.0 - chance).pow(F64(due))]
+  for late in 0..due {
+    odds.push(odds[late] * F64(due - late) / F64(late + 1) * chance / (1.0 - chance))
+  }
+
+  odds
+}
+
+// This adds up every outcome, so it leaves nothing to the luck of a draw.
+test "at most 1 fair category in 20 shows a gap, whatever its size and however rare lateness is" {
+  (welsh, english) = (each(2, 3, 4, 5, 7, 10, 25, 60), each(2, 4, 10, 25, 60, 300))
+  is_clear = List.filled_by(welsh + 1, a => List.filled_by(english + 1, b => {
+    test_gap([category((a, welsh), (b, english))], 2).verdict != :no_clear_gap
+  }))
+
+  for chance in [0.001, 0.005, 0.01, 0.02, 0.03, 0.05, 0.1, 0.15, 0.2, 0.3, 0.4, 0.5, 0.8] {
+    (welsh_odds, english_odds) = (binomial(welsh, chance), binomial(english, chance))
+    var wrong = 0.0
+    for a in 0..=welsh {
+      for b in 0..=english {
+        if is_clear[a][b] { wrong += welsh_odds[a] * english_odds[b] }
+      }
+    }
+
+    expect wrong <= 0.05
+  }
+}
+
+fn draw(edit rng: random.Rng, due: Int, chance: F64) -> (Int, Int) {
+  var late = 0
+  for _ in 0..due {
+    if rng.float() < chance { late += 1 }
+  }
+
+  (late, due)
+}
+
+// A council whose categories differ in size, and in how often they're late. In each, Welsh has
+// `extra` more chance of that.
+data Council { categories: Int, welsh: Int, english: Int, chance: F64, extra: F64 = 0.0 }
+
+fn Council.count_in_1000(self, is_counted: fn([Category]) -> Bool) -> Int {
+  var rng = random.new(1), count = 0
+  for _ in 0..1000 {
+    categories = List.filled_by(@categories, index => {
+      chance = @chance / F64(1 + index % 3)
+      category(
+        draw(edit rng, @welsh + index % 4, chance + @extra),
+        draw(edit rng, @english * (1 + index % 2), chance),
+      )
+    })
+
+    if is_counted(categories) { count += 1 }
+  }
+
+  count
+}
+
+// A 95% margin allows 50 in 1,000, and 65 leaves room for the luck of the draw.
+test "about 1 fair council in 20 at most shows a gap, with small groups or rare lateness" {
+  set_time_limit(120s)
+  (welsh, english) = each((2, 2), (2, 50), (10, 10), (10, 200), (200, 10))
+  council = Council { categories: each(2, 20), welsh, english, chance: each(0.002, 0.03, 0.5) }
+  expect council.count_in_1000(drawn => test_gap(drawn, 2).verdict != :no_clear_gap) <= 65
+}
+
+test "a real gap is nearly always found, and is within the margin of the one that's shown" {
+  set_time_limit(120s)
+  council = each(
+    Council { categories: 1, welsh: 100, english: 400, chance: 0.1, extra: 0.2 },
+    Council { categories: 12, welsh: 30, english: 80, chance: 0.1, extra: 0.08 },
+    Council { categories: 100, welsh: 10, english: 20, chance: 0.01, extra: 0.025 },
+  )
+  expect council.count_in_1000(drawn => test_gap(drawn, 10).verdict == :welsh_late_more_often)
+    >= 950
+
+  missed = council.count_in_1000(drawn => {
+    shown = gap.adjusted(drawn, 10) else panic("each category has enough")
+    (F64(shown.difference) - 10_000.0 * council.extra).abs() > F64(margin(drawn, 10))
+  })
+
+  expect missed <= 65
+}
