@@ -3,7 +3,9 @@
 import json { Json }
 import time { Date }
 import server/scenarios { Reply }
-import ./model { Case }
+import ./model {
+  Case, Question, categories_of, compared_among, has_in_each_language, like_it, mean, whole,
+}
 
 pub data Target { channel: Text, from: Date, service_id: Int?, seconds: Int?, working_days: Int? }
 pub Target is Json
@@ -50,4 +52,171 @@ pub fn expect_requests(listed: Reply, log: [Case], targets: [Target], now: Momen
     expect json.decode<Moment?>(listed.json_at("items.{index}.due_at")) == due_at(case, targets)
     expect listed.json_at("items.{index}.is_late") == "{is_late(case, targets, now)}"
   }
+}
+
+// ## The report
+
+// What decides whether a request is due, late and compared.
+data Judge { targets: List<Target>, now: Moment, minimum: Int }
+
+fn Judge.due(self, cases: [Case]) -> List<Case> {
+  cases.filter(case => due_at(case, @targets) is some(at) and at < @now)
+}
+
+fn Judge.compared(self, cases: [Case]) -> List<Case> { compared_among(@due(cases), @minimum) }
+
+// Has 1 for each of a language's late requests, and 0 for each other that's due.
+fn Judge.marks(self, cases: [Case], language: Str) -> List<F64> {
+  own = @due(cases).filter(case => case.language == language)
+  own.map(case => if is_late(case, @targets, @now) { 1.0 } else { 0.0 })
+}
+
+fn Judge.rate(self, cases: [Case], language: Str) -> Int {
+  whole(mean(@marks(cases, language).map(mark => 10_000.0 * mark)))
+}
+
+// Each compared request stands for its category's rate in this language.
+fn Judge.like_for_like(self, compared: [Case], language: Str) -> List<F64> {
+  compared.map(case => F64(@rate(like_it(case, compared), language)))
+}
+
+fn Judge.total_gap(self, compared: [Case]) -> F64 {
+  @like_for_like(compared, "welsh").sum() - @like_for_like(compared, "english").sum()
+}
+
+pub fn rates(welsh: Int, english: Int, difference: Int) -> Text {
+  json.object()
+    .put("welsh_per_10000", welsh)
+    .put("english_per_10000", english)
+    .put("gap_per_10000", difference)
+    .finish()
+}
+
+fn Judge.expect_figures(self, shown: Reply, path: Str, cases: [Case]) {
+  (due, compared) = (@due(cases), @compared(cases))
+  live = cases.count(case => not case.is_withdrawn)
+  promised = cases.count(case => due_at(case, @targets) is not none)
+  for (field, count) in [
+    ("logged", cases.size),
+    ("compared", compared.size),
+    ("excluded.total", cases.size - compared.size),
+    ("excluded.withdrawn", cases.size - live),
+    ("excluded.no_target", live - promised),
+    ("excluded.not_yet_due", promised - due.size),
+    ("excluded.too_few_in_category", due.size - compared.size),
+  ] {
+    expect shown.int_at("{path}.requests.{field}") == count
+  }
+
+  if has_in_each_language(due, 1) {
+    (welsh, english) = (@rate(cases, "welsh"), @rate(cases, "english"))
+    expect shown.json_at("{path}.raw") == rates(welsh, english, welsh - english)
+  } else {
+    expect shown.json_at("{path}.raw") == "null"
+  }
+
+  if compared.is_empty() {
+    expect shown.json_at("{path}.adjusted") == "null"
+    return
+  }
+
+  expect shown.json_at("{path}.adjusted") == rates(
+    whole(mean(@like_for_like(compared, "welsh"))),
+    whole(mean(@like_for_like(compared, "english"))),
+    whole(@total_gap(compared) / F64(compared.size)),
+  )
+}
+
+fn Judge.expect_departments(self, shown: Reply, cases: [Case]) {
+  weight = @compared(cases).size
+  var parts = List<(Int, Int)>()
+  for index in 0..shown.int_at("lateness.departments.size") {
+    path = "lateness.departments.{index}"
+    (id, part) = (shown.int_at("{path}.id"), shown.int_at("{path}.contribution_per_10000"))
+    own = cases.filter(case => case.department_id == id)
+    expect shown.text_at("{path}.name") == own[0].department
+    @expect_figures(shown, path, own)
+    if @compared(own).is_empty() {
+      expect part == 0
+    } else {
+      expect (F64(part) - @total_gap(@compared(own)) / F64(weight)).abs() <= 1.0
+    }
+
+    parts.push((id, part))
+  }
+
+  gap = if weight == 0 { 0 } else { shown.int_at("lateness.adjusted.gap_per_10000") }
+  expect parts.map(part => part.0).sorted()
+    == Set.of(cases.map(case => case.department_id)).keys().sorted()
+  expect parts.sum(part => part.1) == gap
+  expect parts == parts.sorted_by(((id, part)) => (if gap < 0 { part } else { -part }, id))
+}
+
+fn Judge.expect_category(self, shown: Reply, index: Int, cases: [Case]) {
+  path = "lateness.categories.{index}"
+  for name in ["department_id", "department", "service_id", "service", "channel"] {
+    expect shown.json_at("{path}.{name}") == shown.json_at("categories.{index}.{name}")
+  }
+
+  expect shown.json_at("{path}.is_compared") == "{has_in_each_language(@due(cases), @minimum)}"
+  expect shown.int_at("{path}.weight") == @compared(cases).size
+  for language in ["welsh", "english"] {
+    marks = @marks(cases, language)
+    expect shown.int_at("{path}.{language}.due") == marks.size
+    expect shown.int_at("{path}.{language}.late") == whole(marks.sum())
+    expect shown.json_at("{path}.{language}.late_per_10000")
+      == if marks.is_empty() { "null" } else { "{@rate(cases, language)}" }
+  }
+}
+
+// This follows README.md, since the spec leaves the method open.
+fn Judge.margin(self, compared: [Case]) -> F64 {
+  categories = categories_of(compared)
+  added = 2.0 / F64(2 * categories.size)
+  var pooled = 0.0, own = 0.0, step = 0.0
+  for cases in categories {
+    (size, share) = (F64(cases.size), F64(cases.size) / F64(compared.size))
+    both = mean(@marks(cases, "welsh") + @marks(cases, "english"))
+    var moved = 0.0
+    for language in ["welsh", "english"] {
+      marks = @marks(cases, language)
+      n = F64(marks.size)
+      chance = (marks.sum() + added) / (n + 2.0 * added)
+      own += share.powi(2) * chance * (1.0 - chance) / (n + 2.0 * added - 1.0)
+      pooled += share.powi(2) * both * (1.0 - both) * size / (size - 1.0) / n
+      moved += share / n
+    }
+
+    step = max(step, moved)
+  }
+
+  10_000.0 * max(1.959964 * pooled.sqrt() + step / 2.0, 1.959964 * own.sqrt())
+}
+
+fn Judge.expect_finding(self, shown: Reply, compared: [Case]) {
+  if compared.is_empty() {
+    expect shown.json_at("lateness.finding")
+      == `{"verdict":"too_few_requests","margin_per_10000":null}`
+    return
+  }
+
+  margin = shown.int_at("lateness.finding.margin_per_10000")
+  expect margin == whole(@margin(compared).floor()) + 1
+
+  gap = shown.int_at("lateness.adjusted.gap_per_10000")
+  later = if gap > 0 { "welsh" } else { "english" }
+  expect shown.text_at("lateness.finding.verdict")
+    == if gap.abs() <= margin { "no_clear_gap" } else { "{later}_late_more_often" }
+}
+
+pub fn expect_lateness(shown: Reply, log: [Case], targets: [Target], question: Question) {
+  judge = Judge { targets, now: model.at(shown.text_at("as_of")), minimum: question.minimum }
+  cases = log.filter(case => question.covers(case))
+  judge.expect_figures(shown, "lateness", cases)
+  judge.expect_finding(shown, judge.compared(cases))
+  judge.expect_departments(shown, cases)
+
+  categories = categories_of(cases)
+  expect shown.int_at("lateness.categories.size") == categories.size
+  for index, own in categories { judge.expect_category(shown, index, own) }
 }

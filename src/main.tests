@@ -10,7 +10,7 @@ import server/db { Schema }
 import server/scenarios { Reply, TestClient, anonymous, as_user, kill, start, wait }
 import server/test_db
 import server/two_worlds
-import ./late_model { Target }
+import ./late_model { Target, rates }
 import ./model { Case, Question }
 
 with scenarios
@@ -935,14 +935,6 @@ fn Desk.log_emails(self, day: Str, language: Str, count: Int, late: Int) {
   }
 }
 
-fn rates(welsh: Int, english: Int, difference: Int) -> Text {
-  json.object()
-    .put("welsh_per_10000", welsh)
-    .put("english_per_10000", english)
-    .put("gap_per_10000", difference)
-    .finish()
-}
-
 // Welsh is late more often in each department, but mostly goes to the one that's seldom late.
 fn set_up_november() -> Desk {
   (tai, treth) = set_up_targets()
@@ -1139,12 +1131,14 @@ const periods: List<(Text?, Text?)> = [
   ("2026-10-27", none),
 ]
 
+// The model of waits knows nothing of the targets, so this also finds any figure that one changes.
 test "the report agrees with a plain model, for each period and after a restart" {
   set_time_limit(120s)
   var rng = random.new(each(0..8))
   with_server(() => {
     desks = set_up_council()
     log = List.filled_by(80, index => log_random_case(edit rng, desks, busy_days, "A{index}"))
+    all_targets = List.filled_by(10, _ => set_random_target(edit rng, desks, busy_days))
     kill()
     start([])
     for (from, to) in periods {
@@ -1154,21 +1148,25 @@ test "the report agrees with a plain model, for each period and after a restart"
         if to is some(day) { target.add("&to={day}") }
         shown = officer().get(target)
         model.expect_report(shown, log, Question { from, to, minimum })
+        late_model.expect_lateness(shown, log, all_targets, Question { from, to, minimum })
       }
     }
   })
 }
 
-test "a report adds up while requests are being logged and withdrawn" {
+test "a report adds up while requests are being logged and withdrawn, and targets set" {
   with_server(() => {
     tai = add_desk("Tai")
     _ = tasks.map_index(4, task => {
       for round in 0..4 {
         id = tai.post_request("{task} {round}", ["welsh", "english"][task % 2]).int_at("id")
         if round == task { expect withdraw(officer(), id).status() == 200 }
+        if round == 3 - task { set_target(email_target) }
         shown = officer().get("/report?min_requests=2")
-        expect shown.int_at("requests.compared") + shown.int_at("requests.excluded.total")
-          == shown.int_at("requests.logged")
+        for counts in ["requests", "lateness.requests"] {
+          expect shown.int_at("{counts}.compared") + shown.int_at("{counts}.excluded.total")
+            == shown.int_at("requests.logged")
+        }
       }
     })
 

@@ -29,7 +29,7 @@ pub fn uk_day(moment: Moment) -> time.Date {
   time.date(if is_summer { moment + 1h } else { moment })
 }
 
-fn Question.covers(self, case: Case) -> Bool {
+pub fn Question.covers(self, case: Case) -> Bool {
   day = "{uk_day(case.received_at)}"
   (@from else day) <= day <= (@to else day)
 }
@@ -49,29 +49,29 @@ fn waits_in(cases: [Case], language: Str, now: Moment) -> List<F64> {
   cases.filter(case => case.is_live_in(language)).map(case => F64(case.wait(now)))
 }
 
-fn mean(values: [F64]) -> F64 { values.sum() / F64(values.size) }
+pub fn mean(values: [F64]) -> F64 { values.sum() / F64(values.size) }
 
-fn whole(seconds: F64) -> Int { seconds.round().to_int() else panic("it's finite") }
+pub fn whole(value: F64) -> Int { value.round().to_int() else panic("it's finite") }
 
 fn mean_wait(cases: [Case], language: Str, now: Moment) -> Int {
   whole(mean(waits_in(cases, language, now)))
 }
 
-fn like_it(case: Case, cases: [Case]) -> List<Case> {
+pub fn like_it(case: Case, cases: [Case]) -> List<Case> {
   cases.filter(other => other.service_id == case.service_id and other.channel == case.channel)
 }
 
-fn has_in_each_language(cases: [Case], least: Int) -> Bool {
+pub fn has_in_each_language(cases: [Case], least: Int) -> Bool {
   ["welsh", "english"].all(language => cases.count(case => case.is_live_in(language)) >= least)
 }
 
-fn compared_among(cases: [Case], minimum: Int) -> List<Case> {
+pub fn compared_among(cases: [Case], minimum: Int) -> List<Case> {
   cases.filter(
     case => not case.is_withdrawn and has_in_each_language(like_it(case, cases), minimum)
   )
 }
 
-fn categories_of(cases: [Case]) -> List<List<Case>> {
+pub fn categories_of(cases: [Case]) -> List<List<Case>> {
   cases
     .sorted_by(case => (case.department_id, case.service_id, case.channel[..]))
     .group_by(case => (case.service_id, copy case.channel))
