@@ -151,23 +151,32 @@ the categories as the gap does.
   - The verdict says that a group waits longer exactly when the adjusted gap is past the margin on
     its side, and `too_few_requests` exactly when there's no adjusted gap. The margin is never
     negative, and comes from the compared categories alone. Its size is only tested.
+- Given each category's counts of due, late and excluded requests, the same rules hold of `lateness`,
+  with rates for means (src/lateness.stet). Its categories show only their due requests, so it's the
+  compared and the four kinds of excluded that add up to the number logged. Its margin is at least 1.
+  Those counts have no say in any other figure of the report.
 
 The report's proofs start after the query string and the database's rows have been read, and stop
 before the report is written as JSON. No proof sees what a SQL statement does.
 
 **Checked as it runs:**
 - Postgres refuses a write that stops a clock anywhere but at the earliest reply in the language
-  asked for, logs a reference twice, or rewrites, renumbers or deletes a request or a reply. Whoever
-  owns the tables can turn those checks off. Only the routes check a channel, that a time is
-  plausible, and that a withdrawn request takes no reply.
-- Each report checks its `logged` against a plain count of the requests. Both use the same condition
-  for the period, so this doesn't check that.
+  asked for, logs a reference twice, or rewrites, renumbers or deletes a request, a reply or a
+  target. Whoever owns the tables can turn those checks off. Only the routes check a channel, a
+  target's range, that a time is plausible, and that a withdrawn request takes no reply.
+- Each report checks its `logged`, and that of `lateness`, against a plain count of the requests. All
+  use the same condition for the period, so this doesn't check that.
 
 **Only tested:**
 - The SQL that measures waits, picks a period's requests and adds up each category, the margin's
   size, and the report's JSON. Every figure is compared with a plain model (src/model.tests), over
   several services, and periods that begin and end as the clocks change. The margin is also tested
   against printed tables, and on simulated councils with few requests and very uneven waits.
+- The SQL that picks a request's target, works out `due_at` and `is_late`, and counts due and late
+  requests. So it's only tested that a late request counts once, and that no target changes a wait.
+  These are compared with a plain model too (src/late_model.tests).
+- That about 1 fair report in 20 at most finds a gap in lateness, and that real gaps are found. The
+  first is worked out exactly for single categories of many sizes, and both are simulated for councils.
 - Who may do what, and that no reply shows a department anything of another's requests. The one known
   exception is that gaps in ids show how many requests and replies the others have logged between
   them (NOTES.md).
