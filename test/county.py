@@ -80,6 +80,18 @@ def load_history():
         analyze request, reply""")
 
 
+def set_targets():
+    """Each category gets just as long as its English replies take. That overrides its channel's
+    target, which has changed every month."""
+    channels = ["phone", "email", "letter", "web", "in_person", "social_media"]
+    targets = [{"channel": channel, "from": f"{year}-{month:02}-01", "working_days": month}
+               for channel in channels for year in range(2005, 2015) for month in range(1, 13)]
+    targets += [{"channel": channel, "from": "2010-01-01", "service_id": service, "seconds": 3600 * service}
+                for channel in channels for service in range(1, DEPARTMENTS * SERVICES_EACH + 1)]
+    for target in targets:
+        call(ADMIN, "/targets", target)
+
+
 def timed(label, work):
     start = time.monotonic()
     result = work()
@@ -98,6 +110,7 @@ def check():
     assert live["adjusted"] == {"welsh_seconds": 180, "english_seconds": 60, "gap_seconds": 120}
 
     timed("loading", load_history)
+    timed("setting targets", set_targets)
     report = timed("report", lambda: call(ADMIN, "/report?to=2023-12-31"))
     assert report["requests"]["logged"] == report["requests"]["compared"] == REQUESTS, report["requests"]
     assert len(report["categories"]) == DEPARTMENTS * SERVICES_EACH * 6
@@ -106,7 +119,16 @@ def check():
     assert report["finding"]["verdict"] == "welsh_speakers_wait_longer"
     assert [(each["id"], each["contribution_seconds"]) for each in report["departments"][:2]] == [(7, 180), (1, 0)]
 
-    for query, size in [("", 200), ("is_waiting=true", 0), ("reference=old+150", 1)]:
+    lateness = report["lateness"]
+    assert lateness["requests"]["logged"] == lateness["requests"]["compared"] == REQUESTS, lateness["requests"]
+    assert lateness["adjusted"] == {"welsh_per_10000": 500, "english_per_10000": 0, "gap_per_10000": 500}
+    assert lateness["finding"]["verdict"] == "welsh_late_more_often"
+    assert [(each["id"], each["contribution_per_10000"]) for each in lateness["departments"][:2]] == [(7, 500), (1, 0)]
+
+    # This has to look at most of the log, and finds nothing.
+    assert not timed("list none late", lambda: call(ADMIN, "/requests?language=english&is_late=true"))["items"]
+
+    for query, size in [("", 200), ("is_late=true", 200), ("is_waiting=true", 0), ("reference=old+150", 1)]:
         for token in [ADMIN, desks[6][0]]:
             assert len(timed(f"list {query}", lambda: call(token, f"/requests?{query}"))["items"]) == size
 
