@@ -90,6 +90,16 @@ fn Reading.hint(self) -> sql.Fragment<Reading> {
   }
 }
 
+// The schedules that name no service. Unless they're materialized, Postgres builds them again for
+// each request in a list where it had expected only one. But that would keep a report to one core.
+fn general_schedules(reading: Reading) -> sql.Rows<Schedule> {
+  general = schedules().where("service_id is null")
+  match reading {
+    :few => "with built as materialized (select * from {general} as general) select * from built"
+    :all => general
+  }
+}
+
 data Promise is Row { logged: Logged, day_received: Date, seconds: Int?, working_days: Int? }
 
 // Adds the limit of each request's target. `width_bucket` finds the last of a schedule's days
@@ -104,8 +114,7 @@ fn with_promises(requests: sql.Rows<Logged>, reading: Reading) -> sql.Rows<Promi
       select * from {schedules()} as schedule
       where schedule.channel = request.channel and schedule.service_id = request.service_id
       {reading.hint()}) as own on true
-    left join {schedules()} as general
-      on general.channel = request.channel and general.service_id is null
+    left join {general_schedules(reading)} as general on general.channel = request.channel
     left join {access.targets()} on target.id = coalesce(
       own.ids[width_bucket(day_received, own.first_days)],
       general.ids[width_bucket(day_received, general.first_days)])
