@@ -185,4 +185,6 @@ before the report is written as JSON. No proof sees what a SQL statement does.
 - That a token stops working when it's revoked or replaced, even for a request that's still arriving.
 - Retries, crashes while a reply is being logged, writes at the same time, and id counters that an
   import has left behind.
-- Size: test/county.py runs the built program on 500,000 requests. A report on 5 million took 2 s.
+- Size: test/county.py runs the built program on 500,000 requests and 3,720 targets. A report on those
+  took about 1 s, and on 5 million 8 s. A list by `is_late` takes about as long if it has to search
+  the whole log.
