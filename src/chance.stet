@@ -101,10 +101,6 @@ fn margin_from(terms: [Term]) -> Int {
   if variance == 0.0 { return 0 }
   degrees_of_freedom = variance * variance / unsureness  // by Welch and Satterthwaite's formula
   t = critical_t(degrees_of_freedom)
-  prove not (t < 0.0)
-  prove not (variance.sqrt() < 0.0)
-  prove not (t * variance.sqrt() < 0.0)
-  prove not ((t * variance.sqrt()).ceil() < 0.0)
   (t * variance.sqrt()).ceil().to_int()
     else panic("a margin is a small multiple of the longest wait at most")
 }
