@@ -1,7 +1,10 @@
 # Notes
 
 ## Open questions about the spec
-None.
+- Should a request be settled with an answer in the wrong language? The ticket for `answered_with`
+  says that the clock stops, which would break rule 1. So for now the call gives 201 and adds the
+  reply, as logging it would, but the clock is left as it was. That's so even if a bilingual reply
+  tied with it and has a higher id. Refusing the call would keep rule 1 too.
 
 ## Rules that must always hold
 1. A reply in the wrong language never stops my waiting clock. The earliest reply in my language does.
@@ -24,6 +27,8 @@ None.
 15. A target is never changed or removed, only overridden, and only an officer sets one.
 16. The margin for lateness is never zero. Where both languages are equally likely to be late, about
     1 report in 20 at most finds a gap.
+17. Settling my request with another's answer leaves that one and its replies exactly as they were.
+18. No request is answered before it was received, and a refused call changes nothing.
 
 ## Other rules
 - A request that's still waiting counts, with its wait so far. So a report on a past period keeps
@@ -71,3 +76,6 @@ None.
   target.
 - `lateness` lists the same departments and categories as the rest of the report, even those with
   nothing due.
+- Another department's request counts as unknown in `answered_with`, whatever state it's in (rule 7).
+- A reply that `answered_with` added is like any other. It doesn't show where it came from, and a
+  request that was settled by mistake is mended by withdrawing it.
