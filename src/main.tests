@@ -1037,6 +1037,232 @@ test "two late requests in one language and none in the other aren't a clear gap
   })
 }
 
+// ## Repeat requests
+
+fn settle(client: TestClient, id: Int, with_id: Int) -> Reply {
+  client.post("/requests/{id}/answered_with", json.object().put("request_id", with_id).finish())
+}
+
+fn november(day: Int, hour: Int = 9) -> Moment {
+  model.at("2026-11-{day.zero_pad(2)}T{hour.zero_pad(2)}:00:00Z")
+}
+
+fn Desk.post_reply_at(self, id: Int, language: Str, at: Moment) {
+  expect @post_reply(id, language, at - opening).status() == 201
+}
+
+// Each has its language, and when it was sent.
+fn replies_to(id: Int) -> List<(Text, Moment)> {
+  listed = officer().get("/requests/{id}/replies")
+  List.filled_by(listed.int_at("items.size"), index => {
+    (listed.text_at("items.{index}.language"), model.at(listed.text_at("items.{index}.sent_at")))
+  })
+}
+
+fn shown_with_replies(id: Int) -> (Text, Text) {
+  (officer().get("/requests/{id}").body, officer().get("/requests/{id}/replies").body)
+}
+
+const whole_log: Sql =
+  "select request::text from request union select reply::text from reply order by 1"
+
+// Returns a refusal's status, and then its code if it's a conflict, or else its field.
+fn refusal(reply: Reply) -> Text {
+  name = if reply.status() == 409 { "code" } else { "field" }
+  "{reply.status()} {reply.text_at(name)}"
+}
+
+// Request 1 is a Welsh email of Tai's, received on the 2nd and answered on the 5th.
+fn set_up_answer() -> (Desk, Desk) {
+  (tai, treth) = set_up_targets()
+  expect tai.log("welsh", "email", november(2), 72h) == 1
+  (tai, treth)
+}
+
+test "a repeat is settled at the other request's answer, and keeps its own times in the report" {
+  with_server(() => {
+    (tai, _) = set_up_answer()
+    lettings = post_service(officer(), tai.department_id, "Lettings").int_at("id")
+    _ = tai.log("welsh", "phone", november(4), none)
+    _ = Desk { ..copy tai, service_id: lettings }.log("welsh", "email", november(4, 10), none)
+    first = shown_with_replies(1)
+
+    second = settle(tai.clerk, 2, 1)
+    expect second.status() == 201 and second.int_at("id") == 2
+    expect model.at(second.text_at("answered_at")) == november(5)
+    expect second.int_at("wait_seconds") == 86_400 and second.json_at("is_late") == "true"
+    expect replies_to(2) == [("welsh", november(5))]
+    expect tai.clerk.get("/requests/2/replies").int_at("items.0.id")
+      != tai.clerk.get("/requests/1/replies").int_at("items.0.id")
+    expect shown_with_replies(1) == first
+    expect replies_to(1).size == 1
+      and tai.clerk.get("/requests/1").int_at("wait_seconds") == 259_200
+
+    third = settle(tai.clerk, 3, 2)
+    expect third.int_at("wait_seconds") == 82_800 and third.json_at("is_late") == "false"
+    expect model.at(third.text_at("due_at")) == november(7, 0)
+    expect ids_listed(tai.clerk, "is_waiting=true").is_empty()
+
+    shown = officer().get("/report")
+    expect shown.int_at("requests.logged") == 3
+    expect shown.text_at("categories.1.channel") == "phone"
+    expect shown.json_at("categories.1.welsh")
+      == `{"requests":1,"still_waiting":0,"mean_seconds":86400}`
+    expect shown.json_at("lateness.categories.1.welsh")
+      == `{"due":1,"late":1,"late_per_10000":10000}`
+  })
+}
+
+test "settling takes the first reply that stopped the other clock, and makes no lasting link" {
+  with_server(() => {
+    tai = add_desk("Tai")
+    answered = tai.log("english", "letter", november(9), none)
+    repeat = tai.log("english", "letter", november(8), none)
+    for (language, day) in [("english", 12), ("bilingual", 11), ("english", 11)] {
+      tai.post_reply_at(answered, language, november(day))
+    }
+
+    expect settle(tai.clerk, repeat, answered).int_at("wait_seconds") == 259_200
+    expect replies_to(repeat) == [("bilingual", november(11))]
+
+    settled = shown_with_replies(repeat)
+    tai.post_reply_at(answered, "english", november(10))
+    expect withdraw(officer(), answered).status() == 200
+    expect shown_with_replies(repeat) == settled
+  })
+}
+
+test "settling passes over a reply that didn't stop the other clock, even one that ties" {
+  with_server(() => {
+    tai = add_desk("Tai")
+    for _ in 0..2 { _ = tai.log("welsh", "letter", november(2), none) }
+    for (language, day) in [("english", 3), ("english", 4), ("welsh", 4)] {
+      tai.post_reply_at(1, language, november(day))
+    }
+
+    expect settle(tai.clerk, 2, 1).int_at("wait_seconds") == 172_800
+    expect replies_to(2) == [("welsh", november(4))]
+  })
+}
+
+test "settling moves a stopped clock back, but never on" {
+  (own_wait, seconds) = each((1h, 3600), (72h, 172_800))
+  with_server(() => {
+    (tai, _) = set_up_answer()
+    id = tai.log("welsh", "letter", november(3), own_wait)
+    settled = settle(tai.clerk, id, 1)
+    expect settled.status() == 201 and settled.int_at("wait_seconds") == seconds
+    expect replies_to(id).size == 2
+  })
+}
+
+test "an answer in the wrong language for a repeat is added, but leaves its clock running" {
+  (asked_for, other) = each(("welsh", "english"), ("english", "welsh"))
+  with_server(() => {
+    tai = add_desk("Tai")
+    answered = tai.log(other, "letter", november(2), 72h)
+    repeat = tai.log(asked_for, "letter", november(3), none)
+    tai.post_reply_at(answered, "bilingual", november(5))  // It ties, and has the higher id.
+    settled = settle(tai.clerk, repeat, answered)
+    expect settled.status() == 201 and settled.json_at("answered_at") == "null"
+    expect replies_to(repeat) == [(copy other, november(5))]
+    expect ids_listed(tai.clerk, "is_waiting=true") == [repeat]
+
+    tai.post_reply_at(answered, "bilingual", november(4))
+    expect settle(tai.clerk, repeat, answered).int_at("wait_seconds") == 86_400
+  })
+}
+
+test "a request isn't settled with an answer from before it was received" {
+  with_server(() => {
+    (tai, _) = set_up_answer()
+    at_once = tai.log("welsh", "letter", november(5), none)
+    expect settle(tai.clerk, at_once, 1).int_at("wait_seconds") == 0
+    for after in [1ms, 1s] {
+      id = tai.log("welsh", "letter", november(5) + after, none)
+      expect refusal(settle(tai.clerk, id, 1)) == "400 request_id"
+      expect ids_listed(tai.clerk, "is_waiting=true").has(id) and replies_to(id).is_empty()
+    }
+  })
+}
+
+test "settling is refused for the first reason that fits, and then changes nothing" {
+  with_server(() => {
+    (tai, treth) = set_up_answer()
+    settled = tai.log("welsh", "phone", november(4), none)
+    expect settle(tai.clerk, settled, 1).status() == 201
+    unanswered = tai.log("welsh", "letter", november(6), none)
+    tai.post_reply_at(unanswered, "english", november(7))
+    withdrawn = tai.log("welsh", "letter", november(2), 72h)
+    withdrawn_unanswered = tai.log("welsh", "letter", november(2), none)
+    for id in [withdrawn, withdrawn_unanswered] { expect withdraw(officer(), id).status() == 200 }
+    log_before = test_db.rows(whole_log)
+
+    expect settle(officer(), settled, 1).status() == 403
+    expect officer().post("/requests/999/answered_with", "\{}").status() == 403
+    for body in [
+      "",
+      "\{",
+      "\{}",
+      `{"request_id":null}`,
+      `{"request_id":"1"}`,
+      `{"request_id":1.5}`,
+    ] {
+      for id in [unanswered, withdrawn, 999] {
+        expect tai.clerk.post("/requests/{id}/answered_with", body).status() == 400
+      }
+    }
+
+    for with_id in [1, settled, unanswered, withdrawn, 999] {
+      expect settle(tai.clerk, 999, with_id).status() == 404
+      expect settle(treth.clerk, settled, with_id).status() == 404
+      expect refusal(settle(tai.clerk, withdrawn, with_id)) == "409 withdrawn"
+    }
+
+    for id in [settled, unanswered] {
+      for with_id in [id, 999, 0, Int.min_value(), Int.max_value()] {
+        expect refusal(settle(tai.clerk, id, with_id)) == "400 request_id"
+      }
+
+      for with_id in [withdrawn, withdrawn_unanswered] {
+        expect refusal(settle(tai.clerk, id, with_id)) == "409 withdrawn"
+      }
+    }
+
+    expect refusal(settle(tai.clerk, settled, unanswered)) == "409 not_answered"
+    expect test_db.rows(whole_log) == log_before
+  })
+}
+
+test "another department's request is refused just as an unknown one is, whatever its state" {
+  with_server(() => {
+    (tai, treth) = set_up_answer()
+    unanswered = tai.log("welsh", "letter", november(2), none)
+    withdrawn = withdraw(officer(), tai.log("welsh", "letter", november(2), 1h)).int_at("id")
+    id = treth.log("welsh", "letter", november(2), none)
+    unknown = settle(treth.clerk, id, 999)
+    for with_id in [1, unanswered, withdrawn] {
+      refused = settle(treth.clerk, id, with_id)
+      expect refusal(refused) == "400 request_id" and refused.body == unknown.body
+    }
+
+    expect replies_to(id).is_empty()
+  })
+}
+
+test "settling again adds another reply, unless it's a retry under the same key" {
+  with_server(() => {
+    (tai, _) = set_up_answer()
+    id = tai.log("welsh", "letter", november(3), none)
+    keyed = tai.clerk.with_header("idempotency-key", "k")
+    first = settle(keyed, id, 1)
+    again = settle(keyed, id, 1)
+    expect first.int_at("wait_seconds") == 172_800
+    expect again.status() == 201 and again.body == first.body and replies_to(id).size == 1
+    expect settle(tai.clerk, id, 1).int_at("wait_seconds") == 172_800 and replies_to(id).size == 2
+  })
+}
+
 // ## Against a plain model
 
 // Returns a desk for each service. Their ids interleave, and one department has a single service.
@@ -1259,11 +1485,12 @@ test "on every route, no stored token signs in as the first account" {
 
 fn set_up_department(name: Str) -> Customer {
   desk = add_desk(name)
-  for reference in ["{name} 1", "{name} 2"] {
-    id = desk.post_request(reference).int_at("id")
+  ids = ["{name} 1", "{name} 2"].map(reference => desk.post_request(reference).int_at("id"))
+  for id in ids {
     for language in ["english", "welsh"] { _ = desk.post_reply(id, language, 1h) }
   }
 
+  expect settle(desk.clerk, ids[1], ids[0]).status() == 201
   _ = withdraw(officer(), desk.post_request("{name} 3").int_at("id"))
   (_, own_officer) = add_officer(name)
   for body in [email_target, phone_target] { set_target(body) }

@@ -20,6 +20,7 @@ pub fn add_routes(edit router: http.Router<Login>) {
   router.query("GET /requests/:id", show_request)
   router.change("POST /requests/:id/replies", log_reply)
   router.query("GET /requests/:id/replies", list_replies)
+  router.change("POST /requests/:id/answered_with", settle)
   router.change("POST /requests/:id/withdrawal", withdraw)
 }
 
@@ -148,19 +149,56 @@ fn find_not_withdrawn(edit tx: Tx, requests: sql.Rows<Requests>, id: Int) -> Log
 }
 
 // Returns the request, so that the department sees whether its clock is still running.
-fn log_reply(clerk: Clerk, edit tx: Tx, id: Int, reply: Reply) -> Created<Request> {
+fn add_reply(clerk: Clerk, edit tx: Tx, id: Int, request: Logged, reply: Reply) -> Request {
   requests = access.own_requests(clerk)
-  request = find_not_withdrawn(edit tx, requests.read_only(), id)
-  check_time("sent_at", reply.sent_at)
-  in_order = if reply.sent_at >= request.received_at { some(reply.sent_at) } else { none }
-  sent_at = error.check_field("sent_at", in_order, "can't be before the request was received")
-
   tx.execute("""
-    insert into {access.own_replies(clerk, id)} (language, sent_at) values ({reply.language}, {sent_at})
+    insert into {access.own_replies(clerk, id)} (language, sent_at)
+    values ({reply.language}, {reply.sent_at})
     """)
   answered_at = waiting.answered_after(request.language, request.answered_at, reply)
   tx.must_change("update {requests} set answered_at = {answered_at} where id = {id}")
-  Created(find(edit tx, requests.read_only(), id))
+  find(edit tx, requests.read_only(), id)
+}
+
+fn log_reply(clerk: Clerk, edit tx: Tx, id: Int, reply: Reply) -> Created<Request> {
+  request = find_not_withdrawn(edit tx, access.own_requests(clerk).read_only(), id)
+  check_time("sent_at", reply.sent_at)
+  in_order = if reply.sent_at >= request.received_at { some(reply.sent_at) } else { none }
+  _ = error.check_field("sent_at", in_order, "can't be before the request was received")
+  Created(add_reply(clerk, edit tx, id, request, reply))
+}
+
+// Returns the reply that stopped this request's clock. Another department's request is refused
+// just as an unknown one is, so that nothing is given away about it.
+fn find_answer(clerk: Clerk, edit tx: Tx, id: Int) -> Reply {
+  found = tx.find<Logged>(with_waits(access.own_requests(clerk).read_only()), id)
+  request = error.check_field("request_id", found, "must be one of your department's requests")
+  if request.withdrawn_at is not none {
+    fail error.conflict("The request in request_id was withdrawn.", code: "withdrawn")
+  }
+
+  answered_at = request.answered_at
+    else fail error.conflict("The request in request_id is still waiting.", code: "not_answered")
+  tx.one<Reply>("""
+    select language, sent_at from {access.own_replies(clerk, id)}
+    where sent_at = {answered_at} and language in ({request.language}, 'bilingual')
+    order by id limit 1
+    """)
+    else panic("the database only lets a clock stop at such a reply")
+}
+
+data Settlement is Json { request_id: Int }
+
+// Logs another request's answer as a reply to this one too. Like any other reply, it leaves the
+// clock alone if it's in the wrong language for this request.
+fn settle(clerk: Clerk, edit tx: Tx, id: Int, settlement: Settlement) -> Created<Request> {
+  request = find_not_withdrawn(edit tx, access.own_requests(clerk).read_only(), id)
+  other = if settlement.request_id != id { some(settlement.request_id) } else { none }
+  other_id = error.check_field("request_id", other, "can't be this request")
+  answer = find_answer(clerk, edit tx, other_id)
+  in_order = if answer.sent_at >= request.received_at { some(answer) } else { none }
+  _ = error.check_field("request_id", in_order, "was answered before this request was received")
+  Created(add_reply(clerk, edit tx, id, request, answer))
 }
 
 data LoggedReply is Json, Row { id: Int, language: ReplyLanguage, sent_at: Moment }

@@ -13,6 +13,7 @@ pub ReplyLanguage is Row
 
 pub data Reply { language: ReplyLanguage, sent_at: Moment }
 pub Reply is Json
+pub Reply is Row
 
 table is_in_language(reply: ReplyLanguage, asked_for: Language) -> Bool {
   :bilingual | _        => true
