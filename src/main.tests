@@ -1263,6 +1263,62 @@ test "settling again adds another reply, unless it's a retry under the same key"
   })
 }
 
+test "whatever fails, a settled clock and its reply are saved together, and a retry adds one" {
+  set_time_limit(120s)
+  with_server(() => {
+    (tai, _) = set_up_answer()
+    id = tai.log("welsh", "letter", november(3), none)
+    answered = shown_with_replies(1)
+    keyed = tai.clerk.with_header("idempotency-key", "k")
+    first = simulate(() => settle(keyed, id, 1))
+
+    is_saved = replies_to(id).size == 1
+    expect is_saved == ids_listed(tai.clerk, "is_waiting=true").is_empty()
+    if first.end is :status(201) { expect is_saved }
+
+    expect settle(keyed, id, 1).int_at("wait_seconds") == 172_800
+    expect replies_to(id).size == 1 and shown_with_replies(1) == answered
+  })
+}
+
+test "two requests that are settled with each other at once both end at the earlier answer" {
+  set_time_limit(120s)
+  with_server(() => {
+    (tai, _) = set_up_answer()
+    _ = tai.log("welsh", "letter", november(2), 24h)
+    statuses = simulate(only: [], () => tasks.map_index(2, task => {
+      settle(tai.clerk, 1 + task, 2 - task).status()
+    }))
+
+    expect statuses == [201, 201]
+    for id in [1, 2] {
+      expect tai.clerk.get("/requests/{id}").int_at("wait_seconds") == 86_400
+      expect replies_to(id).size == 2
+    }
+  })
+}
+
+test "settling while the other request is answered again and withdrawn goes by one state of it" {
+  set_time_limit(120s)
+  with_server(() => {
+    (tai, _) = set_up_answer()
+    id = tai.log("welsh", "letter", november(3), none)
+    replies = simulate(only: [], () => tasks.map_index(2, task => {
+      if task == 0 { return settle(tai.clerk, id, 1) }
+      tai.post_reply_at(1, "bilingual", november(4))
+      withdraw(officer(), 1)
+    }))
+
+    expect replies[1].status() == 200
+    if replies[0].status() == 201 {
+      [added] = replies_to(id) else panic("one reply was added")
+      expect replies_to(1).has(added) and model.at(replies[0].text_at("answered_at")) == added.1
+    } else {
+      expect refusal(replies[0]) == "409 withdrawn" and replies_to(id).is_empty()
+    }
+  })
+}
+
 // ## Against a plain model
 
 // Returns a desk for each service. Their ids interleave, and one department has a single service.
@@ -1683,6 +1739,13 @@ fn outsiders_to_tai() -> (Desk, List<TestClient>) {
   (tai, [treth.clerk, anonymous()])
 }
 
+// Request 1 is Treth's, and 2 is the one that Tai keeps secret.
+fn try_settling(outsiders: [TestClient]) {
+  for outsider in outsiders {
+    for (id, with_id) in [(1, 2), (2, 1)] { _ = settle(outsider, id, with_id) }
+  }
+}
+
 // Ids come from one counter, so the id that POST /requests gives a department does tell it how many
 // requests the others have logged between them. NOTES.md allows that.
 test "nothing that a department reads shows that another has logged a request" {
@@ -1692,6 +1755,7 @@ test "nothing that a department reads shows that another has logged a request" {
     worlds => {
       (tai, outsiders) = outsiders_to_tai()
       _ = worlds.secretly(owner: tai.clerk, outsiders: outsiders, () => tai.post_request("secret"))
+      try_settling(outsiders)
       worlds.also_get(searches)
     },
     except: ["POST /requests"],
@@ -1711,6 +1775,7 @@ test "nothing that a department reads or sends shows what another's request was"
       )
       .int_at("id")
     _ = Desk { ..copy tai, clerk: outsiders[0] }.post_reply(id, "welsh", 1h)
+    try_settling(outsiders)
     worlds.also_get(searches)
   })
 }
@@ -1725,6 +1790,7 @@ test "nothing shows a department that another's request was answered or withdraw
       if is_answered { tai.post_reply(id, "welsh", 1h) } else { withdraw(officer(), id) }
     })
 
+    try_settling(outsiders)
     worlds.also_get(searches)
   })
 }
