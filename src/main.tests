@@ -1401,6 +1401,37 @@ test "due times agree with a plain model, as more and more targets are set" {
   })
 }
 
+// The second day is in the midst of the first one's replies, so some come before it.
+const repeat_days: List<Text> = ["2026-10-12", "2026-10-22"]
+
+test "settling agrees with a plain model, in its refusals, its replies and the report" {
+  set_time_limit(120s)
+  var rng = random.new(each(0..3))
+  with_server(() => {
+    desks = set_up_council()
+    var log = List.filled_by(40, index => log_random_case(edit rng, desks, repeat_days, "A{index}"))
+    all_targets = List.filled_by(10, _ => set_random_target(edit rng, desks, repeat_days))
+    var outcomes = Set<Text>()
+    for _ in 0..200 {
+      (index, with_index) = (rng.below(log.size), rng.below(log.size))
+      desk = desks.first_where(desk => desk.service_id == log[index].service_id)
+        else panic("a desk logged it")
+      reply = settle(desk.clerk, index + 1, with_index + 1)
+      outcome = if reply.status() == 201 { "201" } else { refusal(reply) }
+      expect outcome == model.settle(edit log, index, with_index)
+      outcomes.add(outcome)
+    }
+
+    expect outcomes.size == 4
+    for index, case in log { expect replies_to(index + 1) == case.replies }
+    late_model.expect_requests(officer().get("/requests"), log, all_targets, Clock.now())
+    question = Question { from: none, to: none, minimum: 2 }
+    shown = officer().get("/report?min_requests=2")
+    model.expect_report(shown, log, question)
+    late_model.expect_lateness(shown, log, all_targets, question)
+  })
+}
+
 // The last two have few requests, and none.
 const periods: List<(Text?, Text?)> = [
   (none, none),

@@ -43,6 +43,26 @@ fn Case.wait(self, now: Moment) -> Int { ((@answered_at() else now) - @received_
 
 fn Case.is_live_in(self, language: Str) -> Bool { @language == language and not @is_withdrawn }
 
+// ## Repeat requests
+
+// Has a clerk of its own department settle one request with another. Returns the status, and then
+// a refusal's field or code.
+pub fn settle(edit log: List<Case>, index: Int, with_index: Int) -> Text {
+  (case, other) = (log[index], log[with_index])
+  if case.is_withdrawn { return "409 withdrawn" }
+  if with_index == index or other.department_id != case.department_id { return "400 request_id" }
+  if other.is_withdrawn { return "409 withdrawn" }
+  stopped = other.answered_at() else return "409 not_answered"
+  if stopped < case.received_at { return "400 request_id" }
+
+  answer = other.replies.first_where(((language, sent_at)) => {
+    sent_at == stopped and (language == other.language or language == "bilingual")
+  })
+
+  log[index].replies.push(answer else panic("a reply stopped the clock"))
+  "201"
+}
+
 // ## Categories
 
 fn waits_in(cases: [Case], language: Str, now: Moment) -> List<F64> {
