@@ -12,7 +12,7 @@ from concurrent.futures import ThreadPoolExecutor
 
 ADMIN = secrets.token_hex(16)
 REQUESTS = int(os.environ.get("REQUESTS", 500_000))
-DEPARTMENTS, SERVICES_EACH, LIVE_CASES = 20, 25, 400
+DEPARTMENTS, SERVICES_EACH, LIVE_CASES, REPEATS = 20, 25, 400, 100
 
 
 def call(token, path, body=None):
@@ -92,6 +92,29 @@ def set_targets():
         call(ADMIN, "/targets", target)
 
 
+def settle_repeats(desk):
+    """Many repeats are settled at once with one answer, which is the last of a great many replies."""
+    token, service = desk
+
+    def log(reference):
+        return call(token, "/requests", {
+            "reference": reference, "service_id": service, "channel": "letter",
+            "language": "welsh", "received_at": "2024-07-01T09:00:00Z"})["id"]
+
+    first = log("first")
+    subprocess.run(["psql", "-q", "-v", "ON_ERROR_STOP=1", os.environ["DATABASE_URL"]], check=True, text=True, input=f"""
+        alter table reply disable trigger user;
+        insert into reply (request_id, language, sent_at)
+          select {first}, 'english', '2024-07-01T10:00:00Z' from generate_series(1, {REQUESTS // 5});
+        alter table reply enable trigger user""")
+    call(token, f"/requests/{first}/replies", {"language": "welsh", "sent_at": "2024-07-01T10:00:00Z"})
+    repeats = [log(f"repeat {number}") for number in range(REPEATS)]
+    with ThreadPoolExecutor(8) as pool:
+        settled = timed("settling", lambda: list(pool.map(
+            lambda repeat: call(token, f"/requests/{repeat}/answered_with", {"request_id": first}), repeats)))
+    assert [each["wait_seconds"] for each in settled] == [3600] * REPEATS
+
+
 def timed(label, work):
     start = time.monotonic()
     result = work()
@@ -131,6 +154,8 @@ def check():
     for query, size in [("", 200), ("is_late=true", 200), ("is_waiting=true", 0), ("reference=old+150", 1)]:
         for token in [ADMIN, desks[6][0]]:
             assert len(timed(f"list {query}", lambda: call(token, f"/requests?{query}"))["items"]) == size
+
+    settle_repeats(desks[0])
 
 
 with open("server.log", "w") as log:
