@@ -43,6 +43,7 @@ stops it at a day:
 | `GET /targets` | Either | |
 | `POST /requests` | Clerk | `reference`, `service_id`, `channel`, `language`, `received_at` |
 | `POST /requests/:id/replies` | Clerk | `language`, `sent_at` |
+| `POST /requests/:id/answered_with` | Clerk | `request_id`, the request whose answer settled this one too |
 | `GET /requests` | Either | Any of `department_id`, `service_id`, `reference`, `channel`, `language`, `is_waiting`, `is_withdrawn`, `is_late` |
 | `GET /requests/:id`, `GET /requests/:id/replies` | Either | |
 | `POST /requests/:id/withdrawal` | Officer | `reason`. To mend a mistake, withdraw the request and log it again |
@@ -57,6 +58,32 @@ safely, send an `Idempotency-Key` header.
 `GET /report` and `GET /requests` refuse a parameter that they don't take, or whose value is empty,
 with 400 and its name in `field`. Names are matched exactly. Only `after` may be empty, which asks
 for the first page.
+
+## Repeat requests
+A resident who hears nothing often asks again. Here they phoned on the afternoon of the 2nd, and the
+answer to request 1 settled that too:
+
+    clerk /requests --json '{"reference": "H-2", "service_id": 1, "channel": "phone",
+      "language": "welsh", "received_at": "2026-11-02T15:00:00Z"}'
+    clerk /requests/2/answered_with --json '{"request_id": 1}'
+
+That returns 201 with request 2, whose `wait_seconds` is now 64800. The reply that stopped request
+1's clock is copied to request 2, and counts there as if it had been logged by hand. If several tie,
+it's the one with the lowest id. Request 2 keeps its own `received_at` and `due_at`, and still counts
+in the report. No link is kept, so what happens to request 1 later leaves it alone.
+
+**An answer in the wrong language for the repeat is copied, but doesn't stop its clock.** So look at
+`answered_at` in what comes back.
+
+The other request may be any of the department's, for any service or channel. After the usual
+refusals for the body and for the request in the path, the first of these that fits is given:
+
+| If the other request | The refusal is |
+|-|-|
+| Is unknown, is another department's, or is this one | 400, with `request_id` in `field` |
+| Is withdrawn | 409 `withdrawn` |
+| Is still waiting | 409 `not_answered` |
+| Was answered before this one was received | 400, with `request_id` in `field` |
 
 ## Accounts and tokens
 Only the admin adds accounts, and issues or ends tokens, so one revocation shuts out someone who
@@ -161,9 +188,10 @@ before the report is written as JSON. No proof sees what a SQL statement does.
 
 **Checked as it runs:**
 - Postgres refuses a write that stops a clock anywhere but at the earliest reply in the language
-  asked for, logs a reference twice, or rewrites, renumbers or deletes a request, a reply or a
-  target. Whoever owns the tables can turn those checks off. Only the routes check a channel, a
-  target's range, that a time is plausible, and that a withdrawn request takes no reply.
+  asked for, dates a reply before its request, logs a reference twice, or rewrites, renumbers or
+  deletes a request, a reply or a target. Whoever owns the tables can turn those checks off. Only the
+  routes check a channel, a target's range, that a time is plausible, and that a withdrawn request
+  takes no reply.
 - Each report checks its `logged`, and that of `lateness`, against a plain count of the requests. All
   use the same condition for the period, so this doesn't check that.
 
@@ -177,14 +205,16 @@ before the report is written as JSON. No proof sees what a SQL statement does.
   These are compared with a plain model too (src/late_model.tests).
 - That about 1 fair report in 20 at most finds a gap in lateness, and that real gaps are found. The
   first is worked out exactly for single categories of many sizes, and both are simulated for councils.
+- Which reply `answered_with` copies, its refusals, and that it leaves the other request alone. These
+  are compared with the plain model too. The copy then goes through the proved rule for the clock.
 - Who may do what, and that no reply shows a department anything of another's requests. The one known
   exception is that gaps in ids show how many requests and replies the others have logged between
   them (NOTES.md).
 - That a report or a list of requests uses all of its query, or refuses it.
 - That only the admin changes accounts and tokens, and that no other token signs in as the admin.
 - That a token stops working when it's revoked or replaced, even for a request that's still arriving.
-- Retries, crashes while a reply is being logged, writes at the same time, and id counters that an
-  import has left behind.
+- Retries, crashes while a reply is being logged or copied, writes at the same time, and id counters
+  that an import has left behind.
 - Size: test/county.py runs the built program on 500,000 requests and 3,720 targets. A report on those
   took about 1 s, and on 5 million 8 s. A list by `is_late` takes about as long if it has to search
   the whole log.
