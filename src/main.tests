@@ -1579,6 +1579,11 @@ fn set_up_department(name: Str) -> Customer {
 
   expect settle(desk.clerk, ids[1], ids[0]).status() == 201
   _ = withdraw(officer(), desk.post_request("{name} 3").int_at("id"))
+  next = desk.clerk.get("/requests?limit=1").text_at("next")
+  for path in ["/departments", "/services"] {
+    expect desk.clerk.get("{path}?after={next}").status() == 200
+  }
+
   (_, own_officer) = add_officer(name)
   for body in [email_target, phone_target] { set_target(body) }
   Customer {
