@@ -158,33 +158,40 @@ the categories as the gap does.
   n - 1. This keeps the margin wide for a small group in which none happened to be late.
 
 ## How sure it is
-**Proved,** for each call that returns:
-- Given a request and a reply, one in the wrong language leaves the clock as it was. Any other stops
-  it, unless it stopped earlier, and the order of two replies makes no difference (src/waiting.stet).
-- Given the totals that the database returns for each category, these hold of the report that
-  `GET /report` returns (src/report.stet, and the modules that it calls):
-  - It's made from the totals that were read for the period asked for, with the minimum asked for.
-  - Each category shows its own counts and means. Its one weight is for both languages, and is zero
-    unless it has enough requests in each.
-  - The adjusted means and gap are what the weights and means that are shown give. There's an
-    adjusted gap whenever some category has enough. The raw gap is that of the plain means.
-  - If one group waits at least as long in every compared category, the adjusted gap never favours
-    it. So if waits are equal in each, that gap is zero, whatever the groups ask for.
-  - Compared and excluded requests add up to the number logged, and so do the categories' counts.
-  - Each department that has a category is listed exactly once, with counts and gaps from its own
-    categories. They're ranked by how much they widen the gap, and ties go by id.
-  - The contributions add up exactly to the adjusted gap. Each is within a second of that
-    department's exact share, never has the opposite sign, and is zero if that share is.
-  - The verdict says that a group waits longer exactly when the adjusted gap is past the margin on
-    its side, and `too_few_requests` exactly when there's no adjusted gap. The margin is never
-    negative, and comes from the compared categories alone. Its size is only tested.
-- Given each category's counts of due, late and excluded requests, the same rules hold of `lateness`,
-  with rates for means (src/lateness.stet). Its categories show only their due requests, so it's the
-  compared and the four kinds of excluded that add up to the number logged. Its margin is at least 1.
-  Those counts have no say in any other figure of the report.
+**Proved,** of the waiting clock (src/waiting.stet):
+- A reply in the wrong language leaves the clock as it was. Any other stops it, unless it had stopped
+  earlier. The order in which two replies are logged makes no difference.
 
-The report's proofs start after the query string and the database's rows have been read, and stop
-before the report is written as JSON. No proof sees what a SQL statement does.
+**Proved,** of each report that `GET /report` returns (src/report.stet):
+- It's worked out from the totals that the database returned when asked for your period, and with
+  your `min_requests`.
+- Each category shows its own counts and means. It has one weight for both languages, which is zero
+  unless it has enough requests in each.
+- The adjusted means and gap follow from the weights and means that are shown. There's an adjusted
+  gap whenever some category has enough requests. The raw gap is the difference of the plain means.
+- If one group's mean wait is at least as long in every compared category, the adjusted gap never
+  favours it. So if the means are equal in each, that gap is zero, whatever the groups ask for.
+- Compared and excluded requests add up to `logged`, and so do the categories' counts.
+- Each department that has a category is listed once, with counts and gaps from its own categories.
+  They're ranked by how much they widen the gap, and ties go by id.
+- The contributions add up exactly to the adjusted gap. Each is within a second of the share that the
+  weights and means shown give that department. It never has the opposite sign, and is zero if that
+  share is.
+- The verdict says that a group waits longer exactly when the adjusted gap is past the margin on that
+  group's side. It's `too_few_requests` exactly when there's no adjusted gap.
+- The margin is never negative, and comes from the compared categories alone.
+- The same rules hold of `lateness`, with rates in place of means (src/lateness.stet), except that its
+  categories count only due requests, and so needn't add up to `logged`. Its margin is at least 1.
+  The counts of due and late requests have no say in the rest of the report.
+
+**Where the proofs stop.** They cover the working out, and not reading a call, any SQL statement, or
+writing the JSON. So it isn't proved that a clock is saved correctly, or that the database's totals
+are right. Nor is it proved that a margin is wide enough for its verdict to be trusted. Those are
+checked or tested, as below.
+
+**The margins take each request as a separate matter.** Repeats of one slow matter count as fresh
+evidence, even once they're settled, so a verdict is then less sure than 95%. In a simulated fair
+council where every slow matter was asked again, about 1 report in 7 found a gap (REVIEWS.md).
 
 **Checked as it runs:**
 - Postgres refuses a write that stops a clock anywhere but at the earliest reply in the language
@@ -205,6 +212,7 @@ before the report is written as JSON. No proof sees what a SQL statement does.
   These are compared with a plain model too (src/late_model.tests).
 - That about 1 fair report in 20 at most finds a gap in lateness, and that real gaps are found. The
   first is worked out exactly for single categories of many sizes, and both are simulated for councils.
+  None of those tests has repeat requests.
 - Which reply `answered_with` copies, its refusals, and that it leaves the other request alone. These
   are compared with the plain model too. The copy then goes through the proved rule for the clock.
 - Who may do what, and that no reply shows a department anything of another's requests. The one known
