@@ -41,8 +41,8 @@ README.md or NOTES.md gives the rule behind each, so none is counted as a bug.
 2. **A tie can leave a repeat waiting.** An English request had an English reply, and then a bilingual
    one dated the same. Settling a Welsh repeat with it gave 201, and left it waiting and late. This
    is NOTES.md's open question.
-3. **One mistyped year swamps the waits.** An English request dated 2006 for 2026 was accepted. Among
-   48 requests, it turned a Welsh gap of 4 days into an English one of 344, and
+3. **One mistyped year swamps the waits.** An English request dated 2006 for 2026 was accepted. In a
+   category of 46, it turned a Welsh gap of 4 days into an English one of 344, and
    `welsh_speakers_wait_longer` into `no_clear_gap`. Nothing points to the request.
 4. **A backdated target rewrites past lateness.** One of 250 working days for a service turned
    `welsh_late_more_often` into `too_few_requests`. A later target for the whole channel didn't
