@@ -266,6 +266,76 @@ test "a reference has up to 100 characters, and is compared exactly" {
   })
 }
 
+test "a reference with a control character, or one that doesn't show, is refused" {
+  with_server(() => {
+    tai = add_desk("Tai")
+    for reference in ["H-1", "h-1"] { expect tai.post_request(reference).status() == 201 }
+    for reference in ["\u{feff}H-1", "H-1\u{200b}", "H-\u{ad}1", "H-\n1", "\u{200b}"] {
+      expect refusal(tai.post_request(reference)) == "400 reference"
+    }
+  })
+}
+
+// The same letters, with the circumflex as part of the w and as a character of its own.
+const spellings: List<Text> = ["\u{175}-1", "w\u{302}-1"]
+
+test "two Unicode spellings are one reference, for logging and for looking up" {
+  with_server(() => {
+    tai = add_desk("Tai")
+    expect tai.post_request(spellings[0]).status() == 201
+    expect refusal(tai.post_request(spellings[1])) == "409 already_logged"
+    for spelling in spellings {
+      expect ids_listed(tai.clerk, "reference={spelling.percent_encode()}") == [1]
+    }
+  })
+}
+
+// Earlier builds had this many migrations, and took any of these references.
+const steps_before_spellings = 21
+
+const old_lookalikes: List<Sql> = [
+  "insert into department (name, name_key) values ('Tai', 'tai')",
+  "insert into service (department_id, name, name_key) values (1, 'Enquiries', 'enquiries')",
+  "insert into account (name, role, department_id) values ('Tai', 'clerk', 1)",
+  """
+    insert into request (department_id, reference, service_id, channel, language, received_at)
+    select 1, reference, 1, 'email', 'welsh', '2026-11-02T09:00:00Z'
+    from unnest(array[chr(373) || '-1', 'w' || chr(770) || '-1', 'H-1', chr(65279) || 'H-1'])
+      as reference
+    """,
+]
+
+test "lookalikes that were already logged stay as they are, and aren't logged again" {
+  old_steps = database.Migrations.steps[..steps_before_spellings]
+  test_db.run(main, old_steps, inserts: old_lookalikes, () => {
+    tai = Desk {
+      department_id: 1,
+      department: "Tai",
+      service_id: 1,
+      service: "Enquiries",
+      account_id: 2,
+      clerk: with_token("Tai", admin().post("/accounts/2/token", "").text_at("token")),
+    }
+
+    expect officer().get("/report").int_at("requests.logged") == 4
+    for index, reference in spellings + ["H-1", "\u{feff}H-1"] {
+      expect tai.post_reply(index + 1, "welsh", 1h).text_at("reference") == reference
+    }
+
+    expect ids_listed(tai.clerk, "reference={"\u{feff}H-1".percent_encode()}") == [4]
+    for id in [1, 2] {
+      for spelling in spellings {
+        expect refusal(tai.post_request(spelling)) == "409 already_logged"
+        expect ids_listed(tai.clerk, "reference={spelling.percent_encode()}") == [1, 2]
+      }
+
+      expect withdraw(officer(), id).status() == 200
+    }
+
+    expect tai.post_request(spellings[1]).status() == 201
+  })
+}
+
 test "a request that's sent several times at once is logged once" {
   with_server(() => {
     tai = add_desk("Tai")
