@@ -5,6 +5,7 @@ import random
 import sql
 import tasks
 import time
+import unicode
 import server/access_test { Customer }
 import server/db { Schema }
 import server/scenarios { Reply, TestClient, anonymous, as_user, kill, start, wait }
@@ -286,6 +287,82 @@ test "two Unicode spellings are one reference, for logging and for looking up" {
     expect refusal(tai.post_request(spellings[1])) == "409 already_logged"
     for spelling in spellings {
       expect ids_listed(tai.clerk, "reference={spelling.percent_encode()}") == [1]
+    }
+  })
+}
+
+// Each row has the ways to spell one letter. The last few only look like one another.
+const letters: List<List<Text>> = [
+  ["\u{175}", "w\u{302}"],
+  ["\u{174}", "W\u{302}"],
+  ["\u{1ec7}", "\u{ea}\u{323}", "\u{1eb9}\u{302}", "e\u{302}\u{323}", "e\u{323}\u{302}"],
+  ["K", "\u{212a}"],
+  ["\u{d55c}", "\u{1112}\u{1161}\u{11ab}"],
+  ["w"],
+  ["2"],
+  ["\u{b2}"],
+]
+
+// A reference is a run of one letter, and may be as long as is allowed.
+test "however it's spelt, a reference is logged once until it's withdrawn, and is always found" {
+  var rng = random.new(each(0..2))
+  with_server(() => {
+    tai = add_desk("Tai")
+    var logged = Map<(Int, Int), List<Int>>(), live = Set<Int>()
+    for _ in 0..80 {
+      (letter, length) = (rng.below(letters.size), [2, 100][rng.below(2)])
+      ways = letters[letter]
+      reference = List.filled_by(length, _ => copy ways[rng.below(ways.size)]).join("")
+      edit ids = logged.get_or_insert((letter, length), [])
+      expect ids_listed(tai.clerk, "reference={reference.percent_encode()}") == ids
+
+      reply = tai.post_request(reference)
+      if ids.last() is some(id) and live.has(id) {
+        expect refusal(reply) == "409 already_logged"
+        expect withdraw(officer(), id).status() == 200
+        _ = live.swap_remove(id)
+      } else {
+        expect reply.text_at("reference") == reference
+        ids.push(reply.int_at("id"))
+        live.add(reply.int_at("id"))
+      }
+    }
+  })
+}
+
+test "a reference that's sent in several spellings at once is logged once" {
+  with_server(() => {
+    tai = add_desk("Tai")
+    statuses = simulate(only: [], () => tasks.map_index(3, task => {
+      tai.post_request(letters[2][task]).status()
+    }))
+
+    expect statuses.sorted() == [201, 409, 409]
+    expect add_desk("Treth").post_request(letters[2][3]).status() == 201
+    expect is_refused("""
+      insert into request values (99, 1, 'e' || chr(803) || chr(770), 1, 'web', 'welsh', now())
+      """)
+  })
+}
+
+// This tries both ends of each of Unicode's runs of such characters, and the blank in Braille.
+test "nothing that can't be seen makes a new reference out of one that's logged" {
+  var codes: List<Int> = [0x2800]
+  for name in ["Cc", "Cf", "Zl", "Zp", "Default_Ignorable_Code_Point"] {
+    codes.append(unicode.property_ranges(name) else panic("Unicode has that property"))
+  }
+
+  with_server(() => {
+    tai = add_desk("Tai")
+    for reference in ["H-1", "H 1", "Tŷ/2026 #1", "£5 – “A”"] {
+      expect tai.post_request(reference).status() == 201
+    }
+
+    for code in codes {
+      hidden = Char.of(u32(code)) else panic("it's a character")
+      for reference in ["{hidden}H-1", "H-{hidden}1", "H-1{hidden}", "{hidden}"] {
+        expect refusal(tai.post_request(reference)) == "400 reference"
+      }
     }
   })
 }
