@@ -41,8 +41,14 @@
 - Only this service writes to its database, so that needs no further constraints.
 - A request's or a reply's time can't be before 2000, or more than five minutes ahead of the
   server's clock. A reply can't be sent before its request was received.
-- A reference is unique in its department, among requests that aren't withdrawn, and is compared
-  exactly. Logging it again gets 409.
+- A reference is unique in its department, among requests that aren't withdrawn. It's shown as it was
+  sent. Spellings are the same if their NFC is, and its characters are counted in that form.
+- The characters that a new reference can't have are Unicode's control, format and default ignorable
+  ones, its line and paragraph separators, and the blank in Braille. A space inside it shows, so any
+  kind is allowed, and each kind is a different character.
+- Lookalikes that an earlier version logged stay. Looking up either spelling lists both, and the
+  reference is free once both are withdrawn. One with an unseen character is found only with that
+  character, and doesn't stop the plain one from being logged.
 - If an import or a restore leaves a table's id counter behind, a write whose id is taken gets 500,
   and never 409. Nothing is saved, and the log names the key.
 - Departments' names, and services' names in one department, are unique whatever their case. Neither

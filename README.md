@@ -5,8 +5,8 @@ council's replies. Departments log requests and replies. The language officer ge
 gap after comparing like with like, and the departments that add most to it.
 
 ## Running it
-Build it with `stet release`. It needs Postgres 14 or later, and makes its own tables. Only this
-service may write to its database, since some of the rules are checked by the routes alone.
+Build it with `stet release`. It needs a UTF8 database on Postgres 14 or later, and makes its own
+tables. Only this service may write to them, since some of the rules are checked by the routes alone.
 
     export DATABASE_URL=postgres://localhost/languages ADMIN_TOKEN=$(openssl rand -hex 16)
     out/main &
@@ -54,6 +54,10 @@ A language is `welsh` or `english`, and a reply's may be `bilingual`. A channel 
 `letter`, `web`, `in_person` or `social_media`. A clerk reaches only their own department's requests.
 Lists take `limit`, up to 200, and `after`, which is the last page's `next`. To retry a write
 safely, send an `Idempotency-Key` header.
+
+A `reference` is the department's own case number, and logging it again gets 409 `already_logged`.
+Two Unicode spellings of the same letters are one reference, for logging and for looking up, but case
+matters. A new one with a control character, or one that doesn't show, gets 400.
 
 `GET /report` and `GET /requests` refuse a parameter that they don't take, or whose value is empty,
 with 400 and its name in `field`. Names are matched exactly. Only `after` may be empty, which asks
@@ -195,10 +199,10 @@ council where every slow matter was asked again, about 1 report in 7 found a gap
 
 **Checked as it runs:**
 - Postgres refuses a write that stops a clock anywhere but at the earliest reply in the language
-  asked for, dates a reply before its request, logs a reference twice, or rewrites, renumbers or
-  deletes a request, a reply or a target. Whoever owns the tables can turn those checks off. Only the
-  routes check a channel, a target's range, that a time is plausible, and that a withdrawn request
-  takes no reply.
+  asked for, dates a reply before its request, logs a reference twice in one spelling, or rewrites,
+  renumbers or deletes a request, a reply or a target. Whoever owns the tables can turn those checks
+  off. Only the routes check a reference's characters and its other spellings, a channel, a target's
+  range, that a time is plausible, and that a withdrawn request takes no reply.
 - Each report checks its `logged`, and that of `lateness`, against a plain count of the requests. All
   use the same condition for the period, so this doesn't check that.
 

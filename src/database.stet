@@ -141,5 +141,19 @@ pub Migrations is db.Schema {
     db_rules.on_update("target_is_final", "target", "false"),
     db_rules.on_delete("target_is_kept", "target", "false"),
     db.step("index_targets", "create index target_by_service on target (service_id, channel)"),
+    // This can't be unique, since earlier builds logged some references in two spellings.
+    db.step(
+      "index_spellings",
+      """
+        create index concurrently if not exists request_by_spelling
+          on request (normalize(reference), department_id)
+        """,
+    ),
+    // Postgres needs figures for the new index. But on a new log they'd have it plan for no rows.
+    db.step(
+      "analyze_spellings",
+      "do $$ begin if (select count(*) from request) > 1000 then analyze request; end if; end $$",
+    ),
+    db.step("drop_index_references", "drop index concurrently if exists request_by_reference"),
   ]
 }

@@ -252,7 +252,7 @@ test "a request with an unknown language or channel, or an impossible time, is r
   })
 }
 
-test "a reference has up to 100 characters, and is compared exactly" {
+test "a reference has up to 100 characters, and its case matters" {
   with_server(() => {
     tai = add_desk("Tai")
     for reference in ["A1", "a1", "ŵ".repeat(100)] {
@@ -339,9 +339,6 @@ test "a reference that's sent in several spellings at once is logged once" {
 
     expect statuses.sorted() == [201, 409, 409]
     expect add_desk("Treth").post_request(letters[2][3]).status() == 201
-    expect is_refused("""
-      insert into request values (99, 1, 'e' || chr(803) || chr(770), 1, 'web', 'welsh', now())
-      """)
   })
 }
 

@@ -9,7 +9,7 @@ import server/http { Created }
 import server/row_ids { Id }
 import server/verbs { Verbs }
 import ./access { Clerk, Login, Officer, Requests, Viewer }
-import ./catalog { Channel, Name, Paging }
+import ./catalog { Channel, Paging }
 import ./queries
 import ./targets
 import ./waiting { Language, Reply, ReplyLanguage }
@@ -68,9 +68,28 @@ fn find(edit tx: Tx, requests: sql.Rows<Requests>, id: Int) -> Request {
   error.found(tx.find<Request>(as_shown(requests), id))
 }
 
-// The reference is the department's own case number, which keeps a request from being logged twice.
+// The department's own case number, which keeps a request from being logged twice. An accented
+// letter counts the same however it's spelt.
+type Reference = Text
+  where 1 <= unicode.nfc(it).char_count() <= 100 and unicode.trim(it) == it,
+    "must have 1 to 100 characters, with no space at either end",
+    not it.chars.any(c => is_unseen(c)), "can't have a control character, or one that doesn't show"
+
+const blank_in_braille = '\u{2800}'
+
+fn is_unseen(c: Char) -> Bool {
+  unicode.category(c) is :control | :format | :line_separator | :paragraph_separator
+    or unicode.is_default_ignorable(c)
+    or c == blank_in_braille
+}
+
+// A reference is stored as it was sent, and matches any Unicode spelling of the same letters.
+fn with_reference(requests: sql.Rows<Requests>, reference: Str) -> sql.Rows<Requests> {
+  requests.where("normalize(reference) = normalize({reference})")
+}
+
 data NewRequest is Json {
-  reference: Name,
+  reference: Reference,
   service_id: Int,
   channel: Channel,
   language: Language,
@@ -82,19 +101,31 @@ fn check_time(field: Str, at: Moment) {
   _ = error.check_field(field, plausible, "can't be in the future, or before 2000")
 }
 
+fn already_logged() -> error.Error {
+  error.conflict("That reference is already logged.", code: "already_logged")
+}
+
 fn log_request(clerk: Clerk, edit tx: Tx, new: NewRequest) -> Created<Request> {
   check_time("received_at", new.received_at)
   service = tx.one<Int>("select id from {access.own_services(clerk)} where id = {new.service_id}")
   service_id = error.check_field("service_id", service, "must be one of your department's services")
+  requests = access.own_requests(clerk)
+
+  // Withdrawn ones are passed over here, since in SQL that can have Postgres scan all of
+  // `logged_once`.
+  same = with_reference(requests.read_only(), new.reference)
+  withdrawals = tx.all<Moment?>("select withdrawn_at from {same}")
+  if withdrawals.has(none) { fail already_logged() }
+
   added = tx.execute_one<Int>("""
-    insert into {access.own_requests(clerk)}
+    insert into {requests}
       (department_id, reference, service_id, channel, language, received_at)
     values ({clerk.department_id}, {new.reference}, {service_id}, {new.channel}, {new.language},
       {new.received_at})
     on conflict (reference, department_id) where withdrawn_at is null do nothing returning id
     """)
-  id = added else fail error.conflict("That reference is already logged.", code: "already_logged")
-  Created(find(edit tx, access.own_requests(clerk).read_only(), id))
+  id = added else fail already_logged()
+  Created(find(edit tx, requests.read_only(), id))
 }
 
 fn show_request(viewer: Viewer, edit tx: Tx, id: Int) -> Request {
@@ -122,7 +153,7 @@ fn list_requests(
   queries.check_all_used(sent, queries.names_in<Filter> + queries.names_in<Paging>)
   var rows = access.visible_requests(viewer)
   if filter.department_id is some(id) { rows = rows.where("department_id = {id}") }
-  if filter.reference is some(reference) { rows = rows.where("reference = {reference}") }
+  if filter.reference is some(reference) { rows = with_reference(rows, reference) }
   if filter.service_id is some(id) { rows = rows.where("service_id = {id}") }
   if filter.channel is some(channel) { rows = rows.where("channel = {channel}") }
   if filter.language is some(language) { rows = rows.where("language = {language}") }
