@@ -1181,6 +1181,44 @@ test "two late requests in one language and none in the other aren't a clear gap
   })
 }
 
+test "a change of target makes no gap in lateness when everyone waits the same" {
+  set_time_limit(120s)
+  with_server(() => {
+    tai = add_desk("Tai")
+    set_target(`{"channel":"email","from":"2026-10-01","working_days":10}`)
+    set_target(`{"channel":"email","from":"2026-11-01","working_days":2}`)
+    for (day, welsh) in [("2026-10-05", 10), ("2026-11-02", 40)] {
+      for index in 0..100 {
+        language = if index < welsh { "welsh" } else { "english" }
+        _ = tai.log(language, "email", model.at("{day}T09:00:00Z"), 72h)
+      }
+    }
+
+    shown = officer().get("/report")
+    expect shown.int_at("lateness.raw.gap_per_10000") == 4000
+    expect shown.int_at("lateness.adjusted.gap_per_10000") == 0
+    expect shown.text_at("lateness.finding.verdict") == "no_clear_gap"
+    expect shown.int_at("lateness.categories.size") == 2
+    for index, days in [2, 10] {
+      expect shown.int_at("lateness.categories.{index}.weight") == 100
+      expect shown.int_at("lateness.categories.{index}.target_working_days") == days
+      expect shown.json_at("lateness.categories.{index}.target_seconds") == "null"
+    }
+
+    expect shown.int_at("categories.size") == 1 and shown.int_at("categories.0.weight") == 200
+
+    stricter = officer().get("/report?min_requests=11")
+    expect stricter.int_at("lateness.requests.compared") == 100
+    expect stricter.int_at("lateness.requests.excluded.too_few_in_category") == 100
+
+    set_target(`{"channel":"email","from":"2026-11-16","service_id":1,"working_days":2}`)
+    _ = tai.log("welsh", "email", november(16), 72h)
+    later = officer().get("/report")
+    expect later.int_at("lateness.categories.size") == 2
+    expect later.int_at("lateness.categories.0.weight") == 101
+  })
+}
+
 // ## Repeat requests
 
 fn settle(client: TestClient, id: Int, with_id: Int) -> Reply {
