@@ -3,9 +3,7 @@
 import json { Json }
 import time { Date }
 import server/scenarios { Reply }
-import ./model {
-  Case, Question, categories_of, compared_among, has_in_each_language, like_it, mean, whole,
-}
+import ./model { Case, Question, categories_of, has_in_each_language, like_it, mean, whole }
 
 pub data Target { channel: Text, from: Date, service_id: Int?, seconds: Int?, working_days: Int? }
 pub Target is Json
@@ -63,7 +61,27 @@ fn Judge.due(self, cases: [Case]) -> List<Case> {
   cases.filter(case => due_at(case, @targets) is some(at) and at < @now)
 }
 
-fn Judge.compared(self, cases: [Case]) -> List<Case> { compared_among(@due(cases), @minimum) }
+// The time that a request was promised, as whether that's in working days, and how many.
+fn Judge.promise(self, case: Case) -> (Bool, Int) {
+  target = target_of(case, @targets) else panic("it's due")
+  (target.seconds is none, target.seconds else target.working_days else panic("it has one limit"))
+}
+
+// Those of a request's category that were promised the same time.
+fn Judge.alike(self, case: Case, due: [Case]) -> List<Case> {
+  like_it(case, due).filter(other => @promise(other) == @promise(case))
+}
+
+fn Judge.compared(self, cases: [Case]) -> List<Case> {
+  due = @due(cases)
+  due.filter(case => has_in_each_language(@alike(case, due), @minimum))
+}
+
+// Returns the due requests of each row of the report. A category with none has one empty row.
+fn Judge.rows(self, category: [Case]) -> List<List<Case>> {
+  due = @due(category).sorted_by(case => @promise(case))
+  if due.is_empty() { [[]] } else { due.group_by(case => @promise(case)).values() }
+}
 
 // Has 1 for each of a language's late requests, and 0 for each other that's due.
 fn Judge.marks(self, cases: [Case], language: Str) -> List<F64> {
@@ -75,9 +93,9 @@ fn Judge.rate(self, cases: [Case], language: Str) -> Int {
   whole(mean(@marks(cases, language).map(mark => 10_000.0 * mark)))
 }
 
-// Each compared request stands for its category's rate in this language.
+// Each compared request stands for its row's rate in this language.
 fn Judge.like_for_like(self, compared: [Case], language: Str) -> List<F64> {
-  compared.map(case => F64(@rate(like_it(case, compared), language)))
+  compared.map(case => F64(@rate(@alike(case, compared), language)))
 }
 
 fn Judge.total_gap(self, compared: [Case]) -> F64 {
@@ -152,11 +170,15 @@ fn Judge.expect_departments(self, shown: Reply, cases: [Case]) {
   expect parts == parts.sorted_by(((id, part)) => (if gap < 0 { part } else { -part }, id))
 }
 
-fn Judge.expect_category(self, shown: Reply, index: Int, cases: [Case]) {
+fn Judge.expect_row(self, shown: Reply, index: Int, category: Int, cases: [Case]) {
   path = "lateness.categories.{index}"
   for name in ["department_id", "department", "service_id", "service", "channel"] {
-    expect shown.json_at("{path}.{name}") == shown.json_at("categories.{index}.{name}")
+    expect shown.json_at("{path}.{name}") == shown.json_at("categories.{category}.{name}")
   }
+
+  target = if cases.first() is some(case) { target_of(case, @targets) } else { none }
+  expect shown.json_at("{path}.target_seconds") == json.encode(target?.seconds)
+  expect shown.json_at("{path}.target_working_days") == json.encode(target?.working_days)
 
   expect shown.json_at("{path}.is_compared") == "{has_in_each_language(@due(cases), @minimum)}"
   expect shown.int_at("{path}.weight") == @compared(cases).size
@@ -171,7 +193,7 @@ fn Judge.expect_category(self, shown: Reply, index: Int, cases: [Case]) {
 
 // This follows README.md, since the spec leaves the method open.
 fn Judge.margin(self, compared: [Case]) -> F64 {
-  categories = categories_of(compared)
+  categories = categories_of(compared).flat_map(category => @rows(category))
   added = 2.0 / F64(2 * categories.size)
   var pooled = 0.0, own = 0.0, step = 0.0
   for cases in categories {
@@ -216,7 +238,13 @@ pub fn expect_lateness(shown: Reply, log: [Case], targets: [Target], question: Q
   judge.expect_finding(shown, judge.compared(cases))
   judge.expect_departments(shown, cases)
 
-  categories = categories_of(cases)
-  expect shown.int_at("lateness.categories.size") == categories.size
-  for index, own in categories { judge.expect_category(shown, index, own) }
+  var index = 0
+  for category, own in categories_of(cases) {
+    for due in judge.rows(own) {
+      judge.expect_row(shown, index, category, due)
+      index += 1
+    }
+  }
+
+  expect shown.int_at("lateness.categories.size") == index
 }

@@ -1583,6 +1583,33 @@ test "due times agree with a plain model, as more and more targets are set" {
   })
 }
 
+// Each day has its own mix of languages, and so each target does.
+test "however the targets change, there's no gap in lateness if everyone waits the same" {
+  set_time_limit(120s)
+  var rng = random.new(each(0..3))
+  with_server(() => {
+    desks = [add_desk("Tai")]
+    mondays = List.filled_by(4, week => "2026-11-{(2 + 7 * week).zero_pad(2)}")
+    for day in mondays {
+      for (channel, after) in [("email", 24h * 5), ("phone", 24h * 12)] {
+        for language in ["welsh", "english"] {
+          for _ in 0..2 + rng.below(6) {
+            _ = desks[0].log(language, channel, model.at("{day}T09:00:00Z"), after)
+          }
+        }
+      }
+    }
+
+    set_target(email_target)
+    for _ in 0..20 {
+      shown = officer().get("/report?min_requests=2")
+      expect shown.json_at("lateness.adjusted") == "null"
+        or shown.int_at("lateness.adjusted.gap_per_10000") == 0
+      _ = set_random_target(edit rng, desks, mondays)
+    }
+  })
+}
+
 // The second day is in the midst of the first one's replies, so some come before it.
 const repeat_days: List<Text> = ["2026-10-12", "2026-10-22"]
 
