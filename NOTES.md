@@ -22,7 +22,8 @@
 11. A report or a list of requests either uses everything that my query asked for, or is refused.
 12. A late request counts once, however late. So once all of a period's requests are due, time
     passing never changes its lateness figures.
-13. Rules 2 to 5 hold for lateness too, where "enough" counts only the requests that are due.
+13. Rules 2 to 5 hold for lateness too, where a request is compared only with those of its category
+    that were promised the same time, and "enough" counts only those of them that are due.
 14. No target changes a wait, or any figure of the report outside `lateness`.
 15. A target is never changed or removed, only overridden, and only an officer sets one.
 16. The margin for lateness is never zero. Where both languages are equally likely to be late, about
@@ -80,8 +81,7 @@
   both times in the future. The report leaves it out until it's due.
 - `is_late=false` lists every request that isn't late, including those that are withdrawn or have no
   target.
-- `lateness` lists the same departments and categories as the rest of the report, even those with
-  nothing due.
+- `lateness` lists the same departments as the rest of the report, even those with nothing due.
 - Another department's request counts as unknown in `answered_with`, whatever state it's in (rule 7).
 - A reply that `answered_with` added is like any other. It doesn't show where it came from, and a
   request that was settled by mistake is mended by withdrawing it.

@@ -140,9 +140,11 @@ answered late, and counts a late request once, however late. It judges only *due
 `due_at` is before `as_of`. Others are left out even if they've been answered, since counting only
 the quick ones would flatter a recent period.
 
-A rate is late requests per 10,000 due, and a positive gap means that Welsh is late more often. Here
-a category is compared if it has `min_requests` due in each language, and its weight is its due
-requests in both.
+A rate is late requests per 10,000 due, and a positive gap means that Welsh is late more often. A
+request is compared only with those of its category that were promised the same time: the same
+`seconds`, or the same `working_days`, by whichever target. So a category has a *row* for each promise
+that has requests due. A row is compared if it has `min_requests` due in each language, and its weight
+is its due requests in both.
 
 | Field | What it says |
 |-|-|
@@ -150,7 +152,10 @@ requests in both.
 | `raw`, `adjusted` | `welsh_per_10000`, `english_per_10000` and `gap_per_10000`. `raw` is over all due requests |
 | `finding` | The adjusted gap's 95% `margin_per_10000`, and a `verdict`: `welsh_late_more_often`, `english_late_more_often`, `no_clear_gap` or `too_few_requests` |
 | `departments` | Each one's `contribution_per_10000`, and its own counts and gaps, ranked as above |
-| `categories` | Each one's weight, and each language's `due`, `late` and `late_per_10000` |
+| `categories` | Each row's `target_seconds` or `target_working_days`, with the other null, its weight, and each language's `due`, `late` and `late_per_10000` |
+
+Within a category, rows in seconds come first, and shorter before longer. A category with nothing due
+has one row, with both null.
 
 The margin is the first whole number past the wider of these two, so it's never zero. Both weight
 the categories as the gap does.
@@ -184,9 +189,9 @@ the categories as the gap does.
 - The verdict says that a group waits longer exactly when the adjusted gap is past the margin on that
   group's side. It's `too_few_requests` exactly when there's no adjusted gap.
 - The margin is never negative, and comes from the compared categories alone.
-- The same rules hold of `lateness`, with rates in place of means (src/lateness.stet), except that its
-  categories count only due requests, and so needn't add up to `logged`. Its margin is at least 1.
-  The counts of due and late requests have no say in the rest of the report.
+- The same rules hold of `lateness`, with rates in place of means and rows in place of categories
+  (src/lateness.stet), except that its rows count only due requests, and so needn't add up to `logged`.
+  Its margin is at least 1. The counts of due and late requests have no say in the rest of the report.
 
 **Where the proofs stop.** They cover the working out, and not reading a call, any SQL statement, or
 writing the JSON. So it isn't proved that a clock is saved correctly, or that the database's totals
@@ -212,7 +217,8 @@ council where every slow matter was asked again, about 1 report in 7 found a gap
   several services, and periods that begin and end as the clocks change. The margin is also tested
   against printed tables, and on simulated councils with few requests and very uneven waits.
 - The SQL that picks a request's target, works out `due_at` and `is_late`, and counts due and late
-  requests. So it's only tested that a late request counts once, and that no target changes a wait.
+  requests by promise. So it's only tested that a late request counts once, that a change of target
+  makes no gap, and that no target changes a wait.
   These are compared with a plain model too (src/late_model.tests).
 - That about 1 fair report in 20 at most finds a gap in lateness, and that real gaps are found. The
   first is worked out exactly for single categories of many sizes, and both are simulated for councils.

@@ -183,17 +183,22 @@ fn view_department(part: Contribution, tallies: [Tally], minimum: Minimum) -> De
 
 // ## Categories
 
+// A category has one of these for each time that its due requests were promised.
 data CategoryView {
   department_id: Int,
   department: Text,
   service_id: Int,
   service: Text,
   channel: Channel,
+  target_seconds: Int?,
+  target_working_days: Int?,
   is_compared: Bool,
   weight: Int,
   welsh: SampleView,
   english: SampleView,
 }
+
+CategoryView is Json { writes_null = true }
 
 data SampleView { due: Int, late: Int, late_per_10000: Int? }
 SampleView is Json { writes_null = true }
@@ -204,6 +209,8 @@ spec fn shows_category(view: CategoryView, tally: Tally, minimum: Int) -> Bool {
     and view.service_id == tally.service_id
     and view.service == tally.service
     and view.channel == tally.channel
+    and view.target_seconds == tally.target_seconds
+    and view.target_working_days == tally.target_working_days
     and view.is_compared == has_enough(tally.category(), minimum)
     and view.weight == weight_of(tally.category(), minimum)
     and shows_sample(view.welsh, tally.welsh_due, tally.welsh_late)
@@ -240,6 +247,8 @@ fn view_category(tally: Tally, minimum: Minimum) -> CategoryView {
     service_id: tally.service_id,
     service: tally.service,
     channel: tally.channel,
+    target_seconds: tally.target_seconds,
+    target_working_days: tally.target_working_days,
     is_compared: category.is_compared(minimum),
     weight: category.weight(minimum),
     welsh: view_sample(category.welsh, tally.welsh_late),

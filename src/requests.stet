@@ -61,7 +61,7 @@ pub fn with_waits(requests: sql.Rows<Requests>) -> sql.Rows<Logged> {
 }
 
 fn as_shown(requests: sql.Rows<Requests>) -> sql.Rows<Request> {
-  targets.with_due_times(with_waits(requests), :few)
+  "select * from {targets.with_due_times(with_waits(requests), :few)} as request"
 }
 
 fn find(edit tx: Tx, requests: sql.Rows<Requests>, id: Int) -> Request {

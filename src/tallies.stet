@@ -9,12 +9,16 @@ import ./requests
 import ./summary { Period }
 import ./targets
 
+// The due requests of one category that were promised the same time, by whichever target. A
+// category's other requests are counted in its first tally, which has no time if nothing is due.
 pub data Tally {
   department_id: Int,
   department: Text,
   service_id: Int,
   service: Text,
   channel: Channel,
+  target_seconds: Int?,
+  target_working_days: Int?,
   welsh_due: Size,
   welsh_late: Size,
   english_due: Size,
@@ -49,14 +53,15 @@ pub fn Tally.category(self) -> Category {
   }
 }
 
-// Returns a tally for each category that has any requests in the period.
+// Returns the tallies of each category that has any requests in the period. Those in seconds come
+// first, and shorter before longer.
 pub fn in_period(edit tx: Tx, officer: Officer, period: Period) -> List<Tally> {
   logged = requests.with_waits(summary.received_in(officer, period))
   tx.all<Tally>("""
     select department.id as department_id, department.name as department,
       service.name as service, totals.*
     from (
-      select service_id, channel,
+      select service_id, channel, target_seconds, target_working_days,
         coalesce(sum(size) filter (where is_due and language = 'welsh'), 0)::bigint as welsh_due,
         coalesce(sum(late) filter (where is_due and language = 'welsh'), 0)::bigint as welsh_late,
         coalesce(sum(size) filter (where is_due and language = 'english'), 0)::bigint as english_due,
@@ -65,13 +70,24 @@ pub fn in_period(edit tx: Tx, officer: Officer, period: Period) -> List<Tally> {
         coalesce(sum(size) filter (where is_due is null and not is_withdrawn), 0)::bigint as no_target,
         coalesce(sum(size) filter (where not is_due), 0)::bigint as not_yet_due
       from (
-        select service_id, channel, language, withdrawn_at is not null as is_withdrawn,
-          due_at < now() as is_due, count(*) as size, count(*) filter (where is_late) as late
-        from {targets.with_due_times(logged, :all)} as request
-        group by service_id, channel, language, is_withdrawn, is_due) as alike
-      group by service_id, channel) as totals
+        select *,
+          case when is_due then seconds
+            else first_value(case when is_due then seconds end) over category
+          end as target_seconds,
+          case when is_due then working_days
+            else first_value(case when is_due then working_days end) over category
+          end as target_working_days
+        from (
+          select service_id, channel, seconds, working_days, language,
+            withdrawn_at is not null as is_withdrawn, due_at < now() as is_due,
+            count(*) as size, count(*) filter (where is_late) as late
+          from {targets.with_due_times(logged, :all)} as request
+          group by service_id, channel, seconds, working_days, language, is_withdrawn, is_due) as alike
+        window category as (
+          partition by service_id, channel order by is_due is not true, seconds, working_days)) as placed
+      group by service_id, channel, target_seconds, target_working_days) as totals
     join {access.services()} on service.id = totals.service_id
     join {access.departments()} on department.id = service.department_id
-    order by department.id, service.id, totals.channel
+    order by department.id, service.id, totals.channel, target_seconds, target_working_days
     """)
 }

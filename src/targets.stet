@@ -121,9 +121,12 @@ fn with_promises(requests: sql.Rows<Logged>, reading: Reading) -> sql.Rows<Promi
     """
 }
 
+pub data Timed { shown: Request, seconds: Int?, working_days: Int? }
+pub Timed is Row
+
 // Adds each request's `due_at` and `is_late`. Working days are counted from the Monday of the week
 // received, where a weekend is as good as its Friday, and every five of them take seven days.
-pub fn with_due_times(requests: sql.Rows<Logged>, reading: Reading) -> sql.Rows<Request> {
+pub fn with_due_times(requests: sql.Rows<Logged>, reading: Reading) -> sql.Rows<Timed> {
   """
     select request.*, due_at, (coalesce(answered_at, now()) > due_at) is true as is_late
     from {with_promises(requests, reading)} as request,
