@@ -32,6 +32,14 @@ test "one late request is never a clear gap" {
   expect test_gap([category((1, welsh), (0, english))], 2).verdict == :no_clear_gap
 }
 
+// The gap would be 1250 if the busy service answered 15% of Welsh emails late, and its ten would
+// then all be on time in 1 period of 5.
+test "small services don't shrink the margin that a busy one's few Welsh requests leave" {
+  categories = [category((0, 10), (0, 1000))] + List.filled(10, category((0, 10), (0, 10)))
+  expect gap.adjusted(categories, 10)?.difference == 0
+  expect margin(categories, 10) >= 1250
+}
+
 // ## Wrong verdicts
 
 // The chance of each number of late requests, from none up.
@@ -112,10 +120,23 @@ test "a real gap is nearly always found, and is within the margin of the one tha
   expect council.count_in_1000(drawn => test_gap(drawn, 10).verdict == :welsh_late_more_often)
     >= 950
 
-  missed = council.count_in_1000(drawn => {
-    shown = gap.adjusted(drawn, 10) else panic("each category has enough")
-    (F64(shown.difference) - 10_000.0 * council.extra).abs() > F64(margin(drawn, 10))
-  })
+  expect council.count_in_1000(drawn => is_outside_margin(drawn, council.extra)) <= 65
+}
 
-  expect missed <= 65
+fn is_outside_margin(drawn: [Category], true_gap: F64) -> Bool {
+  shown = gap.adjusted(drawn, 10) else panic("each category has enough")
+  (F64(shown.difference) - 10_000.0 * true_gap).abs() > F64(margin(drawn, 10))
+}
+
+test "the margin takes in a real gap, with one busy service and ten small ones" {
+  var rng = random.new(1), missed = 0
+  for _ in 0..200 {
+    drawn = List.filled_by(11, index => {
+      category(draw(edit rng, 10, 0.15), draw(edit rng, if index == 0 { 1000 } else { 15 }, 0.01))
+    })
+
+    if is_outside_margin(drawn, 0.14) { missed += 1 }
+  }
+
+  expect missed <= 16
 }
