@@ -140,3 +140,42 @@ test "the margin takes in a real gap, with one busy service and ten small ones" 
 
   expect missed <= 16
 }
+
+// Each category has its number of Welsh requests, and then of English.
+const uneven_councils: List<List<(Int, Int)>> = [
+  [(10, 300)],
+  [(300, 10)],
+  [(10, 300), (150, 150)],
+  List.filled(1, (10, 600)) + List.filled(10, (10, 10)),
+  List.filled(2, (10, 300)) + List.filled(10, (10, 10)),
+  List.filled(1, (30, 600)) + List.filled(30, (10, 10)),
+]
+
+// The smaller group of the first category is late more often, either there alone or in them all. A
+// 95% margin allows 50 in 1,000. Ten requests move a gap in steps of a tenth, so some rates get
+// more.
+test "whatever the categories' sizes and wherever a real gap is, the margin seldom rules it out" {
+  set_time_limit(120s)
+  (sizes, is_everywhere) = (each(uneven_councils), each(true, false))
+  extra = each(0.05, 0.1, 0.14, 0.17, 0.2, 0.24, 0.3, 0.4, 0.6)
+  extras = List.filled_by(sizes.size, i => if i == 0 or is_everywhere { extra } else { 0.0 })
+  weights = sizes.map(((welsh, english)) => F64(welsh + english))
+  worse_by = List.filled_by(sizes.size, i => weights[i] * extras[i]).sum() / weights.sum()
+  is_welsh_worse = sizes[0].0 < sizes[0].1
+
+  var rng = random.new(1), missed = 0, ruled_out = 0
+  for _ in 0..1000 {
+    drawn = List.filled_by(sizes.size, i => {
+      (welsh, english) = if is_welsh_worse { (extras[i], 0.0) } else { (0.0, extras[i]) }
+      category(draw(edit rng, sizes[i].0, 0.01 + welsh), draw(edit rng, sizes[i].1, 0.01 + english))
+    })
+
+    if is_outside_margin(drawn, if is_welsh_worse { worse_by } else { -worse_by }) {
+      missed += 1
+      if test_gap(drawn, 10).verdict == :no_clear_gap { ruled_out += 1 }
+    }
+  }
+
+  expect ruled_out <= 65
+  expect missed <= 100
+}
