@@ -27,7 +27,8 @@
 14. No target changes a wait, or any figure of the report outside `lateness`.
 15. A target is never changed or removed, only overridden, and only an officer sets one.
 16. The margin for lateness is never zero. Where both languages are equally likely to be late, about
-    1 report in 20 at most finds a gap.
+    1 report in 20 at most finds a gap, even if a target changed. Real gaps are still found, and
+    small categories don't shrink the margin that a busy one needs.
 17. Settling my request with another's answer leaves that one and its replies exactly as they were.
 18. No request is answered before it was received, and a refused call changes nothing.
 

@@ -157,14 +157,20 @@ is its due requests in both.
 Within a category, rows in seconds come first, and shorter before longer. A category with nothing due
 has one row, with both null.
 
-The margin is the first whole number past the wider of these two, so it's never zero. Both weight
-the categories as the gap does.
-- 1.96 standard deviations of the gap, if each category's late requests were dealt out at random
-  between the languages. Half of the most that moving one of them could change the gap is added, as
-  in Yates's correction. This keeps false findings to about 1 report in 20, and fewer in small groups.
-- Price and Bonett's interval, which goes by each language's own rates, after adding two late
-  requests and two on time, spread evenly over the categories and languages. Its variances are over
-  n - 1. This keeps the margin wide for a small group in which none happened to be late.
+The margin is at least the first whole number past the wider of these two, so it's never zero. Both
+weight the rows as the gap does.
+- 1.96 standard deviations of the gap, if each row's late requests were dealt out at random between
+  the languages. Half of the most that moving one of them could change the gap is added, as in Yates's
+  correction. This keeps false findings to about 1 report in 20, and fewer in small groups.
+- Half of Price and Bonett's interval, which goes by each language's own rates, after adding one late
+  request and one on time to each language. Those are spread over the rows by weight squared over the
+  language's requests, so most go where a few requests carry much of the weight. Its variances are
+  over n - 1. This keeps the margin wide for a small group in which none happened to be late.
+
+That interval's middle is a little way from the gap that's shown, so the margin is stretched to its
+far end. The stretch stops just short of a gap that was clear, so it never changes a verdict. Where
+a verdict rests on only ten or so requests, the true gap can be outside the margin in up to 1 report
+in 10, though `no_clear_gap` rules it out in only about 1 in 20.
 
 ## How sure it is
 **Proved,** of the waiting clock (src/waiting.stet):
@@ -223,6 +229,8 @@ council where every slow matter was asked again, about 1 report in 7 found a gap
 - That about 1 fair report in 20 at most finds a gap in lateness, and that real gaps are found. The
   first is worked out exactly for single categories of many sizes, and both are simulated for councils.
   None of those tests has repeat requests.
+- That the margin for lateness seldom rules out a real gap, in simulated councils with even and uneven
+  categories.
 - Which reply `answered_with` copies, its refusals, and that it leaves the other request alone. These
   are compared with the plain model too. The copy then goes through the proved rule for the clock.
 - Who may do what, and that no reply shows a department anything of another's requests. The one known

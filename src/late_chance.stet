@@ -64,25 +64,37 @@ const critical_z = 1.959964
 // move it in steps, so this has half of the largest step added, as in Yates's correction.
 //
 // The other goes by each language's own rate, and so is right when there really is a gap. It's
-// Price and Bonett's interval, which adds two late requests and two on time, spread over all the
-// samples. A small group with none late then isn't taken for one that's never late.
+// Price and Bonett's interval, whose middle is a little way from the gap that's shown. So the
+// margin is stretched to its far end, but not so far as to hide a gap that's clear.
 fn margin(compared: [Category], minimum: Minimum) -> Int {
   claim result >= 1
 
   whole = F64(compared.sum(category => category.weight(minimum)))
-  var pooled = 0.0, own = 0.0, largest_step = 0.0
-  for category in compared {
-    share = F64(category.weight(minimum)) / whole
+  shares = compared.map(category => F64(category.weight(minimum)) / whole)
+  var pooled = 0.0, largest_step = 0.0
+  for index, category in compared {
+    share = shares[index]
     pooled += share * share * pooled_variance(category.welsh, category.english)
     step = share / F64(category.welsh.requests) + share / F64(category.english.requests)
     if step > largest_step { largest_step = step }
-    for sample in [category.welsh, category.english] {
-      own += share * share * own_variance(sample, 1.0 / F64(compared.size))
-    }
   }
 
-  wider = max(critical_z * pooled.sqrt() + largest_step / 2.0, critical_z * own.sqrt())
-  rate = (F64(always_late) * wider).floor().to_int() else panic("each sample has some requests")
+  welsh = estimate(compared.map(category => category.welsh), shares)
+  english = estimate(compared.map(category => category.english), shares)
+  own = critical_z * (welsh.variance + english.variance).sqrt()
+  least = rate_past(max(critical_z * pooled.sqrt() + largest_step / 2.0, own))
+  stretched = max(least, rate_past(own + (welsh.shift - english.shift).abs()))
+
+  shown = gap.adjusted(compared, minimum) else panic("some category is compared")
+  if shown.difference.abs() > least {
+    min(stretched, shown.difference.abs() - 1)
+  } else {
+    stretched
+  }
+}
+
+fn rate_past(chance: F64) -> Int {
+  rate = (F64(always_late) * chance).floor().to_int() else panic("each sample has some requests")
   rate + 1
 }
 
@@ -95,10 +107,25 @@ fn pooled_variance(a: Sample, b: Sample) -> F64 {
   late * (due - late) / (due - 1.0) / F64(a.requests) / F64(b.requests)
 }
 
-// How a sample's chance of being late varies, given `added` more late requests and as many on time.
-// Price and Bonett divide by `due`, which leaves the margin too narrow over many small samples.
-fn own_variance(sample: Sample, added: F64) -> F64 {
-  due = F64(sample.requests) + 2.0 * added
-  chance = (count_late(sample) + added) / due
-  chance * (1.0 - chance) / (due - 1.0)
+// How far the added requests move a language's adjusted chance of being late, and how that varies.
+data Estimate { shift: F64, variance: F64 }
+
+// Adds one late request and one on time, so that a small group with none late isn't taken for one
+// that's never late. Each sample gets as much of them as it would add to the variance if all were
+// late alike. So they go where the doubt is, however many samples there are that hardly count.
+fn estimate(samples: [Sample], shares: [F64]) -> Estimate {
+  doubts = List.filled_by(samples.size, i => shares[i] * shares[i] / F64(samples[i].requests))
+  all_doubt = doubts.sum()
+  var shift = 0.0, variance = 0.0
+  for index, sample in samples {
+    (share, added) = (shares[index], doubts[index] / all_doubt)
+    due = F64(sample.requests) + 2.0 * added
+    chance = (count_late(sample) + added) / due
+    shift += share * (chance - count_late(sample) / F64(sample.requests))
+
+    // Price and Bonett divide by `due`, which leaves the margin too narrow over many small samples.
+    variance += share * share * chance * (1.0 - chance) / (due - 1.0)
+  }
+
+  Estimate { shift, variance }
 }

@@ -40,6 +40,12 @@ test "small services don't shrink the margin that a busy one's few Welsh request
   expect margin(categories, 10) >= 1250
 }
 
+// The gap is 2900. Price and Bonett's interval has a half-width of 2787, and ends at 6010.
+test "the margin isn't stretched so far that it hides a clear gap" {
+  expect test_gap([category((3, 10), (10, 1000))], 10)
+    == Finding { verdict: :welsh_late_more_often, margin_per_10000: 2899 }
+}
+
 // ## Wrong verdicts
 
 // The chance of each number of late requests, from none up.

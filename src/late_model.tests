@@ -192,19 +192,21 @@ fn Judge.expect_row(self, shown: Reply, index: Int, category: Int, cases: [Case]
 }
 
 // This follows README.md, since the spec leaves the method open.
-fn Judge.margin(self, compared: [Case]) -> F64 {
-  categories = categories_of(compared).flat_map(category => @rows(category))
-  added = 2.0 / F64(2 * categories.size)
-  var pooled = 0.0, own = 0.0, step = 0.0
-  for cases in categories {
+fn Judge.margin(self, compared: [Case], gap: Int) -> Int {
+  rows = categories_of(compared).flat_map(category => @rows(category))
+  var pooled = 0.0, own = 0.0, step = 0.0, middle = 0.0
+  for cases in rows {
     (size, share) = (F64(cases.size), F64(cases.size) / F64(compared.size))
     both = mean(@marks(cases, "welsh") + @marks(cases, "english"))
     var moved = 0.0
-    for language in ["welsh", "english"] {
+    for (language, sign) in [("welsh", 1.0), ("english", -1.0)] {
       marks = @marks(cases, language)
       n = F64(marks.size)
+      doubts = rows.map(row => F64(row.size).powi(2) / F64(@marks(row, language).size))
+      added = size.powi(2) / n / doubts.sum()
       chance = (marks.sum() + added) / (n + 2.0 * added)
       own += share.powi(2) * chance * (1.0 - chance) / (n + 2.0 * added - 1.0)
+      middle += sign * share * (chance - mean(marks))
       pooled += share.powi(2) * both * (1.0 - both) * size / (size - 1.0) / n
       moved += share / n
     }
@@ -212,7 +214,10 @@ fn Judge.margin(self, compared: [Case]) -> F64 {
     step = max(step, moved)
   }
 
-  10_000.0 * max(1.959964 * pooled.sqrt() + step / 2.0, 1.959964 * own.sqrt())
+  half_width = 1.959964 * own.sqrt()
+  wider = whole((10_000.0 * max(1.959964 * pooled.sqrt() + step / 2.0, half_width)).floor()) + 1
+  far_end = whole((10_000.0 * (middle.abs() + half_width)).floor()) + 1
+  max(wider, if gap.abs() > wider { min(far_end, gap.abs() - 1) } else { far_end })
 }
 
 fn Judge.expect_finding(self, shown: Reply, compared: [Case]) {
@@ -223,9 +228,9 @@ fn Judge.expect_finding(self, shown: Reply, compared: [Case]) {
   }
 
   margin = shown.int_at("lateness.finding.margin_per_10000")
-  expect margin == whole(@margin(compared).floor()) + 1
-
   gap = shown.int_at("lateness.adjusted.gap_per_10000")
+  expect margin == @margin(compared, gap)
+
   later = if gap > 0 { "welsh" } else { "english" }
   expect shown.text_at("lateness.finding.verdict")
     == if gap.abs() <= margin { "no_clear_gap" } else { "{later}_late_more_often" }
