@@ -1501,6 +1501,50 @@ test "settling while the other request is answered again and withdrawn goes by o
   })
 }
 
+// ## Matters
+
+fn verdicts(shown: Reply) -> (Text, Text) {
+  (shown.text_at("finding.verdict"), shown.text_at("lateness.finding.verdict"))
+}
+
+// Of 20 requests in each language, only request 1 is slow. It's then asked again seven times.
+fn report_on_one_slow_matter(is_chained: Bool) -> Reply {
+  (tai, _) = set_up_targets()
+  for index in 0..40 {
+    language = if index < 20 { "welsh" } else { "english" }
+    _ = tai.log(language, "email", november(2), if index == 0 { 24h * 28 } else { 24h })
+  }
+
+  first = officer().get("/report")
+  expect verdicts(first) == ("no_clear_gap", "no_clear_gap")
+  expect first.int_at("finding.margin_seconds") == 244_131
+
+  var with_id = 1
+  for day in [3, 4, 5, 6, 9, 10, 11] {
+    id = tai.log("welsh", "email", november(day), none)
+    expect settle(tai.clerk, id, with_id).status() == 201
+    if is_chained { with_id = id }
+  }
+
+  officer().get("/report")
+}
+
+test "one slow matter isn't a clear gap, however often it's asked again and however it's settled" {
+  var findings = Set<(Text, Text)>()
+  for is_chained in [false, true] {
+    with_server(() => {
+      shown = report_on_one_slow_matter(is_chained)
+      expect shown.int_at("requests.compared") == 47
+      expect shown.int_at("adjusted.gap_seconds") == 582_400
+      expect shown.int_at("lateness.adjusted.gap_per_10000") == 2963
+      expect verdicts(shown) == ("no_clear_gap", "no_clear_gap")
+      findings.add((shown.json_at("finding"), shown.json_at("lateness.finding")))
+    })
+  }
+
+  expect findings.size == 1
+}
+
 // ## Against a plain model
 
 // Returns a desk for each service. Their ids interleave, and one department has a single service.
