@@ -1545,6 +1545,57 @@ test "one slow matter isn't a clear gap, however often it's asked again and howe
   expect findings.size == 1
 }
 
+fn margins(query: Str) -> (Int, Int) {
+  shown = officer().get("/report?min_requests=2&{query}")
+  (shown.int_at("finding.margin_seconds"), shown.int_at("lateness.finding.margin_per_10000"))
+}
+
+// Makes one matter of these requests, by joining its parts two at a time in any order.
+fn Desk.join_at_random(self, edit rng: random.Rng, ids: [Int]) {
+  var parts: List<List<Int>> = ids.map(id => [id])
+  while parts.size > 1 {
+    (a, b) = (parts.swap_remove(rng.below(parts.size)), parts.swap_remove(rng.below(parts.size)))
+    expect settle(@clerk, a[rng.below(a.size)], b[rng.below(b.size)]).status() == 201
+    parts.push(a + b)
+  }
+}
+
+// Taken separately, three copies of every request would halve the margins. Each matter also has a
+// request that's withdrawn and one from October, which some of its others are joined through.
+test "copies of a request are no new evidence once they're joined, in any order or category" {
+  set_time_limit(120s)
+  channels =
+    each(["email", "email", "email"], ["email", "phone", "web"], ["phone", "web", "letter"])
+  slow_in_ten = each(0, 3)
+  var rng = random.new(slow_in_ten)
+  with_server(() => {
+    tai = add_desk("Tai")
+    for channel in ["email", "phone", "web", "letter"] {
+      set_target("\{\"channel\":\"{channel}\",\"from\":\"2026-10-01\",\"seconds\":172800}")
+    }
+
+    drawn = List.filled_by(24, index => {
+      hours = if rng.below(10) < slow_in_ten { 192 + rng.below(96) } else { 1 + rng.below(40) }
+      (if index < 10 { "welsh" } else { "english" }, 1h * hours)
+    })
+
+    firsts = drawn.map(((language, after)) => tai.log(language, "email", november(2), after))
+    alone = margins("from=2026-11-01")
+    for index, (language, after) in drawn {
+      copies = channels.map(channel => tai.log(language, channel, november(2), after))
+      mistake = tai.log(language, "email", november(2), after)
+      earlier = tai.log(language, "email", november(2) - 48h, after + 48h)
+      tai.join_at_random(edit rng, [firsts[index], mistake, earlier] + copies)
+      expect withdraw(officer(), mistake).status() == 200
+    }
+
+    joined = margins("from=2026-11-01")
+    for (was, now) in [(alone.0, joined.0), (alone.1, joined.1)] {
+      expect was * 3 / 4 <= now <= was * 3 / 2
+    }
+  })
+}
+
 // ## Against a plain model
 
 // Returns a desk for each service. Their ids interleave, and one department has a single service.
