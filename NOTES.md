@@ -1,10 +1,9 @@
 # Notes
 
 ## Open questions about the spec
-- Should a request be settled with an answer in the wrong language? The ticket for `answered_with`
-  says that the clock stops, which would break rule 1. So for now the call gives 201 and adds the
-  reply, as logging it would, but the clock is left as it was. That's so even if a bilingual reply
-  tied with it and has a higher id. Refusing the call would keep rule 1 too.
+- Is it a real gap if one language's speakers ask again more often? Each repeat counts in the gaps, so
+  that language then has more slow requests, even if its matters are no more likely to be slow. For
+  now the report can find that gap, since the margins allow for chance and not for habits.
 
 ## Rules that must always hold
 1. A reply in the wrong language never stops my waiting clock. The earliest reply in my language does.
@@ -27,10 +26,13 @@
 14. No target changes a wait, or any figure of the report outside `lateness`.
 15. A target is never changed or removed, only overridden, and only an officer sets one.
 16. The margin for lateness is never zero. Where both languages are equally likely to be late, about
-    1 report in 20 at most finds a gap, even if a target changed. Real gaps are still found, and
-    small categories don't shrink the margin that a busy one needs.
+    1 report in 20 at most finds a gap, even with settled repeats or a change of target. Real gaps are
+    still found, and small categories don't shrink the margin that a busy one needs.
 17. Settling my request with another's answer leaves that one and its replies exactly as they were.
 18. No request is answered before it was received, and a refused call changes nothing.
+19. Requests that `answered_with` has joined, directly or through others, are one matter in both
+    margins. Joining changes no other figure, and nothing that later happens to one moves another's
+    clock.
 
 ## Other rules
 - A request that's still waiting counts, with its wait so far. So a report on a past period keeps
@@ -86,3 +88,7 @@
 - Another department's request counts as unknown in `answered_with`, whatever state it's in (rule 7).
 - A reply that `answered_with` added is like any other. It doesn't show where it came from, and a
   request that was settled by mistake is mended by withdrawing it.
+- Every `answered_with` that gets 201 joins the two requests, even if the clock is left running. An
+  answer in the wrong language is copied even if a bilingual reply with a higher id ties with it.
+- A join is never undone, and no route shows it. Requests stay one matter even if the one that joined
+  them is withdrawn, or is outside the report's period.

@@ -74,7 +74,13 @@ answer to request 1 settled that too:
 That returns 201 with request 2, whose `wait_seconds` is now 64800. The reply that stopped request
 1's clock is copied to request 2, and counts there as if it had been logged by hand. If several tie,
 it's the one with the lowest id. Request 2 keeps its own `received_at` and `due_at`, and still counts
-in the report. No link is kept, so what happens to request 1 later leaves it alone.
+in every count, mean, rate and gap. A later reply to either request, or its withdrawal, leaves the
+other's clock alone.
+
+Requests that `answered_with` has joined, directly or through others, are one *matter*, whatever their
+categories and languages. Both of the report's margins allow for that. **Repeats that weren't joined,
+or that an earlier version settled, count as separate matters,** and make a verdict less sure than
+95%. Settling an old one again joins it, and adds another copy of the reply.
 
 **An answer in the wrong language for the repeat is copied, but doesn't stop its clock.** So look at
 `answered_at` in what comes back.
@@ -172,6 +178,19 @@ far end. The stretch stops just short of a gap that was clear, so it never chang
 a verdict rests on only ten or so requests, the true gap can be outside the margin in up to 1 report
 in 10, though `no_clear_gap` rules it out in only about 1 in 20.
 
+### Matters in the margins
+Each compared request *pulls* the gap, by its category's share of the weight over its language's
+requests there, times its size. Welsh pulls one way and English the other. The products of the pulls
+within each matter are added to the variance behind both margins, so with no joins nothing is added.
+A size is taken in three ways, and the one that adds most in all is used (src/overlap.stet):
+- How far the request is from its category's mean.
+- Its category's pooled standard deviation.
+- How far it is from each language's mean, as if the matter had been asked in that language. This
+  allows for a small group that happened to miss the slow matters.
+
+For lateness, Price and Bonett's added requests are as many as a typical matter has, and their variance
+grows at least by that factor. So joined requests count as less evidence even if none was late.
+
 ## How sure it is
 **Proved,** of the waiting clock (src/waiting.stet):
 - A reply in the wrong language leaves the clock as it was. Any other stops it, unless it had stopped
@@ -204,10 +223,6 @@ writing the JSON. So it isn't proved that a clock is saved correctly, or that th
 are right. Nor is it proved that a margin is wide enough for its verdict to be trusted. Those are
 checked or tested, as below.
 
-**The margins take each request as a separate matter.** Repeats of one slow matter count as fresh
-evidence, even once they're settled, so a verdict is then less sure than 95%. In a simulated fair
-council where every slow matter was asked again, about 1 report in 7 found a gap (REVIEWS.md).
-
 **Checked as it runs:**
 - Postgres refuses a write that stops a clock anywhere but at the earliest reply in the language
   asked for, dates a reply before its request, logs a reference twice in one spelling, or rewrites,
@@ -228,7 +243,9 @@ council where every slow matter was asked again, about 1 report in 7 found a gap
   These are compared with a plain model too (src/late_model.tests).
 - That about 1 fair report in 20 at most finds a gap in lateness, and that real gaps are found. The
   first is worked out exactly for single categories of many sizes, and both are simulated for councils.
-  None of those tests has repeat requests.
+- Which requests are one matter, and what that adds to the margins. These are compared with the plain
+  model. Councils are simulated with several habits of asking again, and slow/periods.py does that
+  through the built program.
 - That the margin for lateness seldom rules out a real gap, in simulated councils with even and uneven
   categories.
 - Which reply `answered_with` copies, its refusals, and that it leaves the other request alone. These
@@ -242,5 +259,5 @@ council where every slow matter was asked again, about 1 report in 7 found a gap
 - Retries, crashes while a reply is being logged or copied, writes at the same time, and id counters
   that an import has left behind.
 - Size: test/county.py runs the built program on 500,000 requests and 3,720 targets. A report on those
-  took about 1 s, and on 5 million 8 s. A list by `is_late` takes about as long if it has to search
-  the whole log.
+  took about 1 s, and on 5 million 12 s. With two fifths of them joined it took twice as long, and
+  300 MB at the larger size. A list by `is_late` that has to search the whole log took 1 s and 17 s.

@@ -231,3 +231,19 @@ pub fn own_replies(clerk: Clerk, request_id: Int) -> sql.Writable<Replies> {
 pub fn visible_replies(viewer: Viewer) -> sql.Rows<Replies> {
   Replies.under(requests_in(viewer.scope).as_parents()).readable()
 }
+
+pub type Joins {}
+
+Joins is tables.OfParent {
+  Parent = Requests
+  name = "joined"
+  parent_column = "request_id"
+}
+
+pub fn own_joins(clerk: Clerk) -> sql.Writable<Joins, sql.Children> {
+  Joins.under(own_requests(clerk).as_parents()).writable()
+}
+
+pub fn joins_to_report(_: Officer) -> sql.Rows<Joins> {
+  Joins.under(Requests.rows().as_parents()).readable()
+}

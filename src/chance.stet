@@ -1,7 +1,8 @@
 // Tests whether the adjusted gap is more than chance would give. This is a t-test, with each
 // compared category's two samples weighted as they are in the gap.
 import json { Json }
-import ./gap { Category, Gap, Minimum, Sample, has_enough, is_as_high }
+import ./gap { Category, Gap, Minimum, has_enough, is_as_high }
+import ./overlap
 
 pub type Verdict =
   | welsh_speakers_wait_longer
@@ -64,6 +65,7 @@ data Term { variance: F64, freedom: Int }
 // Returns the wider of two margins. Welch's goes by each language's own spread, and so allows for
 // one that varies more. But a small sample often misses the few long waits, and then looks both
 // quick and steady. Student's allows for that, by pooling the spread of a category's two samples.
+// Both allow for requests that are one matter.
 fn margin(compared: [Category], minimum: Minimum) -> Int {
   claim result >= 0
 
@@ -76,20 +78,21 @@ fn margin(compared: [Category], minimum: Minimum) -> Int {
       own.push(Term { variance, freedom: sample.requests - 1 })
     }
 
-    pooled.push(pooled_term(category.welsh, category.english, share))
+    pooled.push(pooled_term(category, share))
   }
 
-  max(margin_from(own), margin_from(pooled))
+  added = overlap.among(compared, minimum).variance
+  max(margin_from(own, added), margin_from(pooled, added))
 }
 
-fn pooled_term(a: Sample, b: Sample, share: F64) -> Term {
-  freedom = a.requests + b.requests - 2
-  spread = (F64(a.requests - 1) * a.variance + F64(b.requests - 1) * b.variance) / F64(freedom)
-  Term { variance: share * share * (spread / F64(a.requests) + spread / F64(b.requests)), freedom }
+fn pooled_term(category: Category, share: F64) -> Term {
+  (a, b, spread) = (category.welsh.requests, category.english.requests, category.pooled_variance())
+  Term { variance: share * share * (spread / F64(a) + spread / F64(b)), freedom: a + b - 2 }
 }
 
-// The margin is rounded up to a whole second.
-fn margin_from(terms: [Term]) -> Int {
+// The margin is rounded up to a whole second. The `added` variance errs on the high side already,
+// so it costs no degrees of freedom.
+fn margin_from(terms: [Term], added: F64) -> Int {
   claim result >= 0
 
   var variance = 0.0, unsureness = 0.0
@@ -98,10 +101,9 @@ fn margin_from(terms: [Term]) -> Int {
     unsureness += term.variance * term.variance / F64(term.freedom)
   }
 
-  if variance == 0.0 { return 0 }
-  degrees_of_freedom = variance * variance / unsureness  // by Welch and Satterthwaite's formula
-  t = critical_t(degrees_of_freedom)
-  (t * variance.sqrt()).ceil().to_int()
+  // This is Welch and Satterthwaite's formula.
+  degrees = if variance == 0.0 { F64.infinity() } else { variance * variance / unsureness }
+  (critical_t(degrees) * (variance + added).sqrt()).ceil().to_int()
     else panic("a margin is a small multiple of the longest wait at most")
 }
 

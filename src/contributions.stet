@@ -84,9 +84,8 @@ fn split(categories: [Category], minimum: Minimum) -> List<Contribution> {
   groups = categories.group_by(category => category.department_id)
   var parts = List<Contribution>(), running = 0, given = 0
   departments = groups.entry_list()
-  proof sum_by_groups(categories, c => c.department_id, groups, c => weighted_gap_of(c, minimum))
   for at, department in departments {
-    invariant running == departments[..at].sum(d => d.value.sum(c => weighted_gap_of(c, minimum)))
+    invariant running == weighted_gap_among(categories, parts, minimum)
     invariant given == nearest(running, whole) and given == parts.sum(part => part.amount)
     invariant every part in parts { is_fair(part, categories, minimum) }
     invariant parts.size == at
@@ -97,13 +96,54 @@ fn split(categories: [Category], minimum: Minimum) -> List<Contribution> {
     rounded = if weight == 0 { 0 } else { gap.divide(running, weight) }
     prove own.welsh - own.english == weighted_gap_in(categories, department.key, minimum)
     proof step_is_close(running - (own.welsh - own.english), running, whole)
-    parts.push(Contribution { department_id: department.key, amount: rounded - given })
+    part = Contribution { department_id: department.key, amount: rounded - given }
+    proof one_more_department(categories, parts, part, minimum)
+    parts.push(part)
     given = rounded
   }
 
+  prove lists_each_once(parts, categories)
+  proof all_departments(categories, parts, minimum)
   parts
 }
 
 proof fn step_is_close(from: Int, to: Int, whole: Int) {
   claim is_close(nearest(to, whole) - nearest(from, whole), to - from, whole)
+}
+
+// The same as `weighted_gap_in`, for all of these parts' departments together.
+spec fn weighted_gap_among(categories: [Category], parts: [Contribution], minimum: Int) -> Int {
+  categories.sum(c => {
+    if parts.any(part => part.department_id == c.department_id) {
+      weighted_gap_of(c, minimum)
+    } else {
+      0
+    }
+  })
+}
+
+proof fn one_more_department(
+  categories: [Category],
+  parts: [Contribution],
+  next: Contribution,
+  minimum: Int,
+) {
+  require parts.all(part => part.department_id != next.department_id)
+  claim weighted_gap_among(categories, parts + [next], minimum)
+    == weighted_gap_among(categories, parts, minimum)
+      + weighted_gap_in(categories, next.department_id, minimum)
+
+  if not categories.is_empty() {
+    one_more_department(categories[..categories.size - 1], parts, next, minimum)
+  }
+}
+
+proof fn all_departments(categories: [Category], parts: [Contribution], minimum: Int) {
+  require categories.all(c => parts.any(part => part.department_id == c.department_id))
+  claim weighted_gap_among(categories, parts, minimum)
+    == categories.sum(c => weighted_gap_of(c, minimum))
+
+  if not categories.is_empty() {
+    all_departments(categories[..categories.size - 1], parts, minimum)
+  }
 }

@@ -155,5 +155,15 @@ pub Migrations is db.Schema {
       "do $$ begin if (select count(*) from request) > 1000 then analyze request; end if; end $$",
     ),
     db.step("drop_index_references", "drop index concurrently if exists request_by_reference"),
+    // A request has a row here once it's been joined to another.
+    db.step(
+      "create_joined",
+      """
+        create table joined (
+          request_id bigint primary key references request,
+          matter_id bigint not null);
+        create index joined_by_matter on joined (matter_id)
+        """,
+    ),
   ]
 }

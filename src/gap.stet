@@ -5,9 +5,13 @@ import json { Json }
 
 pub type Total = Int where it >= 0
 
+// A request that's one matter with some others, which may be in any category.
+pub data Joined { matter_id: Int, value: Int }
+
 // One language's requests in one category. The variance is that of a sample, so it's over one
-// less than their number, and it's zero if there are under two.
-pub data Sample { requests: Size, total: Total, variance: F64 }
+// less than their number, and it's zero if there are under two. Those in `joined` are counted in
+// the other fields like any other.
+pub data Sample { requests: Size, total: Total, variance: F64, joined: List<Joined> = [] }
 
 pub data Category {
   department_id: Int,
@@ -81,6 +85,13 @@ pub fn Category.weight(self, minimum: Minimum) -> Int {
   claim result == weight_of(self, minimum)
 
   if @is_compared(minimum) { @requests() } else { 0 }
+}
+
+// How much its requests vary about their own language's mean.
+pub fn Category.pooled_variance(self) -> F64 {
+  squares =
+    F64(@welsh.requests - 1) * @welsh.variance + F64(@english.requests - 1) * @english.variance
+  squares / F64(@requests() - 2)
 }
 
 // ## Counts

@@ -2,6 +2,7 @@
 // won't do, since it's certain of any group whose requests happen to be all late, or all on time.
 import json { Json }
 import ./gap { Category, Minimum, Sample, has_enough, is_as_high }
+import ./overlap
 import ./tallies { always_late }
 
 pub type Verdict = welsh_late_more_often | english_late_more_often | no_clear_gap | too_few_requests
@@ -66,6 +67,8 @@ const critical_z = 1.959964
 // The other goes by each language's own rate, and so is right when there really is a gap. It's
 // Price and Bonett's interval, whose middle is a little way from the gap that's shown. So the
 // margin is stretched to its far end, but not so far as to hide a gap that's clear.
+//
+// Both allow for requests that are one matter. The second does so even if none of those is late.
 fn margin(compared: [Category], minimum: Minimum) -> Int {
   claim result >= 1
 
@@ -79,10 +82,13 @@ fn margin(compared: [Category], minimum: Minimum) -> Int {
     if step > largest_step { largest_step = step }
   }
 
-  welsh = estimate(compared.map(category => category.welsh), shares)
-  english = estimate(compared.map(category => category.english), shares)
-  own = critical_z * (welsh.variance + english.variance).sqrt()
-  least = rate_past(max(critical_z * pooled.sqrt() + largest_step / 2.0, own))
+  joined = overlap.among(compared, minimum)
+  added = joined.variance / F64(always_late * always_late)
+  welsh = estimate(compared.map(category => category.welsh), shares, joined.matter_size)
+  english = estimate(compared.map(category => category.english), shares, joined.matter_size)
+  separate = welsh.variance + english.variance
+  own = critical_z * max(separate + added, separate * joined.matter_size).sqrt()
+  least = max(rate_past(critical_z * (pooled + added).sqrt() + largest_step / 2.0), rate_past(own))
   stretched = max(least, rate_past(own + (welsh.shift - english.shift).abs()))
 
   shown = gap.adjusted(compared, minimum) else panic("some category is compared")
@@ -94,6 +100,8 @@ fn margin(compared: [Category], minimum: Minimum) -> Int {
 }
 
 fn rate_past(chance: F64) -> Int {
+  claim chance < 0.0 or result >= 1
+
   rate = (F64(always_late) * chance).floor().to_int() else panic("each sample has some requests")
   rate + 1
 }
@@ -110,15 +118,15 @@ fn pooled_variance(a: Sample, b: Sample) -> F64 {
 // How far the added requests move a language's adjusted chance of being late, and how that varies.
 data Estimate { shift: F64, variance: F64 }
 
-// Adds one late request and one on time, so that a small group with none late isn't taken for one
+// Adds one late matter and one on time, so that a small group with none late isn't taken for one
 // that's never late. Each sample gets as much of them as it would add to the variance if all were
 // late alike. So they go where the doubt is, however many samples there are that hardly count.
-fn estimate(samples: [Sample], shares: [F64]) -> Estimate {
+fn estimate(samples: [Sample], shares: [F64], matter_size: F64) -> Estimate {
   doubts = List.filled_by(samples.size, i => shares[i] * shares[i] / F64(samples[i].requests))
   all_doubt = doubts.sum()
   var shift = 0.0, variance = 0.0
   for index, sample in samples {
-    (share, added) = (shares[index], doubts[index] / all_doubt)
+    (share, added) = (shares[index], matter_size * doubts[index] / all_doubt)
     due = F64(sample.requests) + 2.0 * added
     chance = (count_late(sample) + added) / due
     shift += share * (chance - count_late(sample) / F64(sample.requests))

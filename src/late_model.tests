@@ -3,7 +3,7 @@
 import json { Json }
 import time { Date }
 import server/scenarios { Reply }
-import ./model { Case, Question, categories_of, has_in_each_language, like_it, mean, whole }
+import ./model { Case, Mark, Question, categories_of, has_in_each_language, like_it, mean, whole }
 
 pub data Target { channel: Text, from: Date, service_id: Int?, seconds: Int?, working_days: Int? }
 pub Target is Json
@@ -194,7 +194,13 @@ fn Judge.expect_row(self, shown: Reply, index: Int, category: Int, cases: [Case]
 // This follows README.md, since the spec leaves the method open.
 fn Judge.margin(self, compared: [Case], gap: Int) -> Int {
   rows = categories_of(compared).flat_map(category => @rows(category))
-  var pooled = 0.0, own = 0.0, step = 0.0, middle = 0.0
+  by_row = rows.map(cases => cases.map(case => {
+    value = if is_late(case, @targets, @now) { 1.0 } else { 0.0 }
+    Mark { matter: case.matter, is_welsh: case.language == "welsh", value }
+  }))
+
+  (joined, matter_size) = (model.added_by_matters(by_row), model.matter_size(by_row))
+  var pooled = joined, own = 0.0, step = 0.0, middle = 0.0
   for cases in rows {
     (size, share) = (F64(cases.size), F64(cases.size) / F64(compared.size))
     both = mean(@marks(cases, "welsh") + @marks(cases, "english"))
@@ -203,7 +209,7 @@ fn Judge.margin(self, compared: [Case], gap: Int) -> Int {
       marks = @marks(cases, language)
       n = F64(marks.size)
       doubts = rows.map(row => F64(row.size).powi(2) / F64(@marks(row, language).size))
-      added = size.powi(2) / n / doubts.sum()
+      added = matter_size * size.powi(2) / n / doubts.sum()
       chance = (marks.sum() + added) / (n + 2.0 * added)
       own += share.powi(2) * chance * (1.0 - chance) / (n + 2.0 * added - 1.0)
       middle += sign * share * (chance - mean(marks))
@@ -214,7 +220,7 @@ fn Judge.margin(self, compared: [Case], gap: Int) -> Int {
     step = max(step, moved)
   }
 
-  half_width = 1.959964 * own.sqrt()
+  half_width = 1.959964 * max(own + joined, own * matter_size).sqrt()
   wider = whole((10_000.0 * max(1.959964 * pooled.sqrt() + step / 2.0, half_width)).floor()) + 1
   far_end = whole((10_000.0 * (middle.abs() + half_width)).floor()) + 1
   max(wider, if gap.abs() > wider { min(far_end, gap.abs() - 1) } else { far_end })

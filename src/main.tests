@@ -1245,8 +1245,14 @@ fn shown_with_replies(id: Int) -> (Text, Text) {
   (officer().get("/requests/{id}").body, officer().get("/requests/{id}/replies").body)
 }
 
-const whole_log: Sql =
-  "select request::text from request union select reply::text from reply order by 1"
+const whole_log: Sql = """
+  select request::text from request union select reply::text from reply
+  union select joined::text from joined order by 1
+  """
+
+// Has the requests of each matter that has several.
+const all_matters: Sql =
+  "select string_agg(request_id::text, ' ' order by request_id) from joined group by matter_id"
 
 // Returns a refusal's status, and then its code if it's a conflict, or else its field.
 fn refusal(reply: Reply) -> Text {
@@ -1295,7 +1301,7 @@ test "a repeat is settled at the other request's answer, and keeps its own times
   })
 }
 
-test "settling takes the first reply that stopped the other clock, and makes no lasting link" {
+test "settling takes the first reply that stopped the other clock, and later changes leave it alone" {
   with_server(() => {
     tai = add_desk("Tai")
     answered = tai.log("english", "letter", november(9), none)
@@ -1456,6 +1462,7 @@ test "whatever fails, a settled clock and its reply are saved together, and a re
 
     is_saved = replies_to(id).size == 1
     expect is_saved == ids_listed(tai.clerk, "is_waiting=true").is_empty()
+    expect is_saved != test_db.rows(all_matters).is_empty()
     if first.end is :status(201) { expect is_saved }
 
     expect settle(keyed, id, 1).int_at("wait_seconds") == 172_800
@@ -1596,6 +1603,22 @@ test "copies of a request are no new evidence once they're joined, in any order 
   })
 }
 
+test "matters that are joined at the same time all become one" {
+  set_time_limit(120s)
+  with_server(() => {
+    tai = add_desk("Tai")
+    for _ in 0..6 { _ = tai.log("welsh", "letter", november(2), 24h) }
+    for (id, with_id) in [(2, 1), (4, 3)] { expect settle(tai.clerk, id, with_id).status() == 201 }
+    joins = [(1, 3), (5, 2), (4, 6)]
+    statuses = simulate(only: [], () => tasks.map_index(3, task => {
+      settle(tai.clerk, joins[task].0, joins[task].1).status()
+    }))
+
+    expect statuses == [201, 201, 201]
+    expect test_db.rows(all_matters) == [["1 2 3 4 5 6"]]
+  })
+}
+
 // ## Against a plain model
 
 // Returns a desk for each service. Their ids interleave, and one department has a single service.
@@ -1640,6 +1663,7 @@ fn log_random_case(edit rng: random.Rng, desks: [Desk], days: [Text], reference:
     received_at,
     replies,
     is_withdrawn,
+    matter: id,
   }
 }
 
@@ -1733,6 +1757,31 @@ test "settling agrees with a plain model, in its refusals, its replies and the r
     shown = officer().get("/report?min_requests=2")
     model.expect_report(shown, log, question)
     late_model.expect_lateness(shown, log, all_targets, question)
+  })
+}
+
+// The matters span languages, services, channels and periods.
+test "the margins agree with a plain model, as more and more requests are joined" {
+  set_time_limit(120s)
+  var rng = random.new(each(0..3))
+  with_server(() => {
+    desks = set_up_council().filter(desk => desk.department == "Tai")
+    var log = List.filled_by(70, index => log_random_case(edit rng, desks, repeat_days, "A{index}"))
+    all_targets = List.filled_by(10, _ => set_random_target(edit rng, desks, repeat_days))
+    for _ in 0..8 {
+      for _ in 0..12 {
+        (index, with_index) = (rng.below(log.size), rng.below(log.size))
+        is_settled = settle(desks[0].clerk, index + 1, with_index + 1).status() == 201
+        expect is_settled == (model.settle(edit log, index, with_index) == "201")
+      }
+
+      for (from, minimum) in [("2026-10-01", 2), ("2026-10-01", 6), ("2026-10-15", 2)] {
+        question = Question { from, to: none, minimum }
+        shown = officer().get("/report?from={from}&min_requests={minimum}")
+        model.expect_report(shown, log, question)
+        late_model.expect_lateness(shown, log, all_targets, question)
+      }
+    }
   })
 }
 

@@ -15,6 +15,7 @@ pub data Case {
   received_at: Moment,
   replies: List<(Text, Moment)>,  // Each has its language, and when it was sent.
   is_withdrawn: Bool,
+  matter: Int,  // Requests that have been joined have the same one.
 }
 
 // What the officer asks for. Days are written as in 2026-03-29, so they compare as text.
@@ -60,6 +61,11 @@ pub fn settle(edit log: List<Case>, index: Int, with_index: Int) -> Text {
   })
 
   log[index].replies.push(answer else panic("a reply stopped the clock"))
+  (merged, kept) = (log[index].matter, log[with_index].matter)
+  for edit one in log {
+    if one.matter == merged { one.matter = kept }
+  }
+
   "201"
 }
 
@@ -210,14 +216,74 @@ fn student_t(degrees: F64) -> F64 {
 
 fn squares_about_mean(waits: [F64]) -> F64 { waits.map(wait => (wait - mean(waits)).powi(2)).sum() }
 
-// Each term is a part of the gap's variance, and its degrees of freedom.
-fn t_margin(terms: [(F64, F64)]) -> F64 {
-  variance = terms.map(term => term.0).sum()
-  degrees = variance.powi(2) / terms.map(((part, freedom)) => part.powi(2) / freedom).sum()
-  student_t(if degrees < 4.0 { degrees.floor() } else { degrees }) * variance.sqrt()
+// A compared request's matter, and its value of whatever is being compared.
+pub data Mark { matter: Int, is_welsh: Bool, value: F64 }
+
+fn values_of(marks: [Mark]) -> List<F64> { marks.map(mark => mark.value) }
+
+fn count_matters(marks: [Mark]) -> F64 { F64(Set.of(marks.map(mark => mark.matter)).size) }
+
+// Adds up the products of the pulls of each two requests in one matter. `pull` is given a request,
+// those of its category in its own language, and those in the other.
+fn products(categories: [List<Mark>], pull: fn(Mark, [Mark], [Mark]) -> F64) -> F64 {
+  compared = F64(categories.sum(marks => marks.size))
+  pulls = categories.flat_map(marks => marks.map(mark => {
+    own = marks.filter(other => other.is_welsh == mark.is_welsh)
+    others = marks.filter(other => other.is_welsh != mark.is_welsh)
+    share = F64(if mark.is_welsh { marks.size } else { -marks.size }) / compared
+    (mark.matter, share * pull(mark, own, others))
+  }))
+
+  var total = 0.0
+  for i, a in pulls {
+    for j, b in pulls {
+      if i != j and a.0 == b.0 { total += a.1 * b.1 }
+    }
+  }
+
+  total
 }
 
-fn welch_margin(compared: [Case], now: Moment) -> F64 {
+// What the matters add to the gap's variance. This follows README.md, since the spec leaves the
+// method open.
+pub fn added_by_matters(categories: [List<Mark>]) -> F64 {
+  seen = products(categories, (mark, own, others) => {
+    (mark.value - mean(values_of(own) + values_of(others))) / F64(own.size)
+  })
+
+  usual = products(categories, (_, own, others) => {
+    squares = squares_about_mean(values_of(own)) + squares_about_mean(values_of(others))
+    (squares / F64(own.size + others.size - 2)).sqrt() / F64(own.size)
+  })
+
+  either = [true, false].map(is_welsh => products(categories, (mark, own, others) => {
+    asked_in = if mark.is_welsh == is_welsh { own } else { others }
+    size = own.count(other => other.matter == mark.matter)
+    chance = count_matters(asked_in) / (count_matters(own) + count_matters(others))
+    chance.sqrt() * (mark.value - mean(values_of(asked_in))) / F64(max(asked_in.size, size))
+  }))
+
+  max(max(0.0, either.sum()), max(seen, usual))
+}
+
+pub fn matter_size(categories: [List<Mark>]) -> F64 {
+  compared = F64(categories.sum(marks => marks.size))
+  squares = categories.map(marks => {
+    welsh = marks.count(mark => mark.is_welsh)
+    (F64(marks.size) / compared).powi(2) * (1.0 / F64(welsh) + 1.0 / F64(marks.size - welsh))
+  })
+
+  1.0 + max(0.0, products(categories, (_, own, _) => 1.0 / F64(own.size))) / squares.sum()
+}
+
+// Each term is a part of the gap's variance, and its degrees of freedom.
+fn t_margin(terms: [(F64, F64)], added: F64) -> F64 {
+  variance = terms.map(term => term.0).sum()
+  degrees = variance.powi(2) / terms.map(((part, freedom)) => part.powi(2) / freedom).sum()
+  student_t(if degrees < 4.0 { degrees.floor() } else { degrees }) * (variance + added).sqrt()
+}
+
+fn welch_margin(compared: [Case], now: Moment, added: F64) -> F64 {
   var terms = List<(F64, F64)>()
   for cases in categories_of(compared) {
     for language in ["welsh", "english"] {
@@ -229,17 +295,19 @@ fn welch_margin(compared: [Case], now: Moment) -> F64 {
     }
   }
 
-  t_margin(terms)
+  t_margin(terms, added)
 }
 
-fn student_margin(compared: [Case], now: Moment) -> F64 {
-  t_margin(categories_of(compared).map(cases => {
+fn student_margin(compared: [Case], now: Moment, added: F64) -> F64 {
+  terms = categories_of(compared).map(cases => {
     (welsh, english) = (waits_in(cases, "welsh", now), waits_in(cases, "english", now))
     freedom = F64(cases.size - 2)
     variance = (squares_about_mean(welsh) + squares_about_mean(english)) / freedom
     share = F64(cases.size) / F64(compared.size)
     (share.powi(2) * variance * F64(cases.size) / F64(welsh.size * english.size), freedom)
-  }))
+  })
+
+  t_margin(terms, added)
 }
 
 fn expect_finding(shown: Reply, compared: [Case], now: Moment) {
@@ -248,9 +316,13 @@ fn expect_finding(shown: Reply, compared: [Case], now: Moment) {
     return
   }
 
+  added = added_by_matters(categories_of(compared).map(cases => cases.map(case => {
+    Mark { matter: case.matter, is_welsh: case.language == "welsh", value: F64(case.wait(now)) }
+  })))
+
   // The server's t is good to one part in 3,000, and it rounds the margin up to a second.
   margin = shown.int_at("finding.margin_seconds")
-  exact = max(welch_margin(compared, now), student_margin(compared, now))
+  exact = max(welch_margin(compared, now, added), student_margin(compared, now, added))
   expect (F64(margin) - exact).abs() <= exact / 3000.0 + 1.0
 
   gap = shown.int_at("adjusted.gap_seconds")

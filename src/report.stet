@@ -18,7 +18,11 @@ import ./queries
 import ./summary { Line, Period }
 import ./tallies { Tally }
 
-pub fn add_routes(edit router: http.Router<Login>) { router.query("GET /report", show_report) }
+pub fn add_routes(edit router: http.Router<Login>) {
+  // The margins read each request that's joined to another, and there may be millions.
+  limits = http.Options { cpu: 10s, memory: 1 << 30 }
+  router.with(limits, group => group.query("GET /report", show_report))
+}
 
 type Day = Date where it.year >= 1, "can't be in the year 0"  // Postgres has no such year.
 

@@ -10,6 +10,7 @@ import server/row_ids { Id }
 import server/verbs { Verbs }
 import ./access { Clerk, Login, Officer, Requests, Viewer }
 import ./catalog { Channel, Paging }
+import ./matters
 import ./queries
 import ./targets
 import ./waiting { Language, Reply, ReplyLanguage }
@@ -221,7 +222,7 @@ fn find_answer(clerk: Clerk, edit tx: Tx, id: Int) -> Reply {
 data Settlement is Json { request_id: Int }
 
 // Logs another request's answer as a reply to this one too. Like any other reply, it leaves the
-// clock alone if it's in the wrong language for this request.
+// clock alone if it's in the wrong language for this request. Either way, the two are one matter.
 fn settle(clerk: Clerk, edit tx: Tx, id: Int, settlement: Settlement) -> Created<Request> {
   request = find_not_withdrawn(edit tx, access.own_requests(clerk).read_only(), id)
   other = if settlement.request_id != id { some(settlement.request_id) } else { none }
@@ -229,6 +230,7 @@ fn settle(clerk: Clerk, edit tx: Tx, id: Int, settlement: Settlement) -> Created
   answer = find_answer(clerk, edit tx, other_id)
   in_order = if answer.sent_at >= request.received_at { some(answer) } else { none }
   _ = error.check_field("request_id", in_order, "was answered before this request was received")
+  matters.join(clerk, edit tx, id, other_id)
   Created(add_reply(clerk, edit tx, id, request, answer))
 }
 

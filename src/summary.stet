@@ -6,6 +6,7 @@ import server/row
 import ./access { Officer, Requests }
 import ./catalog { Channel }
 import ./gap { Category, Sample, Total }
+import ./matters
 import ./requests
 
 // The days on which the requests were received, in UK time. Both ends are included.
@@ -26,6 +27,11 @@ pub data Line {
   english_seconds: Total,
   english_variance: F64,
   withdrawn: Size,
+  // The matter and the wait of each request that's joined to another.
+  welsh_matters: List<Int>,
+  welsh_waits: List<Int>,
+  english_matters: List<Int>,
+  english_waits: List<Int>,
 }
 
 Line is Row
@@ -41,11 +47,17 @@ pub fn Line.category(self) -> Category {
 
   Category {
     department_id: @department_id,
-    welsh: Sample { requests: @welsh_requests, total: @welsh_seconds, variance: @welsh_variance },
+    welsh: Sample {
+      requests: @welsh_requests,
+      total: @welsh_seconds,
+      variance: @welsh_variance,
+      joined: matters.paired(@welsh_matters, @welsh_waits),
+    },
     english: Sample {
       requests: @english_requests,
       total: @english_seconds,
       variance: @english_variance,
+      joined: matters.paired(@english_matters, @english_waits),
     },
     withdrawn: @withdrawn,
   }
@@ -70,9 +82,14 @@ pub fn count_logged(edit tx: Tx, officer: Officer, period: Period) -> Int {
 
 // Returns a line for each category that has any requests in the period.
 pub fn lines(edit tx: Tx, officer: Officer, period: Period) -> List<Line> {
+  logged = requests.with_waits(received_in(officer, period))
   tx.all<Line>("""
     select department.id as department_id, department.name as department,
-      service.name as service, totals.*
+      service.name as service, totals.*,
+      coalesce(welsh_matters, array[]::bigint[]) as welsh_matters,
+      coalesce(welsh_waits, array[]::bigint[]) as welsh_waits,
+      coalesce(english_matters, array[]::bigint[]) as english_matters,
+      coalesce(english_waits, array[]::bigint[]) as english_waits
     from (
       select service_id, channel,
         count(*) filter (where is_welsh) as welsh_requests,
@@ -88,8 +105,18 @@ pub fn lines(edit tx: Tx, officer: Officer, period: Period) -> List<Line> {
         select *,
           withdrawn_at is null and language = 'welsh' as is_welsh,
           withdrawn_at is null and language = 'english' as is_english
-        from {requests.with_waits(received_in(officer, period))}) as logged
+        from {logged}) as logged
       group by service_id, channel) as totals
+    left join (
+      select service_id, channel,
+        array_agg(matter_id) filter (where language = 'welsh') as welsh_matters,
+        array_agg(wait_seconds) filter (where language = 'welsh') as welsh_waits,
+        array_agg(matter_id) filter (where language = 'english') as english_matters,
+        array_agg(wait_seconds) filter (where language = 'english') as english_waits
+      from {logged} as request
+      join {access.joins_to_report(officer)} on joined.request_id = request.id
+      where withdrawn_at is null
+      group by service_id, channel) as repeats using (service_id, channel)
     join {access.services()} on service.id = totals.service_id
     join {access.departments()} on department.id = service.department_id
     order by department.id, service.id, totals.channel

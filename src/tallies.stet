@@ -4,7 +4,8 @@ import sql { Row }
 import server/db { Tx }
 import ./access { Officer }
 import ./catalog { Channel }
-import ./gap { Category, Sample }
+import ./gap { Category, Joined, Sample }
+import ./matters
 import ./requests
 import ./summary { Period }
 import ./targets
@@ -26,6 +27,11 @@ pub data Tally {
   withdrawn: Size,
   no_target: Size,
   not_yet_due: Size,
+  // The matter and the score of each due request that's joined to another.
+  welsh_matters: List<Int>,
+  welsh_scores: List<Int>,
+  english_matters: List<Int>,
+  english_scores: List<Int>,
 }
 
 Tally is Row
@@ -34,10 +40,10 @@ Tally is Row
 pub const always_late = 10_000
 
 // A late request scores `always_late`, and any other that's due scores 0.
-pub fn scores(due: Size, late: Size) -> Sample {
+pub fn scores(due: Size, late: Size, take joined: List<Joined> = []) -> Sample {
   squares = F64(always_late).powi(2) * F64(late) * F64(due - late) / F64(due)
   variance = if due < 2 { 0.0 } else { squares / F64(due - 1) }
-  Sample { requests: due, total: always_late * late, variance }
+  Sample { requests: due, total: always_late * late, variance, joined }
 }
 
 pub fn Tally.category(self) -> Category {
@@ -47,8 +53,8 @@ pub fn Tally.category(self) -> Category {
 
   Category {
     department_id: @department_id,
-    welsh: scores(@welsh_due, @welsh_late),
-    english: scores(@english_due, @english_late),
+    welsh: scores(@welsh_due, @welsh_late, matters.paired(@welsh_matters, @welsh_scores)),
+    english: scores(@english_due, @english_late, matters.paired(@english_matters, @english_scores)),
     withdrawn: @withdrawn,
   }
 }
@@ -56,10 +62,18 @@ pub fn Tally.category(self) -> Category {
 // Returns the tallies of each category that has any requests in the period. Those in seconds come
 // first, and shorter before longer.
 pub fn in_period(edit tx: Tx, officer: Officer, period: Period) -> List<Tally> {
+  // Postgres expects nearly as many promises as requests, and would spend seconds compiling for
+  // that.
+  _ = tx.one<Text>("select set_config('jit', 'off', true)")
+
   logged = requests.with_waits(summary.received_in(officer, period))
   tx.all<Tally>("""
     select department.id as department_id, department.name as department,
-      service.name as service, totals.*
+      service.name as service, totals.*,
+      coalesce(welsh_matters, array[]::bigint[]) as welsh_matters,
+      coalesce(welsh_scores, array[]::bigint[]) as welsh_scores,
+      coalesce(english_matters, array[]::bigint[]) as english_matters,
+      coalesce(english_scores, array[]::bigint[]) as english_scores
     from (
       select service_id, channel, target_seconds, target_working_days,
         coalesce(sum(size) filter (where is_due and language = 'welsh'), 0)::bigint as welsh_due,
@@ -86,6 +100,20 @@ pub fn in_period(edit tx: Tx, officer: Officer, period: Period) -> List<Tally> {
         window category as (
           partition by service_id, channel order by is_due is not true, seconds, working_days)) as placed
       group by service_id, channel, target_seconds, target_working_days) as totals
+    left join (
+      select service_id, channel, seconds, working_days,
+        array_agg(matter_id) filter (where language = 'welsh') as welsh_matters,
+        array_agg(score) filter (where language = 'welsh') as welsh_scores,
+        array_agg(matter_id) filter (where language = 'english') as english_matters,
+        array_agg(score) filter (where language = 'english') as english_scores
+      from (
+        select *, is_late::int * {always_late} as score
+        from {targets.with_due_times(logged, :all)} as request) as request
+      join {access.joins_to_report(officer)} on joined.request_id = request.id
+      where due_at < now()
+      group by service_id, channel, seconds, working_days) as repeats
+      on (repeats.service_id, repeats.channel) = (totals.service_id, totals.channel)
+        and (seconds = target_seconds or working_days = target_working_days)
     join {access.services()} on service.id = totals.service_id
     join {access.departments()} on department.id = service.department_id
     order by department.id, service.id, totals.channel, target_seconds, target_working_days

@@ -115,6 +115,15 @@ def settle_repeats(desk):
     assert [each["wait_seconds"] for each in settled] == [3600] * REPEATS
 
 
+def join_history():
+    """Two fifths of the old requests become matters of four, each in four of a department's services."""
+    subprocess.run(["psql", "-q", "-v", "ON_ERROR_STOP=1", os.environ["DATABASE_URL"]], check=True, text=True, input=f"""
+        insert into joined (request_id, matter_id)
+        select id, min(id) over (partition by n / 5)
+        from request, lateral (select substr(reference, 5)::int as n) as made
+        where reference like 'old %' and n % 5 < 4 and n % 10 < 5""")
+
+
 def timed(label, work):
     start = time.monotonic()
     result = work()
@@ -154,6 +163,14 @@ def check():
     for query, size in [("", 200), ("is_late=true", 200), ("is_waiting=true", 0), ("reference=old+150", 1)]:
         for token in [ADMIN, desks[6][0]]:
             assert len(timed(f"list {query}", lambda: call(token, f"/requests?{query}"))["items"]) == size
+
+    # Joining changes nothing but the margins.
+    join_history()
+    joined = timed("report with matters", lambda: call(ADMIN, "/report?to=2023-12-31"))
+    assert joined["finding"]["margin_seconds"] >= report["finding"]["margin_seconds"]
+    assert joined["lateness"]["finding"]["margin_per_10000"] >= lateness["finding"]["margin_per_10000"]
+    for field in ["requests", "raw", "adjusted", "departments", "categories"]:
+        assert joined[field] == report[field] and joined["lateness"][field] == lateness[field], field
 
     settle_repeats(desks[0])
 
