@@ -140,6 +140,15 @@ to `as_of`. `no_clear_gap` doesn't show that waits are equal, so look at how wid
 The margin is the wider of Welch's t-test's and Student's, since Welch's alone is too sure of a
 small group that happened to miss the few long waits.
 
+**The 95% doesn't hold for long waits that a small group has, but that didn't occur in the period.**
+A margin can't see those, so with few requests the verdict can name the wrong language. Say that
+English requests wait 12 to 48 hours, and Welsh ones 4 to 20, but 1 Welsh request in 10 waits 30 days.
+With 10 Welsh requests, about 1 report in 3 has no such wait, and says `english_speakers_wait_longer`.
+So before you take a verdict to councillors, look in `categories` at how many requests each language
+has where the weight is. If that's only a few tens, ask again over a longer period and with a higher
+`min_requests`, such as 50, and read the smaller group's slowest requests in `GET /requests`. It takes
+30 requests to be 95% sure of seeing a wait that 1 in 10 has, and 300 for one that 1 in 100 has.
+
 ### Lateness
 A few forgotten requests can swamp the mean waits. So `lateness` compares how often each language is
 answered late, and counts a late request once, however late. It judges only *due* requests, whose
