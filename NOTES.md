@@ -1,38 +1,31 @@
 # Notes
 
-## Open questions about the spec
-- Is it a real gap if one language's speakers ask again more often? Each repeat counts in the gaps, so
-  that language then has more slow requests, even if its matters are no more likely to be slow. For
-  now the report can find that gap, since the margins allow for chance and not for habits.
-
 ## Rules that must always hold
 1. A reply in the wrong language never stops my waiting clock. The earliest reply in my language does.
-2. The adjusted gap weighs each category the same for Welsh as for English, so asking for different
-   things can neither make a gap nor turn one around.
-3. A category with too few requests in either language has no say in the adjusted gap.
-4. Compared and excluded requests add up exactly to the number logged.
-5. The departments' contributions add up exactly to the adjusted gap.
-6. No request is counted twice, and nothing that's been logged is rewritten or quietly dropped.
-7. A department sees and answers only its own requests, and only a language officer sees the report.
-8. A token that's been revoked or replaced does nothing more, so it can't be used to get another.
-9. Nobody but the holder of `ADMIN_TOKEN` can make an account, or issue or end a token. So an
-   officer whose token is revoked has no way back in.
-10. Only `ADMIN_TOKEN` signs in as the first account, so the log names who really acted.
-11. A report or a list of requests either uses everything that my query asked for, or is refused.
-12. A late request counts once, however late. So once all of a period's requests are due, time
-    passing never changes its lateness figures.
-13. Rules 2 to 5 hold for lateness too, where a request is compared only with those of its category
-    that were promised the same time, and "enough" counts only those of them that are due.
-14. No target changes a wait, or any figure of the report outside `lateness`.
-15. A target is never changed or removed, only overridden, and only an officer sets one.
-16. The margin for lateness is never zero. Where both languages are equally likely to be late, about
+2. The report compares like with like. For waits, that's the requests of one category. For lateness,
+   it's those of one category that are due and were promised the same time. In both:
+   - Each such set weighs the same for Welsh as for English, so asking for different things can
+     neither make an adjusted gap nor turn one around.
+   - A set with too few requests in either language has no say in the adjusted gap.
+   - Compared and excluded requests add up exactly to the number logged.
+   - The departments' contributions add up exactly to the adjusted gap.
+3. No request is counted twice. No request, reply or target is ever rewritten or quietly dropped.
+4. No request is answered before it was received, and a refused call changes nothing.
+5. A department sees and answers only its own requests. Only a language officer sees the report, or
+   sets a target.
+6. Only the holder of `ADMIN_TOKEN` makes an account, issues or ends a token, or signs in as the first
+   account. A token that's been revoked or replaced does nothing more. So an officer whose token is
+   revoked has no way back in, and the log names who really acted.
+7. A report or a list of requests either uses everything that my query asked for, or is refused.
+8. A late request counts once, however late. So once all of a period's requests are due, time passing
+   never changes its lateness figures.
+9. No target changes a wait, or any figure of the report outside `lateness`.
+10. The margin for lateness is never zero. Where both languages are equally likely to be late, about
     1 report in 20 at most finds a gap, even with settled repeats or a change of target. Real gaps are
     still found, and small categories don't shrink the margin that a busy one needs.
-17. Settling my request with another's answer leaves that one and its replies exactly as they were.
-18. No request is answered before it was received, and a refused call changes nothing.
-19. Requests that `answered_with` has joined, directly or through others, are one matter in both
-    margins. Joining changes no other figure, and nothing that later happens to one moves another's
-    clock.
+11. Requests that `answered_with` has joined, directly or through others, are one matter in both
+    margins, and joining changes no other figure. Settling my request leaves the other and its replies
+    exactly as they were, and nothing that later happens to one moves the other's clock.
 
 ## Other rules
 - A request that's still waiting counts, with its wait so far. So a report on a past period keeps
@@ -85,7 +78,7 @@
 - `is_late=false` lists every request that isn't late, including those that are withdrawn or have no
   target.
 - `lateness` lists the same departments as the rest of the report, even those with nothing due.
-- Another department's request counts as unknown in `answered_with`, whatever state it's in (rule 7).
+- Another department's request counts as unknown in `answered_with`, whatever state it's in (rule 5).
 - A reply that `answered_with` added is like any other. It doesn't show where it came from, and a
   request that was settled by mistake is mended by withdrawing it.
 - Every `answered_with` that gets 201 joins the two requests, even if the clock is left running. An

@@ -82,6 +82,9 @@ categories and languages. Both of the report's margins allow for that. **Repeats
 or that an earlier version settled, count as separate matters,** and make a verdict less sure than
 95%. Settling an old one again joins it, and adds another copy of the reply.
 
+**Each repeat counts in the gaps.** So a language whose speakers ask again more often can show a gap,
+though its matters are no slower. The margins allow for chance, and not for such a habit.
+
 **An answer in the wrong language for the repeat is copied, but doesn't stop its clock.** So look at
 `answered_at` in what comes back.
 
