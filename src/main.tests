@@ -202,7 +202,7 @@ test "revoking the first account's token doesn't lock out ADMIN_TOKEN" {
 // ## The log
 
 // The scenes' clock starts a month after this.
-const opening: Moment = time.parse("2027-02-01T09:00:00Z") else panic("it's well formed")
+const opening: Moment = model.at("2027-02-01T09:00:00Z")
 
 fn Desk.post_request(
   self,
@@ -393,7 +393,7 @@ test "lookalikes that were already logged stay as they are, and aren't logged ag
 
     expect officer().get("/report").int_at("requests.logged") == 4
     for index, reference in spellings + ["H-1", "\u{feff}H-1"] {
-      expect tai.post_reply(index + 1, "welsh", 1h).text_at("reference") == reference
+      expect tai.post_reply(index + 1, "welsh", opening + 1h).text_at("reference") == reference
     }
 
     expect ids_listed(tai.clerk, "reference={"\u{feff}H-1".percent_encode()}") == [4]
@@ -447,8 +447,8 @@ test "a department logs and sees only its own requests, and an officer sees them
 
 // ## The waiting clock
 
-fn Desk.post_reply(self, id: Int, language: Str, after: Duration) -> Reply {
-  body = json.object().put("language", language).put("sent_at", opening + after)
+fn Desk.post_reply(self, id: Int, language: Str, at: Moment) -> Reply {
+  body = json.object().put("language", language).put("sent_at", at)
   @clerk.post("/requests/{id}/replies", body.finish())
 }
 
@@ -457,14 +457,14 @@ test "a reply in the wrong language leaves the clock running, until one in the r
     tai = add_desk("Tai")
     for (asked_for, other) in [("welsh", "english"), ("english", "welsh")] {
       id = tai.post_request(asked_for, asked_for).int_at("id")
-      replied = tai.post_reply(id, other, 1h)
+      replied = tai.post_reply(id, other, opening + 1h)
       expect replied.json_at("answered_at") == "null"
       expect tai.clerk.get("/requests?is_waiting=true").int_at("items.0.id") == id
 
       wait(1m)
       expect tai.clerk.get("/requests/{id}").int_at("wait_seconds")
         == replied.int_at("wait_seconds") + 60
-      expect tai.post_reply(id, asked_for, 3h).int_at("wait_seconds") == 3 * 3600
+      expect tai.post_reply(id, asked_for, opening + 3h).int_at("wait_seconds") == 3 * 3600
       expect tai.clerk.get("/requests?is_waiting=true").int_at("items.size") == 0
       expect tai.clerk.get("/requests/{id}/replies").text_at("items.0.language") == other
     }
@@ -475,11 +475,11 @@ test "the earliest reply that the resident asked for counts, whenever it's logge
   with_server(() => {
     tai = add_desk("Tai")
     id = tai.post_request("A1").int_at("id")
-    expect tai.post_reply(id, "welsh", 50s).int_at("wait_seconds") == 50
-    expect tai.post_reply(id, "welsh", 60s).int_at("wait_seconds") == 50
-    expect tai.post_reply(id, "english", 10s).int_at("wait_seconds") == 50
-    expect tai.post_reply(id, "bilingual", 20.9s).int_at("wait_seconds") == 20
-    expect tai.post_reply(id, "welsh", 0s).int_at("wait_seconds") == 0
+    expect tai.post_reply(id, "welsh", opening + 50s).int_at("wait_seconds") == 50
+    expect tai.post_reply(id, "welsh", opening + 60s).int_at("wait_seconds") == 50
+    expect tai.post_reply(id, "english", opening + 10s).int_at("wait_seconds") == 50
+    expect tai.post_reply(id, "bilingual", opening + 20.9s).int_at("wait_seconds") == 20
+    expect tai.post_reply(id, "welsh", opening).int_at("wait_seconds") == 0
   })
 }
 
@@ -488,7 +488,8 @@ test "replies that are logged at once all count" {
     tai = add_desk("Tai")
     id = tai.post_request("A1").int_at("id")
     replies = [("welsh", 30s), ("english", 10s), ("welsh", 20s), ("bilingual", 40s)]
-    statuses = tasks.map_index(4, i => tai.post_reply(id, replies[i].0, replies[i].1).status())
+    statuses =
+      tasks.map_index(4, i => tai.post_reply(id, replies[i].0, opening + replies[i].1).status())
     expect statuses.all(status => status == 201)
     expect tai.clerk.get("/requests/{id}").int_at("wait_seconds") == 20
     expect tai.clerk.get("/requests/{id}/replies").int_at("items.size") == 4
@@ -501,13 +502,13 @@ test "whatever fails, a reply and its clock are saved together, and a retry logs
     desk = add_desk("Tai")
     id = desk.post_request("A1").int_at("id")
     tai = Desk { ..copy desk, clerk: desk.clerk.with_header("idempotency-key", "k") }
-    first = simulate(() => tai.post_reply(id, "welsh", 1h))
+    first = simulate(() => tai.post_reply(id, "welsh", opening + 1h))
 
     is_saved = desk.clerk.get("/requests/{id}/replies").int_at("items.size") == 1
     expect is_saved == (desk.clerk.get("/requests/{id}").json_at("answered_at") != "null")
     if first.end is :status(201) { expect is_saved }
 
-    expect tai.post_reply(id, "welsh", 1h).int_at("wait_seconds") == 3600
+    expect tai.post_reply(id, "welsh", opening + 1h).int_at("wait_seconds") == 3600
     expect desk.clerk.get("/requests/{id}/replies").int_at("items.size") == 1
   })
 }
@@ -516,9 +517,9 @@ test "a reply can't come before its request, from the future or from another dep
   with_server(() => {
     (tai, treth) = (add_desk("Tai"), add_desk("Treth"))
     id = tai.post_request("A1").int_at("id")
-    expect tai.post_reply(id, "welsh", -1s).text_at("field") == "sent_at"
-    expect tai.post_reply(id, "welsh", 24h * 29).text_at("field") == "sent_at"
-    expect treth.post_reply(id, "welsh", 1h).status() == 404
+    expect tai.post_reply(id, "welsh", opening - 1s).text_at("field") == "sent_at"
+    expect tai.post_reply(id, "welsh", opening + 24h * 29).text_at("field") == "sent_at"
+    expect treth.post_reply(id, "welsh", opening + 1h).status() == 404
     expect treth.clerk.get("/requests/{id}/replies").status() == 404
     expect officer().get("/requests/{id}/replies").int_at("items.size") == 0
   })
@@ -546,7 +547,7 @@ fn is_refused(statement: Sql) -> Bool {
 test "the database itself refuses to stop a clock at the wrong reply" {
   with_server(() => {
     tai = add_desk("Tai")
-    _ = tai.post_reply(tai.post_request("A1").int_at("id"), "english", 1h)
+    _ = tai.post_reply(tai.post_request("A1").int_at("id"), "english", opening + 1h)
     expect is_refused("update request set answered_at = (select sent_at from reply)")
     expect is_refused("insert into reply values (8, 1, 'welsh', now())")
     expect is_refused("insert into reply values (8, 1, 'english', '2027-01-01')")
@@ -571,7 +572,7 @@ fn Desk.add_to(self, table_name: Str) -> Reply {
     "service" => post_service(officer(), @department_id, "Repairs")
     "account" => admin().post("/accounts", `{"name":"Nia","role":"officer"}`)
     "request" => @post_request("A2")
-    "reply" => @post_reply(1, "welsh", 1h)
+    "reply" => @post_reply(1, "welsh", opening + 1h)
     "target" => officer().post("/targets", phone_target)
     else => panic("no route adds to that table")
   }
@@ -582,7 +583,7 @@ test "nothing new is said to be there already, whichever table's id counter is b
   table_name = each("department", "service", "account", "request", "reply", "target")
   with_server(() => {
     tai = add_desk("Tai")
-    _ = tai.post_reply(tai.post_request("A1").int_at("id"), "english", 1h)
+    _ = tai.post_reply(tai.post_request("A1").int_at("id"), "english", opening + 1h)
     set_target(email_target)
     expect not is_refused("""
       select setval('department_id_seq', 1, false), setval('service_id_seq', 1, false),
@@ -609,7 +610,7 @@ test "an officer withdraws a mistake, which stays in the log and can be logged a
     withdrawn = withdraw(officer(), id)
     expect withdrawn.int_at("withdrawn_by") == 1 and withdrawn.json_at("wait_seconds") == "null"
     expect withdraw(officer(), id).text_at("code") == "withdrawn"
-    expect tai.post_reply(id, "english", 1h).text_at("code") == "withdrawn"
+    expect tai.post_reply(id, "english", opening + 1h).text_at("code") == "withdrawn"
 
     again = tai.post_request("A1", "welsh").int_at("id")
     expect tai.post_request("A1", "welsh").status() == 409
@@ -639,7 +640,7 @@ test "of a reply and two withdrawals at once, one withdrawal counts, and nothing
     tai = add_desk("Tai")
     id = tai.post_request("A1").int_at("id")
     replies = simulate(only: [], () => tasks.map_index(3, task => {
-      if task == 0 { tai.post_reply(id, "welsh", 1h) } else { withdraw(officer(), id) }
+      if task == 0 { tai.post_reply(id, "welsh", opening + 1h) } else { withdraw(officer(), id) }
     }))
 
     expect replies[1..].map(reply => reply.status()).sorted() == [200, 409]
@@ -656,7 +657,7 @@ test "of a reply and two withdrawals at once, one withdrawal counts, and nothing
 test "the database itself refuses to rewrite or drop what's been logged" {
   with_server(() => {
     tai = add_desk("Tai")
-    _ = tai.post_reply(tai.post_request("A1").int_at("id"), "english", 1h)
+    _ = tai.post_reply(tai.post_request("A1").int_at("id"), "english", opening + 1h)
     _ = withdraw(officer(), tai.post_request("A2").int_at("id"))
     expect is_refused("update request set channel = 'web' where id = 1")
     expect is_refused("update request set received_at = now() where id = 1")
@@ -689,7 +690,7 @@ test "the database itself keeps each thing that was logged about a request" {
 test "the database itself refuses to empty the log" {
   with_server(() => {
     tai = add_desk("Tai")
-    _ = tai.post_reply(tai.post_request("A1").int_at("id"), "english", 1h)
+    _ = tai.post_reply(tai.post_request("A1").int_at("id"), "english", opening + 1h)
     expect is_refused("truncate reply")
     expect is_refused("truncate request cascade")
   })
@@ -797,7 +798,7 @@ fn ids_listed(client: TestClient, query: Str) -> List<Int> {
 }
 
 // Returns Tai's desk and Treth's.
-fn set_up_targets() -> (Desk, Desk) {
+fn set_up_two_desks_and_targets() -> (Desk, Desk) {
   for body in [email_target, phone_target] { set_target(body) }
   (add_desk("Tai"), add_desk("Treth"))
 }
@@ -815,7 +816,7 @@ fn Desk.log_four_emails(self) {
 
 test "working days end at a UK midnight, and skip weekends" {
   with_server(() => {
-    (tai, _) = set_up_targets()
+    (tai, _) = set_up_two_desks_and_targets()
     tai.log_four_emails()
     expect tai.due_times() == [
       model.at("2026-10-27T00:00:00Z"),
@@ -830,7 +831,7 @@ test "working days end at a UK midnight, and skip weekends" {
 
 test "a service's own target is preferred, then the latest day, then the highest id" {
   with_server(() => {
-    (tai, _) = set_up_targets()
+    (tai, _) = set_up_two_desks_and_targets()
     tai.log_four_emails()
     var expected = tai.due_times()
     set_target(`{"channel":"email","from":"2026-10-15","service_id":1,"working_days":5}`)
@@ -847,8 +848,8 @@ test "a service's own target is preferred, then the latest day, then the highest
 
 test "a request is late unless a reply in its language came by its due time, or it's withdrawn" {
   with_server(() => {
-    (tai, treth) = set_up_targets()
-    received_at = model.at("2026-11-02T09:00:00Z")
+    (tai, treth) = set_up_two_desks_and_targets()
+    received_at = november(2)
     for reference in ["A", "B", "C"] {
       expect tai.post_request(reference, "welsh", "phone", received_at).text_at("due_at")
         == "2026-11-02T09:10:00.000Z"
@@ -860,14 +861,13 @@ test "a request is late unless a reply in its language came by its due time, or 
       (2, "welsh", 601s, true),
       (3, "english", 60s, true),
     ] {
-      expect tai.post_reply(id, language, received_at + after - opening).json_at("is_late")
-        == "{is_late}"
+      expect tai.post_reply(id, language, received_at + after).json_at("is_late") == "{is_late}"
     }
 
     expect ids_listed(tai.clerk, "channel=phone&is_late=true") == [2, 3]
     expect ids_listed(tai.clerk, "channel=phone&is_late=true&is_waiting=true") == [3]
     expect ids_listed(treth.clerk, "channel=phone&is_late=true").is_empty()
-    expect refused_field(tai.clerk, "/requests?is_late=") == "is_late"
+    expect refusal(tai.clerk.get("/requests?is_late=")) == "400 is_late"
 
     withdrawn = withdraw(officer(), 3)
     expect withdrawn.json_at("due_at") == "null" and withdrawn.json_at("is_late") == "false"
@@ -876,13 +876,13 @@ test "a request is late unless a reply in its language came by its due time, or 
 
 test "a waiting request turns late when its due time passes, or its reply is dated after that" {
   with_server(() => {
-    (tai, _) = set_up_targets()
+    (tai, _) = set_up_two_desks_and_targets()
     received_at = Clock.now() - 599s
     for reference in ["A", "B"] {
       _ = tai.post_request(reference, "welsh", "phone", received_at)
     }
 
-    _ = tai.post_reply(2, "welsh", received_at + 601s - opening)
+    _ = tai.post_reply(2, "welsh", received_at + 601s)
     expect ids_listed(tai.clerk, "is_late=true") == [2]
     wait(2s)
     expect ids_listed(tai.clerk, "is_late=true") == [1, 2]
@@ -904,22 +904,14 @@ test "of targets that are set while requests are being logged, the highest id ho
 
 // ## The report
 
-// Logs a request for each wait, and its reply in the right language.
-fn Desk.serve(self, language: Str, channel: Str, waits: [Duration]) {
-  for index, after in waits {
-    id = @post_request("{language} {channel} {index}", language, channel).int_at("id")
-    expect @post_reply(id, language, after).status() == 201
-  }
-}
-
 test "the report compares like with like, and accounts for every request" {
   with_server(() => {
     tai = add_desk("Tai")
-    tai.serve("welsh", "letter", [110s, 130s])
-    tai.serve("english", "letter", [100s; 6])
-    tai.serve("welsh", "phone", [14s; 6])
-    tai.serve("english", "phone", [8s, 12s])
-    tai.serve("english", "web", [1010s])
+    for after in [110s, 130s] { _ = tai.log("welsh", "letter", opening, after) }
+    _ = tai.log("english", "letter", opening, 100s, times: 6)
+    _ = tai.log("welsh", "phone", opening, 14s, times: 6)
+    for after in [8s, 12s] { _ = tai.log("english", "phone", opening, after) }
+    _ = tai.log("english", "web", opening, 1010s)
     _ = withdraw(officer(), tai.post_request("mistake", "welsh", "phone").int_at("id"))
 
     shown = officer().get("/report?min_requests=2")
@@ -950,13 +942,13 @@ test "the report compares like with like, and accounts for every request" {
 test "quick replies in English don't hide that Welsh speakers are still waiting" {
   with_server(() => {
     tai = add_desk("Tai")
-    tai.serve("english", "email", [1h, 1h])
+    _ = tai.log("english", "email", opening, 1h, times: 2)
     for reference in ["A1", "A2"] {
-      _ = tai.post_reply(tai.post_request(reference).int_at("id"), "english", 1m)
+      _ = tai.post_reply(tai.post_request(reference).int_at("id"), "english", opening + 1m)
     }
 
     shown = officer().get("/report?min_requests=2")
-    as_of = time.parse(shown.text_at("as_of")) else panic("it's a time")
+    as_of = model.at(shown.text_at("as_of"))
     expect shown.int_at("categories.0.welsh.still_waiting") == 2
     expect shown.int_at("adjusted.gap_seconds") == (as_of - opening - 1h).seconds()
   })
@@ -966,8 +958,8 @@ test "each language's own unanswered requests are shown as still waiting, unless
   with_server(() => {
     tai = add_desk("Tai")
     for (language, unanswered) in [("welsh", 1), ("english", 2)] {
-      tai.serve(language, "email", [1h; 3])
-      for index in 0..unanswered { _ = tai.post_request("{language} {index}", language) }
+      _ = tai.log(language, "email", opening, 1h, times: 3)
+      _ = tai.log(language, "email", opening, none, times: unanswered)
       _ = withdraw(officer(), tai.post_request("mistake", language).int_at("id"))
     }
 
@@ -985,7 +977,7 @@ test "a period has whole days in UK time, in summer as in winter" {
       "2026-06-30T22:59:59Z", "2026-06-30T23:00:00Z", "2026-12-31T23:59:59Z",
       "2027-01-01T00:00:00Z",
     ] {
-      _ = tai.post_request(text, at: time.parse(text) else panic("it's well formed"))
+      _ = tai.post_request(text, at: model.at(text))
     }
 
     for (query, logged) in [
@@ -1016,11 +1008,11 @@ test "the report ranks the departments by what they add to the adjusted gap" {
   with_server(() => {
     for (name, welsh_wait) in [("Tai", 20s), ("Treth", 100s)] {
       desk = add_desk(name)
-      desk.serve("welsh", "email", [welsh_wait; 2])
-      desk.serve("english", "email", [40s; 2])
+      _ = desk.log("welsh", "email", opening, welsh_wait, times: 2)
+      _ = desk.log("english", "email", opening, 40s, times: 2)
     }
 
-    add_desk("Parciau").serve("welsh", "email", [1h])
+    _ = add_desk("Parciau").log("welsh", "email", opening, 1h)
     shown = officer().get("/report?min_requests=2")
     expect shown.int_at("adjusted.gap_seconds") == 20
     for index, (name, seconds) in [("Treth", 30), ("Parciau", 0), ("Tai", -10)] {
@@ -1037,8 +1029,14 @@ test "the report ranks the departments by what they add to the adjusted gap" {
 test "the report says whether the adjusted gap is more than chance" {
   with_server(() => {
     tai = add_desk("Tai")
-    tai.serve("welsh", "email", [3000s, 4000s, 5000s, 6000s, 7000s])
-    tai.serve("english", "email", [0s, 1000s, 2000s, 3000s, 4000s])
+    for after in [3000s, 4000s, 5000s, 6000s, 7000s] {
+      _ = tai.log("welsh", "email", opening, after)
+    }
+
+    for after in [0s, 1000s, 2000s, 3000s, 4000s] {
+      _ = tai.log("english", "email", opening, after)
+    }
+
     expect officer().get("/report?min_requests=5").json_at("finding")
       == `{"verdict":"welsh_speakers_wait_longer","margin_seconds":2306}`
     expect officer().get("/report?min_requests=6").json_at("finding")
@@ -1052,8 +1050,8 @@ test "the margin comes from how each language's own waits vary" {
   (varied, steady) = each(("welsh", "english"), ("english", "welsh"))
   with_server(() => {
     tai = add_desk("Tai")
-    tai.serve(varied, "email", [300s, 400s, 500s, 600s, 700s])
-    tai.serve(steady, "email", [300s; 5])
+    for after in [300s, 400s, 500s, 600s, 700s] { _ = tai.log(varied, "email", opening, after) }
+    _ = tai.log(steady, "email", opening, 300s, times: 5)
     shown = officer().get("/report?min_requests=5")
     expect shown.int_at("finding.margin_seconds") == 197
     expect shown.text_at("finding.verdict") == "{varied}_speakers_wait_longer"
@@ -1062,36 +1060,45 @@ test "the margin comes from how each language's own waits vary" {
 
 // ## Lateness
 
-// Logs a request, and any reply, which is in its language. Returns its id.
-fn Desk.log(self, language: Str, channel: Str, at: Moment, reply_after: Duration?) -> Int {
-  id = @post_request("{Random.below(1 << 60)}", language, channel, at).int_at("id")
-  if reply_after is some(after) {
-    expect @post_reply(id, language, at + after - opening).status() == 201
+// Logs a request, and a reply in its language if it has a wait. It does so as many times as it's
+// asked, and returns the last one's id.
+fn Desk.log(
+  self,
+  language: Str,
+  channel: Str,
+  at: Moment,
+  waited: Duration?,
+  times: Int = 1,
+) -> Int {
+  var id = 0
+  for _ in 0..times {
+    id = @post_request("{Random.below(1 << 60)}", language, channel, at).int_at("id")
+    if waited is some(after) { expect @post_reply(id, language, at + after).status() == 201 }
   }
 
   id
 }
 
-fn Desk.log_emails(self, day: Str, language: Str, count: Int, late: Int) {
-  at = model.at("{day}T09:00:00Z")
-  for index in 0..count {
-    _ = @log(language, "email", at, if index < late { 24h * 7 } else { 1h })
-  }
-}
+// An email that waits this long misses `email_target`.
+const a_week = 24h * 7
 
 // Welsh is late more often in each department, but mostly goes to the one that's seldom late.
-fn set_up_november() -> Desk {
-  (tai, treth) = set_up_targets()
-  tai.log_emails("2026-11-02", "welsh", 30, late: 6)
-  tai.log_emails("2026-11-02", "english", 10, late: 1)
-  treth.log_emails("2026-11-02", "welsh", 10, late: 7)
-  treth.log_emails("2026-11-02", "english", 50, late: 30)
+fn set_up_hidden_gap_in_lateness() -> Desk {
+  (tai, treth) = set_up_two_desks_and_targets()
+  _ = tai.log("welsh", "email", november(2), a_week, times: 6)
+  _ = tai.log("welsh", "email", november(2), 1h, times: 24)
+  _ = tai.log("english", "email", november(2), a_week)
+  _ = tai.log("english", "email", november(2), 1h, times: 9)
+  _ = treth.log("welsh", "email", november(2), a_week, times: 7)
+  _ = treth.log("welsh", "email", november(2), 1h, times: 3)
+  _ = treth.log("english", "email", november(2), a_week, times: 30)
+  _ = treth.log("english", "email", november(2), 1h, times: 20)
   tai
 }
 
 test "lateness is compared like with like, and its gap is shared among the departments" {
   with_server(() => {
-    _ = set_up_november()
+    _ = set_up_hidden_gap_in_lateness()
     shown = officer().get("/report")
     expect shown.json_at("lateness.raw") == rates(3250, 5167, -1917)
     expect shown.json_at("lateness.adjusted") == rates(5000, 4000, 1000)
@@ -1112,8 +1119,8 @@ test "lateness is compared like with like, and its gap is shared among the depar
 
 test "lateness judges only requests that are due, and says why each other is excluded" {
   with_server(() => {
-    tai = set_up_november()
-    at = model.at("2026-11-02T09:00:00Z")
+    tai = set_up_hidden_gap_in_lateness()
+    at = november(2)
     _ = tai.log("welsh", "letter", at, 1h)
     _ = withdraw(officer(), tai.log("welsh", "letter", at, 1h))
     _ = tai.log("welsh", "phone", at, none)
@@ -1140,7 +1147,7 @@ test "lateness judges only requests that are due, and says why each other is exc
 
 test "a request whose reply is already dated late isn't counted until it's due" {
   with_server(() => {
-    (tai, _) = set_up_targets()
+    (tai, _) = set_up_two_desks_and_targets()
     _ = tai.log("welsh", "phone", Clock.now() - 599s, 601s)
     expect officer().get("/report").json_at("lateness.categories.0.welsh")
       == `{"due":0,"late":0,"late_per_10000":null}`
@@ -1152,10 +1159,12 @@ test "a request whose reply is already dated late isn't counted until it's due" 
 
 test "a request that's never answered counts once, however much time passes" {
   with_server(() => {
-    tai = set_up_november()
-    tai.log_emails("2026-12-01", "welsh", 40, late: 30)
-    tai.log_emails("2026-12-01", "english", 39, late: 0)
-    _ = tai.log("english", "email", model.at("2026-12-01T09:00:00Z"), none)
+    tai = set_up_hidden_gap_in_lateness()
+    at = model.at("2026-12-01T09:00:00Z")
+    _ = tai.log("welsh", "email", at, a_week, times: 30)
+    _ = tai.log("welsh", "email", at, 1h, times: 10)
+    _ = tai.log("english", "email", at, 1h, times: 39)
+    _ = tai.log("english", "email", at, none)
 
     path = "/report?from=2026-12-01&to=2026-12-01"
     shown = officer().get(path)
@@ -1172,9 +1181,10 @@ test "a request that's never answered counts once, however much time passes" {
 // Chance alone splits four requests this cleanly one time in eight.
 test "two late requests in one language and none in the other aren't a clear gap" {
   with_server(() => {
-    tai = set_up_november()
-    tai.log_emails("2026-12-02", "welsh", 2, late: 2)
-    tai.log_emails("2026-12-02", "english", 2, late: 0)
+    tai = set_up_hidden_gap_in_lateness()
+    at = model.at("2026-12-02T09:00:00Z")
+    _ = tai.log("welsh", "email", at, a_week, times: 2)
+    _ = tai.log("english", "email", at, 1h, times: 2)
     shown = officer().get("/report?from=2026-12-02&to=2026-12-02&min_requests=2")
     expect shown.int_at("lateness.adjusted.gap_per_10000") == 10_000
     expect shown.text_at("lateness.finding.verdict") == "no_clear_gap"
@@ -1188,10 +1198,9 @@ test "a change of target makes no gap in lateness when everyone waits the same" 
     set_target(`{"channel":"email","from":"2026-10-01","working_days":10}`)
     set_target(`{"channel":"email","from":"2026-11-01","working_days":2}`)
     for (day, welsh) in [("2026-10-05", 10), ("2026-11-02", 40)] {
-      for index in 0..100 {
-        language = if index < welsh { "welsh" } else { "english" }
-        _ = tai.log(language, "email", model.at("{day}T09:00:00Z"), 72h)
-      }
+      at = model.at("{day}T09:00:00Z")
+      _ = tai.log("welsh", "email", at, 72h, times: welsh)
+      _ = tai.log("english", "email", at, 72h, times: 100 - welsh)
     }
 
     shown = officer().get("/report")
@@ -1229,10 +1238,6 @@ fn november(day: Int, hour: Int = 9) -> Moment {
   model.at("2026-11-{day.zero_pad(2)}T{hour.zero_pad(2)}:00:00Z")
 }
 
-fn Desk.post_reply_at(self, id: Int, language: Str, at: Moment) {
-  expect @post_reply(id, language, at - opening).status() == 201
-}
-
 // Each has its language, and when it was sent.
 fn replies_to(id: Int) -> List<(Text, Moment)> {
   listed = officer().get("/requests/{id}/replies")
@@ -1261,15 +1266,15 @@ fn refusal(reply: Reply) -> Text {
 }
 
 // Request 1 is a Welsh email of Tai's, received on the 2nd and answered on the 5th.
-fn set_up_answer() -> (Desk, Desk) {
-  (tai, treth) = set_up_targets()
+fn set_up_answered_email() -> (Desk, Desk) {
+  (tai, treth) = set_up_two_desks_and_targets()
   expect tai.log("welsh", "email", november(2), 72h) == 1
   (tai, treth)
 }
 
 test "a repeat is settled at the other request's answer, and keeps its own times in the report" {
   with_server(() => {
-    (tai, _) = set_up_answer()
+    (tai, _) = set_up_answered_email()
     lettings = post_service(officer(), tai.department_id, "Lettings").int_at("id")
     _ = tai.log("welsh", "phone", november(4), none)
     _ = Desk { ..copy tai, service_id: lettings }.log("welsh", "email", november(4, 10), none)
@@ -1307,14 +1312,14 @@ test "settling takes the first reply that stopped the other clock, and later cha
     answered = tai.log("english", "letter", november(9), none)
     repeat = tai.log("english", "letter", november(8), none)
     for (language, day) in [("english", 12), ("bilingual", 11), ("english", 11)] {
-      tai.post_reply_at(answered, language, november(day))
+      expect tai.post_reply(answered, language, november(day)).status() == 201
     }
 
     expect settle(tai.clerk, repeat, answered).int_at("wait_seconds") == 259_200
     expect replies_to(repeat) == [("bilingual", november(11))]
 
     settled = shown_with_replies(repeat)
-    tai.post_reply_at(answered, "english", november(10))
+    expect tai.post_reply(answered, "english", november(10)).status() == 201
     expect withdraw(officer(), answered).status() == 200
     expect shown_with_replies(repeat) == settled
   })
@@ -1323,9 +1328,9 @@ test "settling takes the first reply that stopped the other clock, and later cha
 test "settling passes over a reply that didn't stop the other clock, even one that ties" {
   with_server(() => {
     tai = add_desk("Tai")
-    for _ in 0..2 { _ = tai.log("welsh", "letter", november(2), none) }
+    _ = tai.log("welsh", "letter", november(2), none, times: 2)
     for (language, day) in [("english", 3), ("english", 4), ("welsh", 4)] {
-      tai.post_reply_at(1, language, november(day))
+      expect tai.post_reply(1, language, november(day)).status() == 201
     }
 
     expect settle(tai.clerk, 2, 1).int_at("wait_seconds") == 172_800
@@ -1336,7 +1341,7 @@ test "settling passes over a reply that didn't stop the other clock, even one th
 test "settling moves a stopped clock back, but never on" {
   (own_wait, seconds) = each((1h, 3600), (72h, 172_800))
   with_server(() => {
-    (tai, _) = set_up_answer()
+    (tai, _) = set_up_answered_email()
     id = tai.log("welsh", "letter", november(3), own_wait)
     settled = settle(tai.clerk, id, 1)
     expect settled.status() == 201 and settled.int_at("wait_seconds") == seconds
@@ -1350,20 +1355,22 @@ test "an answer in the wrong language for a repeat is added, but leaves its cloc
     tai = add_desk("Tai")
     answered = tai.log(other, "letter", november(2), 72h)
     repeat = tai.log(asked_for, "letter", november(3), none)
-    tai.post_reply_at(answered, "bilingual", november(5))  // It ties, and has the higher id.
+
+    // It ties, and has the higher id.
+    expect tai.post_reply(answered, "bilingual", november(5)).status() == 201
     settled = settle(tai.clerk, repeat, answered)
     expect settled.status() == 201 and settled.json_at("answered_at") == "null"
     expect replies_to(repeat) == [(copy other, november(5))]
     expect ids_listed(tai.clerk, "is_waiting=true") == [repeat]
 
-    tai.post_reply_at(answered, "bilingual", november(4))
+    expect tai.post_reply(answered, "bilingual", november(4)).status() == 201
     expect settle(tai.clerk, repeat, answered).int_at("wait_seconds") == 86_400
   })
 }
 
 test "a request isn't settled with an answer from before it was received" {
   with_server(() => {
-    (tai, _) = set_up_answer()
+    (tai, _) = set_up_answered_email()
     at_once = tai.log("welsh", "letter", november(5), none)
     expect settle(tai.clerk, at_once, 1).int_at("wait_seconds") == 0
     for after in [1ms, 1s] {
@@ -1376,11 +1383,11 @@ test "a request isn't settled with an answer from before it was received" {
 
 test "settling is refused for the first reason that fits, and then changes nothing" {
   with_server(() => {
-    (tai, treth) = set_up_answer()
+    (tai, treth) = set_up_answered_email()
     settled = tai.log("welsh", "phone", november(4), none)
     expect settle(tai.clerk, settled, 1).status() == 201
     unanswered = tai.log("welsh", "letter", november(6), none)
-    tai.post_reply_at(unanswered, "english", november(7))
+    expect tai.post_reply(unanswered, "english", november(7)).status() == 201
     withdrawn = tai.log("welsh", "letter", november(2), 72h)
     withdrawn_unanswered = tai.log("welsh", "letter", november(2), none)
     for id in [withdrawn, withdrawn_unanswered] { expect withdraw(officer(), id).status() == 200 }
@@ -1424,7 +1431,7 @@ test "settling is refused for the first reason that fits, and then changes nothi
 
 test "another department's request is refused just as an unknown one is, whatever its state" {
   with_server(() => {
-    (tai, treth) = set_up_answer()
+    (tai, treth) = set_up_answered_email()
     unanswered = tai.log("welsh", "letter", november(2), none)
     withdrawn = withdraw(officer(), tai.log("welsh", "letter", november(2), 1h)).int_at("id")
     id = treth.log("welsh", "letter", november(2), none)
@@ -1440,7 +1447,7 @@ test "another department's request is refused just as an unknown one is, whateve
 
 test "settling again adds another reply, unless it's a retry under the same key" {
   with_server(() => {
-    (tai, _) = set_up_answer()
+    (tai, _) = set_up_answered_email()
     id = tai.log("welsh", "letter", november(3), none)
     keyed = tai.clerk.with_header("idempotency-key", "k")
     first = settle(keyed, id, 1)
@@ -1454,7 +1461,7 @@ test "settling again adds another reply, unless it's a retry under the same key"
 test "whatever fails, a settled clock and its reply are saved together, and a retry adds one" {
   set_time_limit(120s)
   with_server(() => {
-    (tai, _) = set_up_answer()
+    (tai, _) = set_up_answered_email()
     id = tai.log("welsh", "letter", november(3), none)
     answered = shown_with_replies(1)
     keyed = tai.clerk.with_header("idempotency-key", "k")
@@ -1473,7 +1480,7 @@ test "whatever fails, a settled clock and its reply are saved together, and a re
 test "two requests that are settled with each other at once both end at the earlier answer" {
   set_time_limit(120s)
   with_server(() => {
-    (tai, _) = set_up_answer()
+    (tai, _) = set_up_answered_email()
     _ = tai.log("welsh", "letter", november(2), 24h)
     statuses = simulate(only: [], () => tasks.map_index(2, task => {
       settle(tai.clerk, 1 + task, 2 - task).status()
@@ -1490,11 +1497,11 @@ test "two requests that are settled with each other at once both end at the earl
 test "settling while the other request is answered again and withdrawn goes by one state of it" {
   set_time_limit(120s)
   with_server(() => {
-    (tai, _) = set_up_answer()
+    (tai, _) = set_up_answered_email()
     id = tai.log("welsh", "letter", november(3), none)
     replies = simulate(only: [], () => tasks.map_index(2, task => {
       if task == 0 { return settle(tai.clerk, id, 1) }
-      tai.post_reply_at(1, "bilingual", november(4))
+      expect tai.post_reply(1, "bilingual", november(4)).status() == 201
       withdraw(officer(), 1)
     }))
 
@@ -1516,11 +1523,10 @@ fn verdicts(shown: Reply) -> (Text, Text) {
 
 // Of 20 requests in each language, only request 1 is slow. It's then asked again seven times.
 fn report_on_one_slow_matter(is_chained: Bool) -> Reply {
-  (tai, _) = set_up_targets()
-  for index in 0..40 {
-    language = if index < 20 { "welsh" } else { "english" }
-    _ = tai.log(language, "email", november(2), if index == 0 { 24h * 28 } else { 24h })
-  }
+  (tai, _) = set_up_two_desks_and_targets()
+  _ = tai.log("welsh", "email", november(2), 24h * 28)
+  _ = tai.log("welsh", "email", november(2), 24h, times: 19)
+  _ = tai.log("english", "email", november(2), 24h, times: 20)
 
   first = officer().get("/report")
   expect verdicts(first) == ("no_clear_gap", "no_clear_gap")
@@ -1607,7 +1613,7 @@ test "matters that are joined at the same time all become one" {
   set_time_limit(120s)
   with_server(() => {
     tai = add_desk("Tai")
-    for _ in 0..6 { _ = tai.log("welsh", "letter", november(2), 24h) }
+    _ = tai.log("welsh", "letter", november(2), 24h, times: 6)
     for (id, with_id) in [(2, 1), (4, 3)] { expect settle(tai.clerk, id, with_id).status() == 201 }
     joins = [(1, 3), (5, 2), (4, 6)]
     statuses = simulate(only: [], () => tasks.map_index(3, task => {
@@ -1647,7 +1653,7 @@ fn log_random_case(edit rng: random.Rng, desks: [Desk], days: [Text], reference:
   for _ in 0..rng.below(4) {
     replied_in = ["welsh", "english", "bilingual"][rng.below(3)]
     sent_at = received_at + 1ms * rng.below(2_000_000_000)
-    expect desk.post_reply(id, replied_in, sent_at - opening).status() == 201
+    expect desk.post_reply(id, replied_in, sent_at).status() == 201
     replies.push((copy replied_in, sent_at))
   }
 
@@ -1712,9 +1718,8 @@ test "however the targets change, there's no gap in lateness if everyone waits t
     for day in mondays {
       for (channel, after) in [("email", 24h * 5), ("phone", 24h * 12)] {
         for language in ["welsh", "english"] {
-          for _ in 0..2 + rng.below(6) {
-            _ = desks[0].log(language, channel, model.at("{day}T09:00:00Z"), after)
-          }
+          at = model.at("{day}T09:00:00Z")
+          _ = desks[0].log(language, channel, at, after, times: 2 + rng.below(6))
         }
       }
     }
@@ -1843,18 +1848,18 @@ test "a report adds up while requests are being logged and withdrawn, and target
 // ## Access
 
 // The clerk has account 2, and the officer account 3. Request 1 is answered, and 2 is waiting.
-fn set_up_autumn() -> (Desk, TestClient) {
+fn set_up_answered_and_waiting() -> (Desk, TestClient) {
   tai = add_desk("Tai")
   (_, nia) = add_officer("Nia")
   _ = tai.post_request("A1", at: model.at("2026-10-05T09:00:00Z"))
   _ = tai.post_request("A2", at: model.at("2026-11-05T09:00:00Z"))
-  expect tai.post_reply(1, "welsh", 0s).status() == 201
+  expect tai.post_reply(1, "welsh", opening).status() == 201
   (tai, nia)
 }
 
 test "an officer can't add an account, or issue or end a token, even their own" {
   with_server(() => {
-    (tai, nia) = set_up_autumn()
+    (tai, nia) = set_up_answered_and_waiting()
     for id in [1, 2, 3, 99] {
       expect nia.post("/accounts/{id}/token", "").status() == 403
       expect nia.delete("/accounts/{id}/token").status() == 403
@@ -1870,7 +1875,7 @@ const all_accounts: Sql = "select account::text from account order by id"
 
 test "an officer does the rest in their own name, until one revocation shuts them out" {
   with_server(() => {
-    (_, nia) = set_up_autumn()
+    (_, nia) = set_up_answered_and_waiting()
     accounts_before = test_db.rows(all_accounts)
     expect post_department(nia, "Treth").status() == 201
     expect post_service(nia, 2, "Refunds").status() == 201
@@ -1927,7 +1932,7 @@ fn set_up_department(name: Str) -> Customer {
   desk = add_desk(name)
   ids = ["{name} 1", "{name} 2"].map(reference => desk.post_request(reference).int_at("id"))
   for id in ids {
-    for language in ["english", "welsh"] { _ = desk.post_reply(id, language, 1h) }
+    for language in ["english", "welsh"] { _ = desk.post_reply(id, language, opening + 1h) }
   }
 
   expect settle(desk.clerk, ids[1], ids[0]).status() == 201
@@ -1964,20 +1969,13 @@ test "each route keeps departments apart, and lets only the admin change an acco
 
 // ## Queries
 
-// Returns the name of the parameter that the request was refused for.
-fn refused_field(client: TestClient, target: Str) -> Text {
-  reply = client.get(target)
-  expect reply.status() == 400
-  reply.text_at("field")
-}
-
 test "a report whose query is misspelt or left empty is refused" {
   with_server(() => {
-    (_, nia) = set_up_autumn()
-    expect refused_field(nia, "/report?form=2026-11-01") == "form"
-    expect refused_field(nia, "/report?department_id=1") == "department_id"
-    expect refused_field(nia, "/report?From=2026-11-01") == "From"
-    expect refused_field(nia, "/report?from=&to=2026-11-30") == "from"
+    (_, nia) = set_up_answered_and_waiting()
+    expect refusal(nia.get("/report?form=2026-11-01")) == "400 form"
+    expect refusal(nia.get("/report?department_id=1")) == "400 department_id"
+    expect refusal(nia.get("/report?From=2026-11-01")) == "400 From"
+    expect refusal(nia.get("/report?from=&to=2026-11-30")) == "400 from"
     expect nia.get("/report?from=2026-11-01").int_at("requests.logged") == 1
     expect nia.get("/report").int_at("requests.logged") == 2
   })
@@ -1985,9 +1983,9 @@ test "a report whose query is misspelt or left empty is refused" {
 
 test "a list of requests whose query is misspelt or left empty is refused, but for `after=`" {
   with_server(() => {
-    (tai, _) = set_up_autumn()
-    expect refused_field(tai.clerk, "/requests?waiting=true") == "waiting"
-    expect refused_field(tai.clerk, "/requests?reference=") == "reference"
+    (tai, _) = set_up_answered_and_waiting()
+    expect refusal(tai.clerk.get("/requests?waiting=true")) == "400 waiting"
+    expect refusal(tai.clerk.get("/requests?reference=")) == "400 reference"
     found = tai.clerk.get("/requests?is_waiting=true&limit=5&after=")
     expect found.int_at("items.size") == 1 and found.int_at("items.0.id") == 2
   })
@@ -1995,7 +1993,7 @@ test "a list of requests whose query is misspelt or left empty is refused, but f
 
 test "a caller is refused before their query is, and other routes ignore what they don't take" {
   with_server(() => {
-    (tai, nia) = set_up_autumn()
+    (tai, nia) = set_up_answered_and_waiting()
     expect tai.clerk.get("/report?form=2026-11-01").status() == 403
     expect anonymous().get("/report?form=2026-11-01").status() == 401
     expect anonymous().get("/requests?waiting=true").status() == 401
@@ -2007,44 +2005,49 @@ test "a caller is refused before their query is, and other routes ignore what th
 }
 
 // A parameter that a route takes, and the ids of the requests that it lets through.
-data Asked { name: Text, value: Text, keeps: List<Int> = [1, 2, 3, 4] }
+data Parameter { name: Text, value: Text, keeps: List<Int> = [1, 2, 3, 4] }
 
-fn Asked.pair(self) -> Text { "{@name}={@value}" }
+fn Parameter.pair(self) -> Text { "{@name}={@value}" }
 
 fn log_four_requests() {
-  (tai, _) = set_up_autumn()
+  (tai, _) = set_up_answered_and_waiting()
   set_target(email_target)
   _ = tai.post_request("A3", "english", "phone")
   _ = withdraw(officer(), add_desk("Treth").post_request("A2", channel: "phone").int_at("id"))
 }
 
-const report_query: List<Asked> = [
-  Asked { name: "from", value: "2026-11-01", keeps: [2, 3, 4] },
-  Asked { name: "to", value: "2026-11-30", keeps: [1, 2] },
-  Asked { name: "min_requests", value: "3" },
+const report_query: List<Parameter> = [
+  Parameter { name: "from", value: "2026-11-01", keeps: [2, 3, 4] },
+  Parameter { name: "to", value: "2026-11-30", keeps: [1, 2] },
+  Parameter { name: "min_requests", value: "3" },
 ]
 
-const list_query: List<Asked> = [
-  Asked { name: "department_id", value: "1", keeps: [1, 2, 3] },
-  Asked { name: "service_id", value: "2", keeps: [4] },
-  Asked { name: "reference", value: "A2", keeps: [2, 4] },
-  Asked { name: "channel", value: "email", keeps: [1, 2] },
-  Asked { name: "language", value: "welsh", keeps: [1, 2, 4] },
-  Asked { name: "is_waiting", value: "true", keeps: [2, 3] },
-  Asked { name: "is_withdrawn", value: "false", keeps: [1, 2, 3] },
-  Asked { name: "is_late", value: "false", keeps: [3, 4] },
-  Asked { name: "limit", value: "1" },
+const list_query: List<Parameter> = [
+  Parameter { name: "department_id", value: "1", keeps: [1, 2, 3] },
+  Parameter { name: "service_id", value: "2", keeps: [4] },
+  Parameter { name: "reference", value: "A2", keeps: [2, 4] },
+  Parameter { name: "channel", value: "email", keeps: [1, 2] },
+  Parameter { name: "language", value: "welsh", keeps: [1, 2, 4] },
+  Parameter { name: "is_waiting", value: "true", keeps: [2, 3] },
+  Parameter { name: "is_withdrawn", value: "false", keeps: [1, 2, 3] },
+  Parameter { name: "is_late", value: "false", keeps: [3, 4] },
+  Parameter { name: "limit", value: "1" },
 ]
 
-fn query_of(parameters: [Asked]) -> Text { parameters.map(asked => asked.pair()).join("&") }
-
-fn kept_by(parameters: [Asked]) -> List<Int> {
-  [1, 2, 3, 4].filter(id => parameters.all(asked => asked.keeps.has(id)))
+fn query_of(parameters: [Parameter]) -> Text {
+  parameters.map(parameter => parameter.pair()).join("&")
 }
 
-fn subsets_of(parameters: [Asked]) -> List<List<Asked>> {
-  var subsets: List<List<Asked>> = [[]]
-  for asked in parameters { subsets.append(subsets.map(subset => subset + [copy asked])) }
+fn kept_by(parameters: [Parameter]) -> List<Int> {
+  [1, 2, 3, 4].filter(id => parameters.all(parameter => parameter.keeps.has(id)))
+}
+
+fn subsets_of(parameters: [Parameter]) -> List<List<Parameter>> {
+  var subsets: List<List<Parameter>> = [[]]
+  for parameter in parameters {
+    subsets.append(subsets.map(subset => subset + [copy parameter]))
+  }
+
   subsets
 }
 
@@ -2054,8 +2057,8 @@ test "a report uses everything that its query asks for" {
     for parameters in subsets_of(report_query) {
       shown = officer().get("/report?{query_of(parameters)}")
       expect shown.int_at("requests.logged") == kept_by(parameters).size
-      for asked in parameters {
-        expect shown.json_at(asked.name).trim_chars("\"") == asked.value
+      for parameter in parameters {
+        expect shown.json_at(parameter.name).trim_chars("\"") == parameter.value
       }
     }
   })
@@ -2066,7 +2069,7 @@ test "a list of requests uses everything that its query asks for" {
     log_four_requests()
     for parameters in subsets_of(list_query) {
       ids = ids_listed(officer(), query_of(parameters))
-      limit = if parameters.any(asked => asked.name == "limit") { 1 } else { 200 }
+      limit = if parameters.any(parameter => parameter.name == "limit") { 1 } else { 200 }
       expect ids == kept_by(parameters).first_items(limit)
     }
 
@@ -2076,7 +2079,7 @@ test "a list of requests uses everything that its query asks for" {
 }
 
 // The ways to get a parameter wrong, each with the name that it's refused under.
-fn Asked.slips(self) -> List<(Text, Text)> {
+fn Parameter.slips(self) -> List<(Text, Text)> {
   misspelt = [
     @name.upper_ascii(),
     @name[1..] + "x",
@@ -2092,24 +2095,26 @@ fn Asked.slips(self) -> List<(Text, Text)> {
 
 test "a query is refused for any one thing that can't be used, wherever in it that is" {
   (path, own, foreign) = each(
-    ("/report", report_query, list_query + [Asked { name: "after", value: "" }]),
+    ("/report", report_query, list_query + [Parameter { name: "after", value: "" }]),
     ("/requests", list_query, report_query),
   )
   with_server(() => {
     log_four_requests()
-    for asked in own {
-      others = query_of(own.filter(other => other.name != asked.name))
-      for (slip, field) in asked.slips() {
+    for parameter in own {
+      others = query_of(own.filter(other => other.name != parameter.name))
+      for (slip, field) in parameter.slips() {
         for query in [copy slip, "{slip}&{others}", "{others}&{slip}"] {
-          expect refused_field(officer(), "{path}?{query}") == field
+          expect refusal(officer().get("{path}?{query}")) == "400 {field}"
         }
       }
 
-      expect refused_field(officer(), "{path}?{asked.pair()}&{asked.pair()}0") == asked.name
+      expect refusal(officer().get("{path}?{parameter.pair()}&{parameter.pair()}0"))
+        == "400 {parameter.name}"
     }
 
-    for asked in foreign {
-      expect refused_field(officer(), "{path}?{query_of(own)}&{asked.pair()}") == asked.name
+    for parameter in foreign {
+      expect refusal(officer().get("{path}?{query_of(own)}&{parameter.pair()}"))
+        == "400 {parameter.name}"
     }
   })
 }
@@ -2123,7 +2128,7 @@ const searches: List<Text> = [
 ]
 
 fn outsiders_to_tai() -> (Desk, List<TestClient>) {
-  (tai, treth) = set_up_targets()
+  (tai, treth) = set_up_two_desks_and_targets()
   _ = treth.post_request("B1")
   (tai, [treth.clerk, anonymous()])
 }
@@ -2163,7 +2168,7 @@ test "nothing that a department reads or sends shows what another's request was"
         () => tai.post_request("other"),
       )
       .int_at("id")
-    _ = Desk { ..copy tai, clerk: outsiders[0] }.post_reply(id, "welsh", 1h)
+    _ = Desk { ..copy tai, clerk: outsiders[0] }.post_reply(id, "welsh", opening + 1h)
     try_settling(outsiders)
     worlds.also_get(searches)
   })
@@ -2176,7 +2181,7 @@ test "nothing shows a department that another's request was answered or withdraw
     (tai, outsiders) = outsiders_to_tai()
     id = tai.post_request("secret").int_at("id")
     _ = worlds.secretly(owner: tai.clerk, outsiders: outsiders, () => {
-      if is_answered { tai.post_reply(id, "welsh", 1h) } else { withdraw(officer(), id) }
+      if is_answered { tai.post_reply(id, "welsh", opening + 1h) } else { withdraw(officer(), id) }
     })
 
     try_settling(outsiders)
