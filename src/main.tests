@@ -1,89 +1,25 @@
 // These tests run the real server beside an empty database, on a simulated network and clock.
 import json
-import keys { FakeKeys }
 import random
 import sql
 import tasks
-import time
 import unicode
 import server/access_test { Customer }
 import server/db { Schema }
-import server/scenarios { Reply, TestClient, anonymous, as_user, kill, start, wait }
+import server/scenarios { Reply, TestClient, anonymous, kill, start, wait }
 import server/test_db
 import server/two_worlds
 import ./late_model { Target, rates }
-import ./model { Case, Question }
+import ./model { Question }
+import ./scenes/drawn { log_random_case, repeat_days, set_random_target, set_up_five_services }
+import ./scenes/helpers {
+  Desk, add_desk, add_officer, admin, all_accounts, all_matters, email_target, ids_listed,
+  is_refused, november, officer, opening, phone_target, post_department, post_service, refusal,
+  replies_to, set_target, set_up_answered_and_waiting, set_up_two_desks_and_targets, settle,
+  with_server, with_server_on, with_token, withdraw,
+}
 
 with scenarios
-
-const admin_token: Str = "the admin's token for tests"
-
-// The test database accepts any client, so its password is empty.
-with Keys, KeyChecks =
-  FakeKeys.with_keys([("DATABASE_URL", "".bytes), ("ADMIN_TOKEN", admin_token.bytes)])
-
-fn with_server(scene: fn()) { test_db.run(main, database.Migrations.steps, scene) }
-
-fn with_token(name: Str, token: Str) -> TestClient {
-  as_user(name).with_header("authorization", "Bearer {token}")
-}
-
-fn admin() -> TestClient { with_token("admin", admin_token) }
-
-// The admin is an officer too, and the only one that a new database has.
-fn officer() -> TestClient { admin() }
-
-fn post_department(client: TestClient, name: Str) -> Reply {
-  client.post("/departments", json.object().put("name", name).finish())
-}
-
-test "an officer adds each department once, however its name is typed" {
-  with_server(() => {
-    expect post_department(anonymous(), "Priffyrdd").status() == 401
-    expect post_department(officer(), "Dŵr").text_at("name") == "Dŵr"
-    expect post_department(officer(), "DŴR").status() == 409
-    for name in ["", " ", "Tai "] { expect post_department(officer(), name).status() == 400 }
-  })
-}
-
-fn post_service(client: TestClient, department_id: Int, name: Str) -> Reply {
-  client.post(
-    "/services",
-    json.object().put("department_id", department_id).put("name", name).finish(),
-  )
-}
-
-// A department with one service and one clerk.
-data Desk {
-  department_id: Int,
-  department: Text,
-  service_id: Int,
-  service: Text,
-  account_id: Int,
-  clerk: TestClient,
-}
-
-fn add_desk(name: Str) -> Desk {
-  department_id = post_department(officer(), name).int_at("id")
-  service_id = post_service(officer(), department_id, "Enquiries").int_at("id")
-  account = json.object().put("name", name).put("role", "clerk").put("department_id", department_id)
-  account_id = admin().post("/accounts", account.finish()).int_at("id")
-  token = admin().post("/accounts/{account_id}/token", "").text_at("token")
-  clerk = with_token(name, token)
-  Desk { department_id, department: name, service_id, service: "Enquiries", account_id, clerk }
-}
-
-test "only an officer adds services, and each is in a department once" {
-  with_server(() => {
-    (tai, _) = (add_desk("Tai"), add_desk("Treth"))
-    expect post_department(tai.clerk, "Parciau").status() == 403
-    expect post_service(tai.clerk, tai.department_id, "Repairs").status() == 403
-    expect post_service(officer(), tai.department_id, "enquiries").status() == 409
-    expect post_service(officer(), 99, "Repairs").text_at("field") == "department_id"
-    expect tai.clerk.get("/services").int_at("items.size") == 2
-    expect tai.clerk.get("/departments").text_at("items.1.name") == "Treth"
-  })
-}
 
 test "a clerk has a department, and an officer has none" {
   with_server(() => {
@@ -114,12 +50,6 @@ test "a clerk can't hand out tokens, and a token ends when it's replaced or revo
     expect admin().delete(path).status() == 204
     expect renewed.get("/services").status() == 401
   })
-}
-
-fn add_officer(name: Str) -> (Int, TestClient) {
-  account = json.object().put("name", name).put("role", "officer")
-  id = admin().post("/accounts", account.finish()).int_at("id")
-  (id, with_token(name, admin().post("/accounts/{id}/token", "").text_at("token")))
 }
 
 // The client begins its request, `meanwhile` runs, and then the rest of the body arrives.
@@ -200,25 +130,6 @@ test "revoking the first account's token doesn't lock out ADMIN_TOKEN" {
 }
 
 // ## The log
-
-// The scenes' clock starts a month after this.
-const opening: Moment = model.at("2027-02-01T09:00:00Z")
-
-fn Desk.post_request(
-  self,
-  reference: Str,
-  language: Str = "welsh",
-  channel: Str = "email",
-  at: Moment = opening,
-) -> Reply {
-  body = json.object()
-    .put("reference", reference)
-    .put("service_id", @service_id)
-    .put("channel", channel)
-    .put("language", language)
-    .put("received_at", at)
-  @clerk.post("/requests", body.finish())
-}
 
 test "a request is logged as it was sent, and can be found again" {
   with_server(() => {
@@ -381,7 +292,7 @@ const old_lookalikes: List<Sql> = [
 
 test "lookalikes that were already logged stay as they are, and aren't logged again" {
   old_steps = database.Migrations.steps[..steps_before_spellings]
-  test_db.run(main, old_steps, inserts: old_lookalikes, () => {
+  with_server_on(old_steps, old_lookalikes, () => {
     tai = Desk {
       department_id: 1,
       department: "Tai",
@@ -446,11 +357,6 @@ test "a department logs and sees only its own requests, and an officer sees them
 }
 
 // ## The waiting clock
-
-fn Desk.post_reply(self, id: Int, language: Str, at: Moment) -> Reply {
-  body = json.object().put("language", language).put("sent_at", at)
-  @clerk.post("/requests/{id}/replies", body.finish())
-}
 
 test "a reply in the wrong language leaves the clock running, until one in the right language" {
   with_server(() => {
@@ -531,19 +437,6 @@ test "a request from a clock that's ahead hasn't waited yet" {
   })
 }
 
-// Sends a statement straight to the database, as another program might.
-fn is_refused(statement: Sql) -> Bool {
-  with db.Pool = db.new_pool(), db.Db = test_db.of_scene() {
-    _ = db.execute(db.unchecked(copy statement)) catch e {
-      // These codes are a broken rule's and a truncate's. Any other means a slip in the statement.
-      expect e.code.starts_with("23") or e.code == "55000"
-      return true
-    }
-  }
-
-  false
-}
-
 test "the database itself refuses to stop a clock at the wrong reply" {
   with_server(() => {
     tai = add_desk("Tai")
@@ -596,10 +489,6 @@ test "nothing new is said to be there already, whichever table's id counter is b
 }
 
 // ## Mistakes
-
-fn withdraw(client: TestClient, id: Int) -> Reply {
-  client.post("/requests/{id}/withdrawal", `{"reason":"Logged in the wrong language"}`)
-}
 
 test "an officer withdraws a mistake, which stays in the log and can be logged again" {
   with_server(() => {
@@ -698,11 +587,6 @@ test "the database itself refuses to empty the log" {
 
 // ## Targets
 
-const email_target: Str = `{"channel": "email", "from": "2026-10-01", "working_days": 2}`
-const phone_target: Str = `{"channel": "phone", "from": "2026-10-01", "seconds": 600}`
-
-fn set_target(body: Str) { expect officer().post("/targets", body).status() == 201 }
-
 test "only an officer sets a target, in their own name, and anyone who's signed in lists them" {
   with_server(() => {
     tai = add_desk("Tai")
@@ -790,17 +674,6 @@ fn Desk.due_times(self) -> List<Moment?> {
   List.filled_by(listed.int_at("items.size"), index => {
     json.decode<Moment?>(listed.json_at("items.{index}.due_at"))
   })
-}
-
-fn ids_listed(client: TestClient, query: Str) -> List<Int> {
-  listed = client.get("/requests?{query}")
-  List.filled_by(listed.int_at("items.size"), index => listed.int_at("items.{index}.id"))
-}
-
-// Returns Tai's desk and Treth's.
-fn set_up_two_desks_and_targets() -> (Desk, Desk) {
-  for body in [email_target, phone_target] { set_target(body) }
-  (add_desk("Tai"), add_desk("Treth"))
 }
 
 fn Desk.log_four_emails(self) {
@@ -1060,25 +933,6 @@ test "the margin comes from how each language's own waits vary" {
 
 // ## Lateness
 
-// Logs a request, and a reply in its language if it has a wait. It does so as many times as it's
-// asked, and returns the last one's id.
-fn Desk.log(
-  self,
-  language: Str,
-  channel: Str,
-  at: Moment,
-  waited: Duration?,
-  times: Int = 1,
-) -> Int {
-  var id = 0
-  for _ in 0..times {
-    id = @post_request("{Random.below(1 << 60)}", language, channel, at).int_at("id")
-    if waited is some(after) { expect @post_reply(id, language, at + after).status() == 201 }
-  }
-
-  id
-}
-
 // An email that waits this long misses `email_target`.
 const a_week = 24h * 7
 
@@ -1230,22 +1084,6 @@ test "a change of target makes no gap in lateness when everyone waits the same" 
 
 // ## Repeat requests
 
-fn settle(client: TestClient, id: Int, with_id: Int) -> Reply {
-  client.post("/requests/{id}/answered_with", json.object().put("request_id", with_id).finish())
-}
-
-fn november(day: Int, hour: Int = 9) -> Moment {
-  model.at("2026-11-{day.zero_pad(2)}T{hour.zero_pad(2)}:00:00Z")
-}
-
-// Each has its language, and when it was sent.
-fn replies_to(id: Int) -> List<(Text, Moment)> {
-  listed = officer().get("/requests/{id}/replies")
-  List.filled_by(listed.int_at("items.size"), index => {
-    (listed.text_at("items.{index}.language"), model.at(listed.text_at("items.{index}.sent_at")))
-  })
-}
-
 fn shown_with_replies(id: Int) -> (Text, Text) {
   (officer().get("/requests/{id}").body, officer().get("/requests/{id}/replies").body)
 }
@@ -1254,16 +1092,6 @@ const whole_log: Sql = """
   select request::text from request union select reply::text from reply
   union select joined::text from joined order by 1
   """
-
-// Has the requests of each matter that has several.
-const all_matters: Sql =
-  "select string_agg(request_id::text, ' ' order by request_id) from joined group by matter_id"
-
-// Returns a refusal's status, and then its code if it's a conflict, or else its field.
-fn refusal(reply: Reply) -> Text {
-  name = if reply.status() == 409 { "code" } else { "field" }
-  "{reply.status()} {reply.text_at(name)}"
-}
 
 // Request 1 is a Welsh email of Tai's, received on the 2nd and answered on the 5th.
 fn set_up_answered_email() -> (Desk, Desk) {
@@ -1627,68 +1455,8 @@ test "matters that are joined at the same time all become one" {
 
 // ## Against a plain model
 
-// Returns a desk for each service. Their ids interleave, and one department has a single service.
-fn set_up_council() -> List<Desk> {
-  var desks = ["Tai", "Treth", "Parciau"].map(name => add_desk(name))
-  for desk in copy desks[..2] {
-    service_id = post_service(officer(), desk.department_id, "Appeals").int_at("id")
-    desks.push(Desk { ..copy desk, service_id, service: "Appeals" })
-  }
-
-  desks
-}
-
-// Requests arrive within two hours of these days' start. The clocks change on 29 March and on 25
-// October.
+// The clocks change on 29 March and on 25 October.
 const busy_days: List<Text> = ["2026-03-29", "2026-03-30", "2026-10-25", "2026-10-26"]
-
-fn log_random_case(edit rng: random.Rng, desks: [Desk], days: [Text], reference: Str) -> Case {
-  desk = desks[rng.below(desks.size)]
-  channel = ["email", "phone"][rng.below(2)]
-  language = ["welsh", "english"][rng.below(2)]
-  midnight = model.at("{days[rng.below(days.size)]}T00:00:00Z")
-  received_at = midnight - 2h + 1ms * rng.below(4 * 3_600_000)
-  id = desk.post_request(reference, language, channel, received_at).int_at("id")
-  var replies = List<(Text, Moment)>()
-  for _ in 0..rng.below(4) {
-    replied_in = ["welsh", "english", "bilingual"][rng.below(3)]
-    sent_at = received_at + 1ms * rng.below(2_000_000_000)
-    expect desk.post_reply(id, replied_in, sent_at).status() == 201
-    replies.push((copy replied_in, sent_at))
-  }
-
-  is_withdrawn = rng.below(10) == 0
-  if is_withdrawn { expect withdraw(officer(), id).status() == 200 }
-  Case {
-    department_id: desk.department_id,
-    department: desk.department,
-    service_id: desk.service_id,
-    service: desk.service,
-    channel,
-    language,
-    received_at,
-    replies,
-    is_withdrawn,
-    matter: id,
-  }
-}
-
-// Most allow about as long as replies take. The rest allow up to the longest that a target may.
-fn set_random_target(edit rng: random.Rng, desks: [Desk], days: [Text]) -> Target {
-  (is_in_seconds, is_long) = (rng.below(2) == 0, rng.below(4) == 0)
-  seconds = 1 + rng.below(if is_long { 31_536_000 } else { 2_000_000 })
-  working_days = 1 + rng.below(if is_long { 250 } else { 15 })
-  target = Target {
-    channel: ["email", "phone"][rng.below(2)],
-    from: time.Date.parse(days[rng.below(days.size)]) else panic("it's a day"),
-    service_id: if rng.below(2) == 0 { desks[rng.below(desks.size)].service_id } else { none },
-    seconds: if is_in_seconds { seconds } else { none },
-    working_days: if is_in_seconds { none } else { working_days },
-  }
-
-  set_target(json.encode(target))
-  target
-}
 
 // Every day of the week, around each change of the clocks.
 const changing_weeks: List<Text> =
@@ -1698,7 +1466,7 @@ test "due times agree with a plain model, as more and more targets are set" {
   set_time_limit(120s)
   var rng = random.new(each(0..3))
   with_server(() => {
-    desks = set_up_council()
+    desks = set_up_five_services()
     log = List.filled_by(60, index => log_random_case(edit rng, desks, changing_weeks, "A{index}"))
     var so_far = List<Target>()
     for _ in 0..30 {
@@ -1734,14 +1502,11 @@ test "however the targets change, there's no gap in lateness if everyone waits t
   })
 }
 
-// The second day is in the midst of the first one's replies, so some come before it.
-const repeat_days: List<Text> = ["2026-10-12", "2026-10-22"]
-
 test "settling agrees with a plain model, in its refusals, its replies and the report" {
   set_time_limit(120s)
   var rng = random.new(each(0..3))
   with_server(() => {
-    desks = set_up_council()
+    desks = set_up_five_services()
     var log = List.filled_by(40, index => log_random_case(edit rng, desks, repeat_days, "A{index}"))
     all_targets = List.filled_by(10, _ => set_random_target(edit rng, desks, repeat_days))
     var outcomes = Set<Text>()
@@ -1770,7 +1535,7 @@ test "the margins agree with a plain model, as more and more requests are joined
   set_time_limit(120s)
   var rng = random.new(each(0..3))
   with_server(() => {
-    desks = set_up_council().filter(desk => desk.department == "Tai")
+    desks = set_up_five_services().filter(desk => desk.department == "Tai")
     var log = List.filled_by(70, index => log_random_case(edit rng, desks, repeat_days, "A{index}"))
     all_targets = List.filled_by(10, _ => set_random_target(edit rng, desks, repeat_days))
     for _ in 0..8 {
@@ -1807,7 +1572,7 @@ test "the report agrees with a plain model, for each period and after a restart"
   set_time_limit(120s)
   var rng = random.new(each(0..8))
   with_server(() => {
-    desks = set_up_council()
+    desks = set_up_five_services()
     log = List.filled_by(80, index => log_random_case(edit rng, desks, busy_days, "A{index}"))
     all_targets = List.filled_by(10, _ => set_random_target(edit rng, desks, busy_days))
     kill()
@@ -1847,16 +1612,6 @@ test "a report adds up while requests are being logged and withdrawn, and target
 
 // ## Access
 
-// The clerk has account 2, and the officer account 3. Request 1 is answered, and 2 is waiting.
-fn set_up_answered_and_waiting() -> (Desk, TestClient) {
-  tai = add_desk("Tai")
-  (_, nia) = add_officer("Nia")
-  _ = tai.post_request("A1", at: model.at("2026-10-05T09:00:00Z"))
-  _ = tai.post_request("A2", at: model.at("2026-11-05T09:00:00Z"))
-  expect tai.post_reply(1, "welsh", opening).status() == 201
-  (tai, nia)
-}
-
 test "an officer can't add an account, or issue or end a token, even their own" {
   with_server(() => {
     (tai, nia) = set_up_answered_and_waiting()
@@ -1870,8 +1625,6 @@ test "an officer can't add an account, or issue or end a token, even their own" 
     expect nia.get("/accounts").int_at("items.size") == 3
   })
 }
-
-const all_accounts: Sql = "select account::text from account order by id"
 
 test "an officer does the rest in their own name, until one revocation shuts them out" {
   with_server(() => {
@@ -1910,7 +1663,7 @@ const old_tokens: List<Sql> = [
 fn with_old_token(id: Int) -> TestClient { with_token("old {id}", "the old token of account {id}") }
 
 test "a token that was issued for the first account stops working, and the others don't" {
-  test_db.run(main, database.Migrations.steps, inserts: old_tokens, () => {
+  with_server_on(database.Migrations.steps, old_tokens, () => {
     expect with_old_token(2).get("/departments").status() == 200
     expect admin().get("/departments").status() == 200
     expect with_old_token(1).get("/departments").status() == 401
