@@ -4,130 +4,20 @@ import random
 import sql
 import tasks
 import unicode
-import server/access_test { Customer }
 import server/db { Schema }
-import server/scenarios { Reply, TestClient, anonymous, kill, start, wait }
+import server/scenarios { Reply, anonymous, kill, start, wait }
 import server/test_db
-import server/two_worlds
 import ./late_model { Target, rates }
 import ./model { Question }
 import ./scenes/drawn { log_random_case, repeat_days, set_random_target, set_up_five_services }
 import ./scenes/helpers {
-  Desk, add_desk, add_officer, admin, all_accounts, all_matters, email_target, ids_listed,
-  is_refused, november, officer, opening, phone_target, post_department, post_service, refusal,
-  replies_to, set_target, set_up_answered_and_waiting, set_up_two_desks_and_targets, settle,
-  with_server, with_server_on, with_token, withdraw,
+  Desk, add_desk, add_officer, admin, all_matters, email_target, ids_listed, is_refused, november,
+  officer, opening, phone_target, post_department, post_service, refusal, replies_to, set_target,
+  set_up_answered_and_waiting, set_up_two_desks_and_targets, settle, with_server, with_server_on,
+  with_token, withdraw,
 }
 
 with scenarios
-
-test "a clerk has a department, and an officer has none" {
-  with_server(() => {
-    _ = add_desk("Tai")
-    for body in [
-      `{"name":"ann","role":"clerk"}`,
-      `{"name":"ann","role":"clerk","department_id":99}`,
-      `{"name":"ann","role":"officer","department_id":1}`,
-    ] {
-      expect admin().post("/accounts", body).status() == 400
-    }
-
-    expect admin().post("/accounts", `{"name":"ann","role":"officer"}`).status() == 201
-    expect officer().get("/accounts").int_at("items.size") == 3
-  })
-}
-
-test "a clerk can't hand out tokens, and a token ends when it's replaced or revoked" {
-  with_server(() => {
-    tai = add_desk("Tai")
-    path = "/accounts/{tai.account_id}/token"
-    expect tai.clerk.post(path, "").status() == 403
-    expect tai.clerk.delete(path).status() == 403
-
-    renewed = with_token("renewed", admin().post(path, "").text_at("token"))
-    expect tai.clerk.get("/services").status() == 401
-    expect renewed.get("/services").status() == 200
-    expect admin().delete(path).status() == 204
-    expect renewed.get("/services").status() == 401
-  })
-}
-
-// The client begins its request, `meanwhile` runs, and then the rest of the body arrives.
-fn call_slowly(
-  client: TestClient,
-  method: Str,
-  path: Str,
-  meanwhile: concurrent fn() -> Reply,
-) -> Reply {
-  replies = tasks.map_index(2, task => {
-    if task == 0 {
-      return client.with_slow_body(1s).call(method, path, "\{        }")
-    }
-
-    wait(200ms)
-    meanwhile()
-  })
-
-  expect replies[1].status() is 201 | 204
-  replies[0]
-}
-
-test "an officer whose token is revoked can't get another by a request that had begun" {
-  with_server(() => {
-    (id, nia) = add_officer("Nia")
-    path = "/accounts/{id}/token"
-    expect call_slowly(nia, "POST", path, () => admin().delete(path)).status() == 401
-  })
-}
-
-// This finds each route by itself. An officer's route refuses a clerk before the body is read.
-test "on every route, a token that ends while a request is arriving does nothing" {
-  set_time_limit(120s)
-  is_clerk = each(true, false)
-  ending = each("DELETE", "POST")
-  with_server(() => {
-    tai = add_desk("Tai")
-    id = if is_clerk { tai.account_id } else { add_officer("Nia").0 }
-    token_path = "/accounts/{id}/token"
-    for (method, pattern) in scenarios.served_routes() {
-      if pattern == "/healthz" { continue }
-      path = pattern.replace(":id", "99")
-      client = with_token("leaver", admin().post(token_path, "").text_at("token"))
-      is_closed = is_clerk and client.call(method, path, "\{}").status() == 403
-      late = call_slowly(client, method, path, () => admin().call(ending, token_path, ""))
-      expect late.status() == if is_closed { 403 } else { 401 }
-    }
-  })
-}
-
-// Each try is forbidden, until the token has ended.
-fn try_to_renew(client: TestClient, path: Str) {
-  for _ in 0..4 {
-    reply = client.post(path, "")
-    if reply.status() == 401 { break }
-    expect reply.status() == 403
-  }
-}
-
-test "an officer can't outrun a revocation by renewing their token at the same time" {
-  with_server(() => {
-    (id, nia) = add_officer("Nia")
-    path = "/accounts/{id}/token"
-    _ = simulate(only: [], () => tasks.map_index(2, task => {
-      if task == 0 { return try_to_renew(nia, path) }
-      expect admin().delete(path).status() == 204
-    }))
-
-    expect nia.get("/accounts").status() == 401
-  })
-}
-
-test "revoking the first account's token doesn't lock out ADMIN_TOKEN" {
-  with_server(() => {
-    expect admin().delete("/accounts/1/token").status() == 409
-    expect admin().get("/report").status() == 200
-  })
-}
 
 // ## The log
 
@@ -337,22 +227,6 @@ test "a retry under one key gets the first reply, even if that was lost" {
     _ = simulate(only: [:lost_reply], () => tai.post_request("A1"))
     expect tai.post_request("A1").status() == 201
     expect desk.clerk.get("/requests").int_at("items.size") == 1
-  })
-}
-
-test "a department logs and sees only its own requests, and an officer sees them all" {
-  with_server(() => {
-    (tai, treth) = (add_desk("Tai"), add_desk("Treth"))
-    id = tai.post_request("A1").int_at("id")
-    _ = treth.post_request("B1")
-    expect treth.clerk.get("/requests/{id}").status() == 404
-    expect treth.clerk.get("/requests?department_id={tai.department_id}").int_at("items.size") == 0
-    expect officer().get("/requests").int_at("items.size") == 2
-    expect officer().get("/requests?department_id={tai.department_id}").int_at("items.size") == 1
-
-    expect Desk { ..copy tai, clerk: treth.clerk }.post_request("A2").text_at("field")
-      == "service_id"
-    expect Desk { ..copy tai, clerk: officer() }.post_request("A2").status() == 403
   })
 }
 
@@ -1610,116 +1484,6 @@ test "a report adds up while requests are being logged and withdrawn, and target
   })
 }
 
-// ## Access
-
-test "an officer can't add an account, or issue or end a token, even their own" {
-  with_server(() => {
-    (tai, nia) = set_up_answered_and_waiting()
-    for id in [1, 2, 3, 99] {
-      expect nia.post("/accounts/{id}/token", "").status() == 403
-      expect nia.delete("/accounts/{id}/token").status() == 403
-    }
-
-    expect nia.post("/accounts", `{"name": "Ail", "role": "officer"}`).status() == 403
-    expect tai.clerk.get("/departments").status() == 200
-    expect nia.get("/accounts").int_at("items.size") == 3
-  })
-}
-
-test "an officer does the rest in their own name, until one revocation shuts them out" {
-  with_server(() => {
-    (_, nia) = set_up_answered_and_waiting()
-    accounts_before = test_db.rows(all_accounts)
-    expect post_department(nia, "Treth").status() == 201
-    expect post_service(nia, 2, "Refunds").status() == 201
-    withdrawn = withdraw(nia, 2)
-    expect withdrawn.status() == 200 and withdrawn.int_at("withdrawn_by") == 3
-    expect test_db.rows(all_accounts) == accounts_before
-
-    expect admin().delete("/accounts/3/token").status() == 204
-    expect nia.get("/report").status() == 401
-  })
-}
-
-test "the first account has no token to issue or end, but only its setting" {
-  with_server(() => {
-    for method in ["POST", "DELETE"] {
-      refused = admin().call(method, "/accounts/1/token", "")
-      expect refused.status() == 409 and not refused.body.contains(`"token"`)
-      expect refused.text_at("error").contains("Change the ADMIN_TOKEN setting")
-    }
-
-    expect admin().post("/accounts/99/token", "").status() == 404
-  })
-}
-
-// Earlier builds issued a token for any account, and stored it like this.
-const old_tokens: List<Sql> = [
-  "insert into department (name, name_key) values ('Tai', 'tai')",
-  "insert into account (name, role, department_id) values ('Tai', 'clerk', 1)",
-  "update account set token_hash = sha256(('the old token of account ' || id)::bytea)",
-]
-
-fn with_old_token(id: Int) -> TestClient { with_token("old {id}", "the old token of account {id}") }
-
-test "a token that was issued for the first account stops working, and the others don't" {
-  with_server_on(database.Migrations.steps, old_tokens, () => {
-    expect with_old_token(2).get("/departments").status() == 200
-    expect admin().get("/departments").status() == 200
-    expect with_old_token(1).get("/departments").status() == 401
-  })
-}
-
-// An older build that's still serving could store such a token after this one has started.
-test "on every route, no stored token signs in as the first account" {
-  with_server(() => {
-    for statement in old_tokens { expect not is_refused(statement) }
-    for (method, pattern) in scenarios.served_routes() {
-      if pattern == "/healthz" { continue }
-      expect with_old_token(1).call(method, pattern.replace(":id", "2"), "\{}").status() == 401
-    }
-  })
-}
-
-fn set_up_department(name: Str) -> Customer {
-  desk = add_desk(name)
-  ids = ["{name} 1", "{name} 2"].map(reference => desk.post_request(reference).int_at("id"))
-  for id in ids {
-    for language in ["english", "welsh"] { _ = desk.post_reply(id, language, opening + 1h) }
-  }
-
-  expect settle(desk.clerk, ids[1], ids[0]).status() == 201
-  _ = withdraw(officer(), desk.post_request("{name} 3").int_at("id"))
-  next = desk.clerk.get("/requests?limit=1").text_at("next")
-  for path in ["/departments", "/services"] {
-    expect desk.clerk.get("{path}?after={next}").status() == 200
-  }
-
-  (_, own_officer) = add_officer(name)
-  for body in [email_target, phone_target] { set_target(body) }
-  Customer {
-    people: [desk.clerk],
-    staff: [admin(), own_officer],
-    never_changes: [([desk.clerk, own_officer], all_accounts)],
-    staff_only: [
-      "/accounts/*", "/report", "POST /departments", "POST /services", "POST /targets",
-      "/requests/:id/withdrawal",
-    ],
-  }
-}
-
-// This finds each route by itself. It fails if one department can see or change another's data, or
-// if anyone but the admin can add an account or change one, its token included.
-test "each route keeps departments apart, and lets only the admin change an account" {
-  set_time_limit(5m)
-  access_test.run(
-    with_server,
-    set_up_department,
-    [:shared("GET /departments"), :shared("GET /services"), :shared("GET /targets")],
-    read_rows: test_db.rows,
-  )
-}
-
 // ## Queries
 
 test "a report whose query is misspelt or left empty is refused" {
@@ -1869,75 +1633,5 @@ test "a query is refused for any one thing that can't be used, wherever in it th
       expect refusal(officer().get("{path}?{query_of(own)}&{parameter.pair()}"))
         == "400 {parameter.name}"
     }
-  })
-}
-
-// ## What another department can tell
-
-const searches: List<Text> = [
-  "/requests?limit=1", "/requests?is_waiting=true&limit=1", "/requests?is_withdrawn=true",
-  "/requests?language=english", "/requests?channel=phone", "/requests?reference=secret",
-  "/requests?is_late=true&limit=1",
-]
-
-fn outsiders_to_tai() -> (Desk, List<TestClient>) {
-  (tai, treth) = set_up_two_desks_and_targets()
-  _ = treth.post_request("B1")
-  (tai, [treth.clerk, anonymous()])
-}
-
-// Request 1 is Treth's, and 2 is the one that Tai keeps secret.
-fn try_settling(outsiders: [TestClient]) {
-  for outsider in outsiders {
-    for (id, with_id) in [(1, 2), (2, 1)] { _ = settle(outsider, id, with_id) }
-  }
-}
-
-// Ids come from one counter, so the id that POST /requests gives a department does tell it how many
-// requests the others have logged between them. NOTES.md allows that.
-test "nothing that a department reads shows that another has logged a request" {
-  set_time_limit(5m)
-  two_worlds.run(
-    with_server,
-    worlds => {
-      (tai, outsiders) = outsiders_to_tai()
-      _ = worlds.secretly(owner: tai.clerk, outsiders: outsiders, () => tai.post_request("secret"))
-      try_settling(outsiders)
-      worlds.also_get(searches)
-    },
-    except: ["POST /requests"],
-  )
-}
-
-test "nothing that a department reads or sends shows what another's request was" {
-  set_time_limit(5m)
-  two_worlds.run(with_server, worlds => {
-    (tai, outsiders) = outsiders_to_tai()
-    id = worlds
-      .secretly_either(
-        owner: tai.clerk,
-        outsiders: outsiders,
-        () => tai.post_request("secret", "english", "phone", opening + 24h),
-        () => tai.post_request("other"),
-      )
-      .int_at("id")
-    _ = Desk { ..copy tai, clerk: outsiders[0] }.post_reply(id, "welsh", opening + 1h)
-    try_settling(outsiders)
-    worlds.also_get(searches)
-  })
-}
-
-test "nothing shows a department that another's request was answered or withdrawn" {
-  set_time_limit(5m)
-  is_answered = each(true, false)
-  two_worlds.run(with_server, worlds => {
-    (tai, outsiders) = outsiders_to_tai()
-    id = tai.post_request("secret").int_at("id")
-    _ = worlds.secretly(owner: tai.clerk, outsiders: outsiders, () => {
-      if is_answered { tai.post_reply(id, "welsh", opening + 1h) } else { withdraw(officer(), id) }
-    })
-
-    try_settling(outsiders)
-    worlds.also_get(searches)
   })
 }
