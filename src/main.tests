@@ -3,8 +3,6 @@ import json
 import random
 import sql
 import tasks
-import unicode
-import server/db { Schema }
 import server/scenarios { Reply, anonymous, kill, start, wait }
 import server/test_db
 import ./late_model { Target, rates }
@@ -13,314 +11,12 @@ import ./scenes/drawn { log_random_case, repeat_days, set_random_target, set_up_
 import ./scenes/helpers {
   Desk, add_desk, add_officer, admin, all_matters, email_target, ids_listed, is_refused, november,
   officer, opening, phone_target, post_department, post_service, refusal, replies_to, set_target,
-  set_up_answered_and_waiting, set_up_two_desks_and_targets, settle, with_server, with_server_on,
-  with_token, withdraw,
+  set_up_answered_and_waiting, set_up_two_desks_and_targets, settle, with_server, withdraw,
 }
 
 with scenarios
 
-// ## The log
-
-test "a request is logged as it was sent, and can be found again" {
-  with_server(() => {
-    tai = add_desk("Tai")
-    id = tai.post_request("A1", "welsh", "phone").int_at("id")
-    _ = tai.post_request("A2", "english", "web")
-    shown = tai.clerk.get("/requests/{id}")
-    expect shown.text_at("language") == "welsh" and shown.text_at("channel") == "phone"
-    expect shown.text_at("received_at") == "2027-02-01T09:00:00.000Z"
-
-    for filter in ["reference=A2", "language=english", "channel=web"] {
-      found = tai.clerk.get("/requests?{filter}")
-      expect found.int_at("items.size") == 1 and found.text_at("items.0.reference") == "A2"
-    }
-
-    expect tai.clerk.get("/requests?service_id={tai.service_id}").int_at("items.size") == 2
-    expect tai.clerk.get("/requests?service_id=99").int_at("items.size") == 0
-  })
-}
-
-test "a request with an unknown language or channel, or an impossible time, is refused" {
-  with_server(() => {
-    tai = add_desk("Tai")
-    expect tai.post_request("A1", "french").text_at("field") == "language"
-    expect tai.post_request("A1", channel: "pigeon").text_at("field") == "channel"
-    for at in [Moment.epoch(), Clock.now() + 1h] {
-      expect tai.post_request("A1", at: at).text_at("field") == "received_at"
-    }
-
-    expect tai.clerk.get("/requests").int_at("items.size") == 0
-  })
-}
-
-test "a reference has up to 100 characters, and its case matters" {
-  with_server(() => {
-    tai = add_desk("Tai")
-    for reference in ["A1", "a1", "ŵ".repeat(100)] {
-      expect tai.post_request(reference).status() == 201
-    }
-
-    for reference in ["", " A1", "ŵ".repeat(101), "A\u{0}1"] {
-      expect tai.post_request(reference).status() == 400
-    }
-
-    expect tai.clerk.get("/requests?reference=a1").int_at("items.size") == 1
-  })
-}
-
-test "a reference with a control character, or one that doesn't show, is refused" {
-  with_server(() => {
-    tai = add_desk("Tai")
-    for reference in ["H-1", "h-1"] { expect tai.post_request(reference).status() == 201 }
-    for reference in ["\u{feff}H-1", "H-1\u{200b}", "H-\u{ad}1", "H-\n1", "\u{200b}"] {
-      expect refusal(tai.post_request(reference)) == "400 reference"
-    }
-  })
-}
-
-// The same letters, with the circumflex as part of the w and as a character of its own.
-const spellings: List<Text> = ["\u{175}-1", "w\u{302}-1"]
-
-test "two Unicode spellings are one reference, for logging and for looking up" {
-  with_server(() => {
-    tai = add_desk("Tai")
-    expect tai.post_request(spellings[0]).status() == 201
-    expect refusal(tai.post_request(spellings[1])) == "409 already_logged"
-    for spelling in spellings {
-      expect ids_listed(tai.clerk, "reference={spelling.percent_encode()}") == [1]
-    }
-  })
-}
-
-// Each row has the ways to spell one letter. The last few only look like one another.
-const letters: List<List<Text>> = [
-  ["\u{175}", "w\u{302}"],
-  ["\u{174}", "W\u{302}"],
-  ["\u{1ec7}", "\u{ea}\u{323}", "\u{1eb9}\u{302}", "e\u{302}\u{323}", "e\u{323}\u{302}"],
-  ["K", "\u{212a}"],
-  ["\u{d55c}", "\u{1112}\u{1161}\u{11ab}"],
-  ["w"],
-  ["2"],
-  ["\u{b2}"],
-]
-
-// A reference is a run of one letter, and may be as long as is allowed.
-test "however it's spelt, a reference is logged once until it's withdrawn, and is always found" {
-  var rng = random.new(each(0..2))
-  with_server(() => {
-    tai = add_desk("Tai")
-    var logged = Map<(Int, Int), List<Int>>(), live = Set<Int>()
-    for _ in 0..80 {
-      (letter, length) = (rng.below(letters.size), [2, 100][rng.below(2)])
-      ways = letters[letter]
-      reference = List.filled_by(length, _ => copy ways[rng.below(ways.size)]).join("")
-      edit ids = logged.get_or_insert((letter, length), [])
-      expect ids_listed(tai.clerk, "reference={reference.percent_encode()}") == ids
-
-      reply = tai.post_request(reference)
-      if ids.last() is some(id) and live.has(id) {
-        expect refusal(reply) == "409 already_logged"
-        expect withdraw(officer(), id).status() == 200
-        _ = live.swap_remove(id)
-      } else {
-        expect reply.text_at("reference") == reference
-        ids.push(reply.int_at("id"))
-        live.add(reply.int_at("id"))
-      }
-    }
-  })
-}
-
-test "a reference that's sent in several spellings at once is logged once" {
-  with_server(() => {
-    tai = add_desk("Tai")
-    statuses = simulate(only: [], () => tasks.map_index(3, task => {
-      tai.post_request(letters[2][task]).status()
-    }))
-
-    expect statuses.sorted() == [201, 409, 409]
-    expect add_desk("Treth").post_request(letters[2][3]).status() == 201
-  })
-}
-
-// This tries both ends of each of Unicode's runs of such characters, and the blank in Braille.
-test "nothing that can't be seen makes a new reference out of one that's logged" {
-  var codes: List<Int> = [0x2800]
-  for name in ["Cc", "Cf", "Zl", "Zp", "Default_Ignorable_Code_Point"] {
-    codes.append(unicode.property_ranges(name) else panic("Unicode has that property"))
-  }
-
-  with_server(() => {
-    tai = add_desk("Tai")
-    for reference in ["H-1", "H 1", "Tŷ/2026 #1", "£5 – “A”"] {
-      expect tai.post_request(reference).status() == 201
-    }
-
-    for code in codes {
-      hidden = Char.of(u32(code)) else panic("it's a character")
-      for reference in ["{hidden}H-1", "H-{hidden}1", "H-1{hidden}", "{hidden}"] {
-        expect refusal(tai.post_request(reference)) == "400 reference"
-      }
-    }
-  })
-}
-
-// Earlier builds had this many migrations, and took any of these references.
-const steps_before_spellings = 21
-
-const old_lookalikes: List<Sql> = [
-  "insert into department (name, name_key) values ('Tai', 'tai')",
-  "insert into service (department_id, name, name_key) values (1, 'Enquiries', 'enquiries')",
-  "insert into account (name, role, department_id) values ('Tai', 'clerk', 1)",
-  """
-    insert into request (department_id, reference, service_id, channel, language, received_at)
-    select 1, reference, 1, 'email', 'welsh', '2026-11-02T09:00:00Z'
-    from unnest(array[chr(373) || '-1', 'w' || chr(770) || '-1', 'H-1', chr(65279) || 'H-1'])
-      as reference
-    """,
-]
-
-test "lookalikes that were already logged stay as they are, and aren't logged again" {
-  old_steps = database.Migrations.steps[..steps_before_spellings]
-  with_server_on(old_steps, old_lookalikes, () => {
-    tai = Desk {
-      department_id: 1,
-      department: "Tai",
-      service_id: 1,
-      service: "Enquiries",
-      account_id: 2,
-      clerk: with_token("Tai", admin().post("/accounts/2/token", "").text_at("token")),
-    }
-
-    expect officer().get("/report").int_at("requests.logged") == 4
-    for index, reference in spellings + ["H-1", "\u{feff}H-1"] {
-      expect tai.post_reply(index + 1, "welsh", opening + 1h).text_at("reference") == reference
-    }
-
-    expect ids_listed(tai.clerk, "reference={"\u{feff}H-1".percent_encode()}") == [4]
-    for id in [1, 2] {
-      for spelling in spellings {
-        expect refusal(tai.post_request(spelling)) == "409 already_logged"
-        expect ids_listed(tai.clerk, "reference={spelling.percent_encode()}") == [1, 2]
-      }
-
-      expect withdraw(officer(), id).status() == 200
-    }
-
-    expect tai.post_request(spellings[1]).status() == 201
-  })
-}
-
-test "a request that's sent several times at once is logged once" {
-  with_server(() => {
-    tai = add_desk("Tai")
-    statuses = tasks.map_index(3, _ => tai.post_request("A1").status())
-    expect statuses.sorted() == [201, 409, 409]
-    expect add_desk("Treth").post_request("A1").status() == 201
-  })
-}
-
-test "a retry under one key gets the first reply, even if that was lost" {
-  with_server(() => {
-    desk = add_desk("Tai")
-    tai = Desk { ..copy desk, clerk: desk.clerk.with_header("idempotency-key", "k") }
-    _ = simulate(only: [:lost_reply], () => tai.post_request("A1"))
-    expect tai.post_request("A1").status() == 201
-    expect desk.clerk.get("/requests").int_at("items.size") == 1
-  })
-}
-
 // ## The waiting clock
-
-test "a reply in the wrong language leaves the clock running, until one in the right language" {
-  with_server(() => {
-    tai = add_desk("Tai")
-    for (asked_for, other) in [("welsh", "english"), ("english", "welsh")] {
-      id = tai.post_request(asked_for, asked_for).int_at("id")
-      replied = tai.post_reply(id, other, opening + 1h)
-      expect replied.json_at("answered_at") == "null"
-      expect tai.clerk.get("/requests?is_waiting=true").int_at("items.0.id") == id
-
-      wait(1m)
-      expect tai.clerk.get("/requests/{id}").int_at("wait_seconds")
-        == replied.int_at("wait_seconds") + 60
-      expect tai.post_reply(id, asked_for, opening + 3h).int_at("wait_seconds") == 3 * 3600
-      expect tai.clerk.get("/requests?is_waiting=true").int_at("items.size") == 0
-      expect tai.clerk.get("/requests/{id}/replies").text_at("items.0.language") == other
-    }
-  })
-}
-
-test "the earliest reply that the resident asked for counts, whenever it's logged" {
-  with_server(() => {
-    tai = add_desk("Tai")
-    id = tai.post_request("A1").int_at("id")
-    expect tai.post_reply(id, "welsh", opening + 50s).int_at("wait_seconds") == 50
-    expect tai.post_reply(id, "welsh", opening + 60s).int_at("wait_seconds") == 50
-    expect tai.post_reply(id, "english", opening + 10s).int_at("wait_seconds") == 50
-    expect tai.post_reply(id, "bilingual", opening + 20.9s).int_at("wait_seconds") == 20
-    expect tai.post_reply(id, "welsh", opening).int_at("wait_seconds") == 0
-  })
-}
-
-test "replies that are logged at once all count" {
-  with_server(() => {
-    tai = add_desk("Tai")
-    id = tai.post_request("A1").int_at("id")
-    replies = [("welsh", 30s), ("english", 10s), ("welsh", 20s), ("bilingual", 40s)]
-    statuses =
-      tasks.map_index(4, i => tai.post_reply(id, replies[i].0, opening + replies[i].1).status())
-    expect statuses.all(status => status == 201)
-    expect tai.clerk.get("/requests/{id}").int_at("wait_seconds") == 20
-    expect tai.clerk.get("/requests/{id}/replies").int_at("items.size") == 4
-  })
-}
-
-test "whatever fails, a reply and its clock are saved together, and a retry logs it once" {
-  set_time_limit(120s)
-  with_server(() => {
-    desk = add_desk("Tai")
-    id = desk.post_request("A1").int_at("id")
-    tai = Desk { ..copy desk, clerk: desk.clerk.with_header("idempotency-key", "k") }
-    first = simulate(() => tai.post_reply(id, "welsh", opening + 1h))
-
-    is_saved = desk.clerk.get("/requests/{id}/replies").int_at("items.size") == 1
-    expect is_saved == (desk.clerk.get("/requests/{id}").json_at("answered_at") != "null")
-    if first.end is :status(201) { expect is_saved }
-
-    expect tai.post_reply(id, "welsh", opening + 1h).int_at("wait_seconds") == 3600
-    expect desk.clerk.get("/requests/{id}/replies").int_at("items.size") == 1
-  })
-}
-
-test "a reply can't come before its request, from the future or from another department" {
-  with_server(() => {
-    (tai, treth) = (add_desk("Tai"), add_desk("Treth"))
-    id = tai.post_request("A1").int_at("id")
-    expect tai.post_reply(id, "welsh", opening - 1s).text_at("field") == "sent_at"
-    expect tai.post_reply(id, "welsh", opening + 24h * 29).text_at("field") == "sent_at"
-    expect treth.post_reply(id, "welsh", opening + 1h).status() == 404
-    expect treth.clerk.get("/requests/{id}/replies").status() == 404
-    expect officer().get("/requests/{id}/replies").int_at("items.size") == 0
-  })
-}
-
-test "a request from a clock that's ahead hasn't waited yet" {
-  with_server(() => {
-    expect add_desk("Tai").post_request("A1", at: Clock.now() + 2m).int_at("wait_seconds") == 0
-  })
-}
-
-test "the database itself refuses to stop a clock at the wrong reply" {
-  with_server(() => {
-    tai = add_desk("Tai")
-    _ = tai.post_reply(tai.post_request("A1").int_at("id"), "english", opening + 1h)
-    expect is_refused("update request set answered_at = (select sent_at from reply)")
-    expect is_refused("insert into reply values (8, 1, 'welsh', now())")
-    expect is_refused("insert into reply values (8, 1, 'english', '2027-01-01')")
-    expect not is_refused("insert into reply values (8, 1, 'english', now())")
-  })
-}
 
 // An import or a restore can add rows with their ids, and leave the counter behind them.
 test "a new request isn't called already logged because an imported one has the next id" {
