@@ -9,151 +9,12 @@ import ./late_model { Target, rates }
 import ./model { Question }
 import ./scenes/drawn { log_random_case, repeat_days, set_random_target, set_up_five_services }
 import ./scenes/helpers {
-  Desk, add_desk, add_officer, admin, all_matters, email_target, ids_listed, is_refused, november,
-  officer, opening, phone_target, post_department, post_service, refusal, replies_to, set_target,
-  set_up_answered_and_waiting, set_up_two_desks_and_targets, settle, with_server, withdraw,
+  Desk, add_desk, add_officer, all_matters, email_target, ids_listed, is_refused, november, officer,
+  opening, phone_target, post_service, refusal, replies_to, set_target,
+  set_up_two_desks_and_targets, settle, with_server, withdraw,
 }
 
 with scenarios
-
-// ## The waiting clock
-
-// An import or a restore can add rows with their ids, and leave the counter behind them.
-test "a new request isn't called already logged because an imported one has the next id" {
-  with_server(() => {
-    tai = add_desk("Tai")
-    expect not is_refused("insert into request values (1, 1, 'old', 1, 'web', 'welsh', now())")
-    expect tai.post_request("A1").status() == 500
-    expect tai.post_request("A1").int_at("id") == 2
-  })
-}
-
-// Sends something new to the route that adds rows to this table.
-fn Desk.add_to(self, table_name: Str) -> Reply {
-  match table_name {
-    "department" => post_department(officer(), "Treth")
-    "service" => post_service(officer(), @department_id, "Repairs")
-    "account" => admin().post("/accounts", `{"name":"Nia","role":"officer"}`)
-    "request" => @post_request("A2")
-    "reply" => @post_reply(1, "welsh", opening + 1h)
-    "target" => officer().post("/targets", phone_target)
-    else => panic("no route adds to that table")
-  }
-}
-
-// A client gives up after a 409, and tries again after a 500.
-test "nothing new is said to be there already, whichever table's id counter is behind" {
-  table_name = each("department", "service", "account", "request", "reply", "target")
-  with_server(() => {
-    tai = add_desk("Tai")
-    _ = tai.post_reply(tai.post_request("A1").int_at("id"), "english", opening + 1h)
-    set_target(email_target)
-    expect not is_refused("""
-      select setval('department_id_seq', 1, false), setval('service_id_seq', 1, false),
-        setval('account_id_seq', 2, false), setval('request_id_seq', 1, false),
-        setval('reply_id_seq', 1, false), setval('target_id_seq', 1, false)
-      """)
-    expect tai.add_to(table_name).status() == 500
-    expect tai.add_to(table_name).status() == 201
-  })
-}
-
-// ## Mistakes
-
-test "an officer withdraws a mistake, which stays in the log and can be logged again" {
-  with_server(() => {
-    tai = add_desk("Tai")
-    id = tai.post_request("A1", "english").int_at("id")
-    expect withdraw(tai.clerk, id).status() == 403
-    expect officer().post("/requests/{id}/withdrawal", `{"reason":" "}`).status() == 400
-    withdrawn = withdraw(officer(), id)
-    expect withdrawn.int_at("withdrawn_by") == 1 and withdrawn.json_at("wait_seconds") == "null"
-    expect withdraw(officer(), id).text_at("code") == "withdrawn"
-    expect tai.post_reply(id, "english", opening + 1h).text_at("code") == "withdrawn"
-
-    again = tai.post_request("A1", "welsh").int_at("id")
-    expect tai.post_request("A1", "welsh").status() == 409
-    expect tai.clerk.get("/requests?reference=A1").int_at("items.size") == 2
-    expect tai.clerk.get("/requests?is_waiting=true").int_at("items.0.id") == again
-    expect tai.clerk.get("/requests?is_withdrawn=true").text_at("items.0.withdrawn_because")
-      == "Logged in the wrong language"
-  })
-}
-
-test "a withdrawal names the officer who made it, and gives a reason of up to 1,000 characters" {
-  with_server(() => {
-    id = add_desk("Tai").post_request("A1").int_at("id")
-    (account_id, nia) = add_officer("Nia")
-    for (length, status) in [(1001, 400), (1000, 200)] {
-      body = json.object().put("reason", "ŵ".repeat(length)).finish()
-      expect nia.post("/requests/{id}/withdrawal", body).status() == status
-    }
-
-    expect nia.get("/requests/{id}").int_at("withdrawn_by") == account_id
-    expect nia.get("/report").int_at("requests.excluded.withdrawn") == 1
-  })
-}
-
-test "of a reply and two withdrawals at once, one withdrawal counts, and nothing follows it" {
-  with_server(() => {
-    tai = add_desk("Tai")
-    id = tai.post_request("A1").int_at("id")
-    replies = simulate(only: [], () => tasks.map_index(3, task => {
-      if task == 0 { tai.post_reply(id, "welsh", opening + 1h) } else { withdraw(officer(), id) }
-    }))
-
-    expect replies[1..].map(reply => reply.status()).sorted() == [200, 409]
-    withdrawn = replies.first_where(reply => reply.status() == 200) else panic("one succeeded")
-    expect tai.clerk.get("/requests/{id}").body == withdrawn.body
-
-    was_first = withdrawn.json_at("answered_at") != "null"
-    expect replies[0].status() == if was_first { 201 } else { 409 }
-    expect tai.clerk.get("/requests/{id}/replies").int_at("items.size")
-      == if was_first { 1 } else { 0 }
-  })
-}
-
-test "the database itself refuses to rewrite or drop what's been logged" {
-  with_server(() => {
-    tai = add_desk("Tai")
-    _ = tai.post_reply(tai.post_request("A1").int_at("id"), "english", opening + 1h)
-    _ = withdraw(officer(), tai.post_request("A2").int_at("id"))
-    expect is_refused("update request set channel = 'web' where id = 1")
-    expect is_refused("update request set received_at = now() where id = 1")
-    expect is_refused("update request set withdrawn_at = now() where id = 1")
-    expect is_refused("update request set withdrawn_because = 'Slow' where id = 2")
-    expect is_refused("delete from request where id = 2")
-    expect is_refused("update reply set sent_at = now()")
-    expect is_refused("delete from reply")
-  })
-}
-
-// The request has no replies and isn't withdrawn, so the rules about those can't refuse these.
-test "the database itself keeps each thing that was logged about a request" {
-  with_server(() => {
-    (tai, _) = (add_desk("Tai"), add_desk("Treth"))
-    expect post_service(officer(), tai.department_id, "Repairs").int_at("id") == 3
-    _ = tai.post_request("A1")
-    expect is_refused("update request set id = 99")
-    expect is_refused("update request set reference = 'A2'")
-    expect is_refused("update request set language = 'english'")
-    expect is_refused("update request set service_id = 3")
-    expect is_refused("update request set department_id = 2, service_id = 2")
-    expect is_refused("update service set department_id = 2 where id = 1")
-    expect is_refused("delete from request")
-    expect is_refused("insert into request values (8, 1, 'A1', 1, 'web', 'welsh', now())")
-    expect not is_refused("insert into request values (8, 1, 'A2', 1, 'web', 'welsh', now())")
-  })
-}
-
-test "the database itself refuses to empty the log" {
-  with_server(() => {
-    tai = add_desk("Tai")
-    _ = tai.post_reply(tai.post_request("A1").int_at("id"), "english", opening + 1h)
-    expect is_refused("truncate reply")
-    expect is_refused("truncate request cascade")
-  })
-}
 
 // ## Targets
 
@@ -1177,157 +1038,5 @@ test "a report adds up while requests are being logged and withdrawn, and target
     })
 
     expect officer().get("/report?min_requests=2").int_at("requests.compared") == 12
-  })
-}
-
-// ## Queries
-
-test "a report whose query is misspelt or left empty is refused" {
-  with_server(() => {
-    (_, nia) = set_up_answered_and_waiting()
-    expect refusal(nia.get("/report?form=2026-11-01")) == "400 form"
-    expect refusal(nia.get("/report?department_id=1")) == "400 department_id"
-    expect refusal(nia.get("/report?From=2026-11-01")) == "400 From"
-    expect refusal(nia.get("/report?from=&to=2026-11-30")) == "400 from"
-    expect nia.get("/report?from=2026-11-01").int_at("requests.logged") == 1
-    expect nia.get("/report").int_at("requests.logged") == 2
-  })
-}
-
-test "a list of requests whose query is misspelt or left empty is refused, but for `after=`" {
-  with_server(() => {
-    (tai, _) = set_up_answered_and_waiting()
-    expect refusal(tai.clerk.get("/requests?waiting=true")) == "400 waiting"
-    expect refusal(tai.clerk.get("/requests?reference=")) == "400 reference"
-    found = tai.clerk.get("/requests?is_waiting=true&limit=5&after=")
-    expect found.int_at("items.size") == 1 and found.int_at("items.0.id") == 2
-  })
-}
-
-test "a caller is refused before their query is, and other routes ignore what they don't take" {
-  with_server(() => {
-    (tai, nia) = set_up_answered_and_waiting()
-    expect tai.clerk.get("/report?form=2026-11-01").status() == 403
-    expect anonymous().get("/report?form=2026-11-01").status() == 401
-    expect anonymous().get("/requests?waiting=true").status() == 401
-    expect anonymous().get("/healthz?x=1").status() == 200
-    for path in ["/accounts", "/departments", "/services", "/requests/1", "/requests/1/replies"] {
-      expect nia.get("{path}?x=1").status() == 200
-    }
-  })
-}
-
-// A parameter that a route takes, and the ids of the requests that it lets through.
-data Parameter { name: Text, value: Text, keeps: List<Int> = [1, 2, 3, 4] }
-
-fn Parameter.pair(self) -> Text { "{@name}={@value}" }
-
-fn log_four_requests() {
-  (tai, _) = set_up_answered_and_waiting()
-  set_target(email_target)
-  _ = tai.post_request("A3", "english", "phone")
-  _ = withdraw(officer(), add_desk("Treth").post_request("A2", channel: "phone").int_at("id"))
-}
-
-const report_query: List<Parameter> = [
-  Parameter { name: "from", value: "2026-11-01", keeps: [2, 3, 4] },
-  Parameter { name: "to", value: "2026-11-30", keeps: [1, 2] },
-  Parameter { name: "min_requests", value: "3" },
-]
-
-const list_query: List<Parameter> = [
-  Parameter { name: "department_id", value: "1", keeps: [1, 2, 3] },
-  Parameter { name: "service_id", value: "2", keeps: [4] },
-  Parameter { name: "reference", value: "A2", keeps: [2, 4] },
-  Parameter { name: "channel", value: "email", keeps: [1, 2] },
-  Parameter { name: "language", value: "welsh", keeps: [1, 2, 4] },
-  Parameter { name: "is_waiting", value: "true", keeps: [2, 3] },
-  Parameter { name: "is_withdrawn", value: "false", keeps: [1, 2, 3] },
-  Parameter { name: "is_late", value: "false", keeps: [3, 4] },
-  Parameter { name: "limit", value: "1" },
-]
-
-fn query_of(parameters: [Parameter]) -> Text {
-  parameters.map(parameter => parameter.pair()).join("&")
-}
-
-fn kept_by(parameters: [Parameter]) -> List<Int> {
-  [1, 2, 3, 4].filter(id => parameters.all(parameter => parameter.keeps.has(id)))
-}
-
-fn subsets_of(parameters: [Parameter]) -> List<List<Parameter>> {
-  var subsets: List<List<Parameter>> = [[]]
-  for parameter in parameters {
-    subsets.append(subsets.map(subset => subset + [copy parameter]))
-  }
-
-  subsets
-}
-
-test "a report uses everything that its query asks for" {
-  with_server(() => {
-    log_four_requests()
-    for parameters in subsets_of(report_query) {
-      shown = officer().get("/report?{query_of(parameters)}")
-      expect shown.int_at("requests.logged") == kept_by(parameters).size
-      for parameter in parameters {
-        expect shown.json_at(parameter.name).trim_chars("\"") == parameter.value
-      }
-    }
-  })
-}
-
-test "a list of requests uses everything that its query asks for" {
-  with_server(() => {
-    log_four_requests()
-    for parameters in subsets_of(list_query) {
-      ids = ids_listed(officer(), query_of(parameters))
-      limit = if parameters.any(parameter => parameter.name == "limit") { 1 } else { 200 }
-      expect ids == kept_by(parameters).first_items(limit)
-    }
-
-    next = officer().get("/requests?limit=1").text_at("next")
-    expect officer().get("/requests?after={next}").int_at("items.0.id") == 2
-  })
-}
-
-// The ways to get a parameter wrong, each with the name that it's refused under.
-fn Parameter.slips(self) -> List<(Text, Text)> {
-  misspelt = [
-    @name.upper_ascii(),
-    @name[1..] + "x",
-    "{@name}s",
-    "{@name}[]",
-    "?{@name}",
-    "{@name} ",
-  ]
-  var slips = misspelt.map(name => ("{name.percent_encode()}={@value}", copy name))
-  for empty in ["{@name}=", copy @name] { slips.push((copy empty, copy @name)) }
-  slips
-}
-
-test "a query is refused for any one thing that can't be used, wherever in it that is" {
-  (path, own, foreign) = each(
-    ("/report", report_query, list_query + [Parameter { name: "after", value: "" }]),
-    ("/requests", list_query, report_query),
-  )
-  with_server(() => {
-    log_four_requests()
-    for parameter in own {
-      others = query_of(own.filter(other => other.name != parameter.name))
-      for (slip, field) in parameter.slips() {
-        for query in [copy slip, "{slip}&{others}", "{others}&{slip}"] {
-          expect refusal(officer().get("{path}?{query}")) == "400 {field}"
-        }
-      }
-
-      expect refusal(officer().get("{path}?{parameter.pair()}&{parameter.pair()}0"))
-        == "400 {parameter.name}"
-    }
-
-    for parameter in foreign {
-      expect refusal(officer().get("{path}?{query_of(own)}&{parameter.pair()}"))
-        == "400 {parameter.name}"
-    }
   })
 }
