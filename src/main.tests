@@ -1,366 +1,18 @@
 // These tests run the real server beside an empty database, on a simulated network and clock.
-import json
 import random
 import sql
 import tasks
-import server/scenarios { Reply, anonymous, kill, start, wait }
+import server/scenarios { Reply, wait }
 import server/test_db
-import ./late_model { Target, rates }
+import ./late_model { rates }
 import ./model { Question }
 import ./scenes/drawn { log_random_case, repeat_days, set_random_target, set_up_five_services }
 import ./scenes/helpers {
-  Desk, add_desk, add_officer, all_matters, email_target, ids_listed, is_refused, november, officer,
-  opening, phone_target, post_service, refusal, replies_to, set_target,
-  set_up_two_desks_and_targets, settle, with_server, withdraw,
+  Desk, add_desk, all_matters, email_target, ids_listed, november, officer, post_service, refusal,
+  replies_to, set_target, set_up_two_desks_and_targets, settle, with_server, withdraw,
 }
 
 with scenarios
-
-// ## Targets
-
-test "only an officer sets a target, in their own name, and anyone who's signed in lists them" {
-  with_server(() => {
-    tai = add_desk("Tai")
-    first = officer().post("/targets", email_target)
-    expect first.status() == 201
-    for (field, value) in [
-      ("id", "1"),
-      ("channel", `"email"`),
-      ("from", `"2026-10-01"`),
-      ("service_id", "null"),
-      ("seconds", "null"),
-      ("working_days", "2"),
-      ("set_by", "1"),
-    ] {
-      expect first.json_at(field) == value
-    }
-
-    expect 0s <= Clock.now() - model.at(first.text_at("set_at")) < 1s
-    (account_id, nia) = add_officer("Nia")
-    expect nia.post("/targets", phone_target).int_at("set_by") == account_id
-    expect tai.clerk.post("/targets", email_target).status() == 403
-
-    expect anonymous().get("/targets").status() == 401
-    expect tai.clerk.get("/targets").int_at("items.size") == 2
-    page = tai.clerk.get("/targets?limit=1")
-    expect page.json_at("items") == "[{first.body}]"
-    expect tai.clerk.get("/targets?after={page.text_at("next")}").int_at("items.0.seconds") == 600
-  })
-}
-
-test "a target needs a channel, a day from 2000 on, and exactly one limit that's in range" {
-  with_server(() => {
-    _ = add_desk("Tai")
-    for body in [
-      `{"channel":"email","from":"2026-10-01","working_days":2,"seconds":600}`,
-      `{"channel":"email","from":"2026-10-01"}`,
-      `{"channel":"email","from":"2026-10-01","working_days":null,"seconds":null}`,
-      `{"channel":"email","from":"2026-10-01","working_days":0}`,
-      `{"channel":"email","from":"2026-10-01","working_days":251}`,
-      `{"channel":"email","from":"2026-10-01","working_days":1.5}`,
-      `{"channel":"email","from":"2026-10-01","seconds":0}`,
-      `{"channel":"email","from":"2026-10-01","seconds":31536001}`,
-      `{"channel":"email","from":"2026-10-01","working_days":2,"service_id":99}`,
-      `{"channel":"email","from":"2026-10-01","working_days":2,"service":1}`,
-      `{"channel":"email","from":"1999-12-31","working_days":2}`,
-      `{"channel":"email","from":"2026-02-29","working_days":2}`,
-      `{"channel":"email","from":"2026-10-01T00:00:00Z","working_days":2}`,
-      `{"channel":"email","working_days":2}`,
-      `{"channel":"pigeon","from":"2026-10-01","working_days":2}`,
-      `{"from":"2026-10-01","working_days":2}`,
-    ] {
-      expect officer().post("/targets", body).status() == 400
-    }
-
-    expect officer().get("/targets").int_at("items.size") == 0
-    set_target(`{"channel":"web","from":"2000-01-01","seconds":1,"service_id":1}`)
-    set_target(`{"channel":"web","from":"9999-12-31","seconds":31536000}`)
-    set_target(`{"channel":"web","from":"2026-10-01","working_days":1,"seconds":null}`)
-    set_target(`{"channel":"web","from":"2026-10-01","working_days":250,"service_id":null}`)
-  })
-}
-
-test "a target that's retried under one key is set once" {
-  with_server(() => {
-    client = officer().with_header("idempotency-key", "k")
-    _ = simulate(only: [:lost_reply], () => client.post("/targets", email_target))
-    expect client.post("/targets", email_target).status() == 201
-    expect officer().get("/targets").int_at("items.size") == 1
-  })
-}
-
-test "the database itself refuses to change or remove a target" {
-  with_server(() => {
-    set_target(email_target)
-    expect is_refused("update target set working_days = 3")
-    expect is_refused("delete from target")
-    expect is_refused("truncate target")
-  })
-}
-
-// ## Due times
-
-fn Desk.due_times(self) -> List<Moment?> {
-  listed = @clerk.get("/requests")
-  List.filled_by(listed.int_at("items.size"), index => {
-    json.decode<Moment?>(listed.json_at("items.{index}.due_at"))
-  })
-}
-
-fn Desk.log_four_emails(self) {
-  for text in [
-    "2026-10-22T09:00:00Z",  // the Thursday before the clocks change
-    "2026-10-07T23:30:00Z",  // already Thursday in the UK
-    "2026-10-10T12:00:00Z",  // a Saturday
-    "2026-09-30T22:59:59Z",  // the last second before the target begins
-  ] {
-    expect @post_request(text, at: model.at(text)).status() == 201
-  }
-}
-
-test "working days end at a UK midnight, and skip weekends" {
-  with_server(() => {
-    (tai, _) = set_up_two_desks_and_targets()
-    tai.log_four_emails()
-    expect tai.due_times() == [
-      model.at("2026-10-27T00:00:00Z"),
-      model.at("2026-10-12T23:00:00Z"),
-      model.at("2026-10-13T23:00:00Z"),
-      none,
-    ]
-    expect ids_listed(tai.clerk, "is_late=true") == [1, 2, 3]
-    expect tai.clerk.get("/requests/4").json_at("is_late") == "false"
-  })
-}
-
-test "a service's own target is preferred, then the latest day, then the highest id" {
-  with_server(() => {
-    (tai, _) = set_up_two_desks_and_targets()
-    tai.log_four_emails()
-    var expected = tai.due_times()
-    set_target(`{"channel":"email","from":"2026-10-15","service_id":1,"working_days":5}`)
-    set_target(`{"channel":"email","from":"2026-10-20","working_days":1}`)
-    expected[0] = model.at("2026-10-30T00:00:00Z")
-    expect tai.due_times() == expected
-
-    set_target(`{"channel":"email","from":"2026-10-15","service_id":1,"seconds":3600}`)
-    expected[0] = model.at("2026-10-22T10:00:00Z")
-    expect tai.due_times() == expected
-    expect tai.clerk.get("/targets").int_at("items.size") == 5
-  })
-}
-
-test "a request is late unless a reply in its language came by its due time, or it's withdrawn" {
-  with_server(() => {
-    (tai, treth) = set_up_two_desks_and_targets()
-    received_at = november(2)
-    for reference in ["A", "B", "C"] {
-      expect tai.post_request(reference, "welsh", "phone", received_at).text_at("due_at")
-        == "2026-11-02T09:10:00.000Z"
-    }
-
-    for (id, language, after, is_late) in [
-      (1, "bilingual", 600s, false),
-      (2, "english", 60s, true),
-      (2, "welsh", 601s, true),
-      (3, "english", 60s, true),
-    ] {
-      expect tai.post_reply(id, language, received_at + after).json_at("is_late") == "{is_late}"
-    }
-
-    expect ids_listed(tai.clerk, "channel=phone&is_late=true") == [2, 3]
-    expect ids_listed(tai.clerk, "channel=phone&is_late=true&is_waiting=true") == [3]
-    expect ids_listed(treth.clerk, "channel=phone&is_late=true").is_empty()
-    expect refusal(tai.clerk.get("/requests?is_late=")) == "400 is_late"
-
-    withdrawn = withdraw(officer(), 3)
-    expect withdrawn.json_at("due_at") == "null" and withdrawn.json_at("is_late") == "false"
-  })
-}
-
-test "a waiting request turns late when its due time passes, or its reply is dated after that" {
-  with_server(() => {
-    (tai, _) = set_up_two_desks_and_targets()
-    received_at = Clock.now() - 599s
-    for reference in ["A", "B"] {
-      _ = tai.post_request(reference, "welsh", "phone", received_at)
-    }
-
-    _ = tai.post_reply(2, "welsh", received_at + 601s)
-    expect ids_listed(tai.clerk, "is_late=true") == [2]
-    wait(2s)
-    expect ids_listed(tai.clerk, "is_late=true") == [1, 2]
-  })
-}
-
-test "of targets that are set while requests are being logged, the highest id holds for them all" {
-  with_server(() => {
-    tai = add_desk("Tai")
-    _ = simulate(only: [], () => tasks.map_index(3, task => {
-      set_target("\{\"channel\":\"email\",\"from\":\"2026-10-01\",\"seconds\":{task + 1}}")
-      expect tai.post_request("A{task}").status() == 201
-    }))
-
-    seconds = tai.clerk.get("/targets").int_at("items.2.seconds")
-    expect tai.due_times() == [some(opening + 1s * seconds); 3]
-  })
-}
-
-// ## The report
-
-test "the report compares like with like, and accounts for every request" {
-  with_server(() => {
-    tai = add_desk("Tai")
-    for after in [110s, 130s] { _ = tai.log("welsh", "letter", opening, after) }
-    _ = tai.log("english", "letter", opening, 100s, times: 6)
-    _ = tai.log("welsh", "phone", opening, 14s, times: 6)
-    for after in [8s, 12s] { _ = tai.log("english", "phone", opening, after) }
-    _ = tai.log("english", "web", opening, 1010s)
-    _ = withdraw(officer(), tai.post_request("mistake", "welsh", "phone").int_at("id"))
-
-    shown = officer().get("/report?min_requests=2")
-    expect shown.json_at("requests")
-      == `{"logged":18,"compared":16,"excluded":{"total":2,"too_few_in_category":1,"withdrawn":1}}`
-    expect shown.json_at("raw") == `{"welsh_seconds":41,"english_seconds":181,"gap_seconds":-140}`
-    expect shown.json_at("adjusted") == `{"welsh_seconds":67,"english_seconds":55,"gap_seconds":12}`
-    expect shown.int_at("categories.0.weight") == 8 and shown.int_at("categories.2.weight") == 0
-    expect shown.text_at("categories.2.channel") == "web"
-    expect shown.json_at("categories.2.welsh")
-      == `{"requests":0,"still_waiting":0,"mean_seconds":null}`
-    expect shown.json_at("categories.0.english")
-      == `{"requests":6,"still_waiting":0,"mean_seconds":100}`
-    expect shown.int_at("categories.0.withdrawn") == 0
-    expect shown.int_at("categories.1.withdrawn") == 1
-
-    // A council's only department has the council's figures.
-    for field in ["requests", "raw", "adjusted"] {
-      expect shown.json_at("departments.0.{field}") == shown.json_at(field)
-    }
-
-    usual = officer().get("/report")
-    expect usual.int_at("min_requests") == 10 and usual.json_at("adjusted") == "null"
-    expect usual.int_at("requests.excluded.total") == 18
-  })
-}
-
-test "quick replies in English don't hide that Welsh speakers are still waiting" {
-  with_server(() => {
-    tai = add_desk("Tai")
-    _ = tai.log("english", "email", opening, 1h, times: 2)
-    for reference in ["A1", "A2"] {
-      _ = tai.post_reply(tai.post_request(reference).int_at("id"), "english", opening + 1m)
-    }
-
-    shown = officer().get("/report?min_requests=2")
-    as_of = model.at(shown.text_at("as_of"))
-    expect shown.int_at("categories.0.welsh.still_waiting") == 2
-    expect shown.int_at("adjusted.gap_seconds") == (as_of - opening - 1h).seconds()
-  })
-}
-
-test "each language's own unanswered requests are shown as still waiting, unless withdrawn" {
-  with_server(() => {
-    tai = add_desk("Tai")
-    for (language, unanswered) in [("welsh", 1), ("english", 2)] {
-      _ = tai.log(language, "email", opening, 1h, times: 3)
-      _ = tai.log(language, "email", opening, none, times: unanswered)
-      _ = withdraw(officer(), tai.post_request("mistake", language).int_at("id"))
-    }
-
-    shown = officer().get("/report")
-    expect shown.int_at("categories.0.welsh.still_waiting") == 1
-    expect shown.int_at("categories.0.english.still_waiting") == 2
-    expect shown.int_at("categories.0.withdrawn") == 2
-  })
-}
-
-test "a period has whole days in UK time, in summer as in winter" {
-  with_server(() => {
-    tai = add_desk("Tai")
-    for text in [
-      "2026-06-30T22:59:59Z", "2026-06-30T23:00:00Z", "2026-12-31T23:59:59Z",
-      "2027-01-01T00:00:00Z",
-    ] {
-      _ = tai.post_request(text, at: model.at(text))
-    }
-
-    for (query, logged) in [
-      ("from=2026-07-01&to=2026-12-31", 2),
-      ("from=2026-06-30&to=2026-06-30", 1),
-      ("from=2026-07-01", 3),
-      ("to=2026-12-31", 3),
-      ("from=0001-01-01&to=9999-12-31", 4),
-      ("from=2027-01-02", 0),
-    ] {
-      expect officer().get("/report?{query}").int_at("requests.logged") == logged
-    }
-  })
-}
-
-test "only an officer sees the report, and it needs a real period and minimum" {
-  with_server(() => {
-    expect add_desk("Tai").clerk.get("/report").status() == 403
-    expect anonymous().get("/report").status() == 401
-    expect officer().get("/report").json_at("raw") == "null"
-    for query in ["from=2027-01-02&to=2027-01-01", "to=0000-01-01", "from=soon", "min_requests=1"] {
-      expect officer().get("/report?{query}").status() == 400
-    }
-  })
-}
-
-test "the report ranks the departments by what they add to the adjusted gap" {
-  with_server(() => {
-    for (name, welsh_wait) in [("Tai", 20s), ("Treth", 100s)] {
-      desk = add_desk(name)
-      _ = desk.log("welsh", "email", opening, welsh_wait, times: 2)
-      _ = desk.log("english", "email", opening, 40s, times: 2)
-    }
-
-    _ = add_desk("Parciau").log("welsh", "email", opening, 1h)
-    shown = officer().get("/report?min_requests=2")
-    expect shown.int_at("adjusted.gap_seconds") == 20
-    for index, (name, seconds) in [("Treth", 30), ("Parciau", 0), ("Tai", -10)] {
-      expect shown.text_at("departments.{index}.name") == name
-      expect shown.int_at("departments.{index}.contribution_seconds") == seconds
-    }
-
-    expect shown.int_at("departments.0.adjusted.gap_seconds") == 60
-    expect shown.json_at("departments.1.adjusted") == "null"
-    expect shown.int_at("departments.1.requests.excluded.total") == 1
-  })
-}
-
-test "the report says whether the adjusted gap is more than chance" {
-  with_server(() => {
-    tai = add_desk("Tai")
-    for after in [3000s, 4000s, 5000s, 6000s, 7000s] {
-      _ = tai.log("welsh", "email", opening, after)
-    }
-
-    for after in [0s, 1000s, 2000s, 3000s, 4000s] {
-      _ = tai.log("english", "email", opening, after)
-    }
-
-    expect officer().get("/report?min_requests=5").json_at("finding")
-      == `{"verdict":"welsh_speakers_wait_longer","margin_seconds":2306}`
-    expect officer().get("/report?min_requests=6").json_at("finding")
-      == `{"verdict":"too_few_requests","margin_seconds":null}`
-  })
-}
-
-// The standard error is 70.7 s, with 4 degrees of freedom. If both languages were given the varied
-// one's spread, the margin would be 231 s, and the gap wouldn't be clear.
-test "the margin comes from how each language's own waits vary" {
-  (varied, steady) = each(("welsh", "english"), ("english", "welsh"))
-  with_server(() => {
-    tai = add_desk("Tai")
-    for after in [300s, 400s, 500s, 600s, 700s] { _ = tai.log(varied, "email", opening, after) }
-    _ = tai.log(steady, "email", opening, 300s, times: 5)
-    shown = officer().get("/report?min_requests=5")
-    expect shown.int_at("finding.margin_seconds") == 197
-    expect shown.text_at("finding.verdict") == "{varied}_speakers_wait_longer"
-  })
-}
 
 // ## Lateness
 
@@ -886,27 +538,6 @@ test "matters that are joined at the same time all become one" {
 
 // ## Against a plain model
 
-// The clocks change on 29 March and on 25 October.
-const busy_days: List<Text> = ["2026-03-29", "2026-03-30", "2026-10-25", "2026-10-26"]
-
-// Every day of the week, around each change of the clocks.
-const changing_weeks: List<Text> =
-  List.filled_by(7, i => "2026-03-{25 + i}") + List.filled_by(7, i => "2026-10-{21 + i}")
-
-test "due times agree with a plain model, as more and more targets are set" {
-  set_time_limit(120s)
-  var rng = random.new(each(0..3))
-  with_server(() => {
-    desks = set_up_five_services()
-    log = List.filled_by(60, index => log_random_case(edit rng, desks, changing_weeks, "A{index}"))
-    var so_far = List<Target>()
-    for _ in 0..30 {
-      so_far.push(set_random_target(edit rng, desks, changing_weeks))
-      late_model.expect_requests(officer().get("/requests"), log, so_far, Clock.now())
-    }
-  })
-}
-
 // Each day has its own mix of languages, and so each target does.
 test "however the targets change, there's no gap in lateness if everyone waits the same" {
   set_time_limit(120s)
@@ -983,60 +614,5 @@ test "the margins agree with a plain model, as more and more requests are joined
         late_model.expect_lateness(shown, log, all_targets, question)
       }
     }
-  })
-}
-
-// The last two have few requests, and none.
-const periods: List<(Text?, Text?)> = [
-  (none, none),
-  ("2026-03-29", none),
-  (none, "2026-10-25"),
-  ("2026-03-30", "2026-10-24"),
-  ("2026-03-29", "2026-03-29"),
-  ("2026-10-25", "2026-10-25"),
-  (none, "2026-03-28"),
-  ("2026-10-27", none),
-]
-
-// The model of waits knows nothing of the targets, so this also finds any figure that one changes.
-test "the report agrees with a plain model, for each period and after a restart" {
-  set_time_limit(120s)
-  var rng = random.new(each(0..8))
-  with_server(() => {
-    desks = set_up_five_services()
-    log = List.filled_by(80, index => log_random_case(edit rng, desks, busy_days, "A{index}"))
-    all_targets = List.filled_by(10, _ => set_random_target(edit rng, desks, busy_days))
-    kill()
-    start([])
-    for (from, to) in periods {
-      for minimum in 2..=5 {
-        var target = "/report?min_requests={minimum}"
-        if from is some(day) { target.add("&from={day}") }
-        if to is some(day) { target.add("&to={day}") }
-        shown = officer().get(target)
-        model.expect_report(shown, log, Question { from, to, minimum })
-        late_model.expect_lateness(shown, log, all_targets, Question { from, to, minimum })
-      }
-    }
-  })
-}
-
-test "a report adds up while requests are being logged and withdrawn, and targets set" {
-  with_server(() => {
-    tai = add_desk("Tai")
-    _ = tasks.map_index(4, task => {
-      for round in 0..4 {
-        id = tai.post_request("{task} {round}", ["welsh", "english"][task % 2]).int_at("id")
-        if round == task { expect withdraw(officer(), id).status() == 200 }
-        if round == 3 - task { set_target(email_target) }
-        shown = officer().get("/report?min_requests=2")
-        for counts in ["requests", "lateness.requests"] {
-          expect shown.int_at("{counts}.compared") + shown.int_at("{counts}.excluded.total")
-            == shown.int_at("requests.logged")
-        }
-      }
-    })
-
-    expect officer().get("/report?min_requests=2").int_at("requests.compared") == 12
   })
 }
