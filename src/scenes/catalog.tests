@@ -1,6 +1,6 @@
 // Departments and their services.
 import server/scenarios { anonymous }
-import ./helpers { add_desk, officer, post_department, post_service, with_server }
+import ./helpers { add_desk, officer, post_department, post_service, refusal, with_server }
 
 with scenarios
 
@@ -22,5 +22,26 @@ test "only an officer adds services, and each is in a department once" {
     expect post_service(officer(), 99, "Repairs").text_at("field") == "department_id"
     expect tai.clerk.get("/services").int_at("items.size") == 2
     expect tai.clerk.get("/departments").text_at("items.1.name") == "Treth"
+  })
+}
+
+test "a name has up to 100 characters, and is taken in every spelling" {
+  is_service = each(false, true)
+  with_server(() => {
+    tai = add_desk("Tai")
+    for (name, expected) in [
+      ("T\u{177}", "201"),
+      ("Ty\u{302}", "409 name_taken"),
+      ("a".repeat(100), "201"),
+      ("a".repeat(101), "400 name"),
+    ] {
+      reply = if is_service {
+        post_service(officer(), tai.department_id, name)
+      } else {
+        post_department(officer(), name)
+      }
+
+      expect (if reply.status() == 201 { "201" } else { refusal(reply) }) == expected
+    }
   })
 }

@@ -5,16 +5,12 @@ import random
 import time
 import ../late_model { Target }
 import ../model { Case }
-import ./helpers { Desk, add_desk, officer, post_service, set_target, withdraw }
+import ./helpers { Desk, add_desk, officer, set_target, withdraw }
 
 // Returns a desk for each service. Their ids interleave, and one department has a single service.
 pub fn set_up_five_services() -> List<Desk> {
   var desks = ["Tai", "Treth", "Parciau"].map(name => add_desk(name))
-  for desk in copy desks[..2] {
-    service_id = post_service(officer(), desk.department_id, "Appeals").int_at("id")
-    desks.push(Desk { ..copy desk, service_id, service: "Appeals" })
-  }
-
+  for desk in copy desks[..2] { desks.push(desk.add_service("Appeals")) }
   desks
 }
 

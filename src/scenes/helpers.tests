@@ -73,6 +73,12 @@ pub fn add_desk(name: Str) -> Desk {
   Desk { department_id, department: name, service_id, service: "Enquiries", account_id, clerk }
 }
 
+// Returns a desk for the same clerk, with another service of their department's.
+pub fn Desk.add_service(self, name: Str) -> Desk {
+  service_id = post_service(officer(), @department_id, name).int_at("id")
+  Desk { ..copy self, service_id, service: name }
+}
+
 // ## Times
 
 // The scenes' clock starts a month after this.
@@ -141,7 +147,7 @@ pub fn set_target(body: Str) { expect officer().post("/targets", body).status() 
 
 // ## Set-ups
 
-// Returns Tai's desk and Treth's.
+// Sets the two targets above, and returns Tai's desk and Treth's.
 pub fn set_up_two_desks_and_targets() -> (Desk, Desk) {
   for body in [email_target, phone_target] { set_target(body) }
   (add_desk("Tai"), add_desk("Treth"))

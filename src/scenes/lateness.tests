@@ -125,6 +125,31 @@ test "two late requests in one language and none in the other aren't a clear gap
 
 // ## Changes of target
 
+test "a category has a row for each promise, with those in seconds first and shorter before longer" {
+  with_server(() => {
+    (tai, _) = set_up_two_desks_and_targets()
+    set_target(`{"channel":"email","from":"2026-10-12","seconds":172800}`)
+    set_target(`{"channel":"email","from":"2026-10-19","seconds":3600}`)
+    for day in ["2026-09-28", "2026-10-05", "2026-10-12", "2026-10-19"] {
+      _ = tai.log("welsh", "email", model.at("{day}T09:00:00Z"), 24h)
+    }
+
+    shown = officer().get("/report")
+    expect shown.int_at("lateness.categories.size") == 3
+    rows = [("3600", "null", 1), ("172800", "null", 0), ("null", "2", 0)]
+    for index, (seconds, working_days, late) in rows {
+      row = "lateness.categories.{index}"
+      expect shown.json_at("{row}.target_seconds") == seconds
+      expect shown.json_at("{row}.target_working_days") == working_days
+      expect shown.int_at("{row}.welsh.due") == 1 and shown.int_at("{row}.welsh.late") == late
+    }
+
+    expect shown.int_at("lateness.requests.logged") == 4
+    expect shown.json_at("lateness.requests.excluded")
+      == `{"total":4,"withdrawn":0,"no_target":1,"not_yet_due":0,"too_few_in_category":3}`
+  })
+}
+
 test "a change of target makes no gap in lateness when everyone waits the same" {
   set_time_limit(120s)
   with_server(() => {

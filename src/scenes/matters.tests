@@ -17,6 +17,36 @@ fn verdicts(shown: Reply) -> (Text, Text) {
   (shown.text_at("finding.verdict"), shown.text_at("lateness.finding.verdict"))
 }
 
+fn margins(shown: Reply) -> (Int, Int) {
+  (shown.int_at("finding.margin_seconds"), shown.int_at("lateness.finding.margin_per_10000"))
+}
+
+fn adjusted_gaps(shown: Reply) -> (Int, Int) {
+  (shown.int_at("adjusted.gap_seconds"), shown.int_at("lateness.adjusted.gap_per_10000"))
+}
+
+test "each repeat counts in the gaps, and the margins widen to allow for its matter" {
+  with_server(() => {
+    (tai, _) = set_up_two_desks_and_targets()
+    for language in ["welsh", "english"] {
+      _ = tai.log(language, "email", november(2), 24h * 10)
+      _ = tai.log(language, "email", november(2), 24h, times: 9)
+    }
+
+    alone = officer().get("/report")
+    expect adjusted_gaps(alone) == (0, 0) and margins(alone) == (231_037, 3698)
+    expect verdicts(alone) == ("no_clear_gap", "no_clear_gap")
+
+    for day in [4, 5] {
+      expect settle(tai.clerk, tai.log("welsh", "email", november(day), none), 1).status() == 201
+    }
+
+    repeated = officer().get("/report")
+    expect adjusted_gaps(repeated) == (80_640, 1500) and margins(repeated) == (344_442, 5898)
+    expect verdicts(repeated) == ("no_clear_gap", "no_clear_gap")
+  })
+}
+
 // Of 20 requests in each language, only request 1 is slow. It's then asked again seven times.
 fn report_on_one_slow_matter(is_chained: Bool) -> Reply {
   (tai, _) = set_up_two_desks_and_targets()
@@ -44,19 +74,13 @@ test "one slow matter isn't a clear gap, however often it's asked again and howe
     with_server(() => {
       shown = report_on_one_slow_matter(is_chained)
       expect shown.int_at("requests.compared") == 47
-      expect shown.int_at("adjusted.gap_seconds") == 582_400
-      expect shown.int_at("lateness.adjusted.gap_per_10000") == 2963
+      expect adjusted_gaps(shown) == (582_400, 2963)
       expect verdicts(shown) == ("no_clear_gap", "no_clear_gap")
       findings.add((shown.json_at("finding"), shown.json_at("lateness.finding")))
     })
   }
 
   expect findings.size == 1
-}
-
-fn margins(query: Str) -> (Int, Int) {
-  shown = officer().get("/report?min_requests=2&{query}")
-  (shown.int_at("finding.margin_seconds"), shown.int_at("lateness.finding.margin_per_10000"))
 }
 
 // Makes one matter of these requests, by joining its parts two at a time in any order.
@@ -89,7 +113,8 @@ test "copies of a request are no new evidence once they're joined, in any order 
     })
 
     firsts = drawn.map(((language, after)) => tai.log(language, "email", november(2), after))
-    alone = margins("from=2026-11-01")
+    path = "/report?min_requests=2&from=2026-11-01"
+    alone = margins(officer().get(path))
     for index, (language, after) in drawn {
       copies = channels.map(channel => tai.log(language, channel, november(2), after))
       mistake = tai.log(language, "email", november(2), after)
@@ -98,7 +123,7 @@ test "copies of a request are no new evidence once they're joined, in any order 
       expect withdraw(officer(), mistake).status() == 200
     }
 
-    joined = margins("from=2026-11-01")
+    joined = margins(officer().get(path))
     for (was, now) in [(alone.0, joined.0), (alone.1, joined.1)] {
       expect was * 3 / 4 <= now <= was * 3 / 2
     }

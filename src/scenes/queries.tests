@@ -42,6 +42,14 @@ test "a caller is refused before their query is, and other routes ignore what th
   })
 }
 
+test "a page has from 1 to 200 requests" {
+  with_server(() => {
+    for (limit, status) in [(200, 200), (0, 400), (201, 400)] {
+      expect officer().get("/requests?limit={limit}").status() == status
+    }
+  })
+}
+
 // A parameter that a route takes, and the ids of the requests that it lets through.
 data Parameter { name: Text, value: Text, keeps: List<Int> = [1, 2, 3, 4] }
 

@@ -6,9 +6,10 @@ import unicode
 import server/db { Schema }
 import server/scenarios
 import ../database
+import ../model
 import ./helpers {
-  Desk, add_desk, admin, ids_listed, officer, opening, refusal, with_server, with_server_on,
-  with_token, withdraw,
+  Desk, add_desk, admin, ids_listed, november, officer, opening, refusal, with_server,
+  with_server_on, with_token, withdraw,
 }
 
 with scenarios
@@ -25,6 +26,26 @@ test "a reference has up to 100 characters, and its case matters" {
     }
 
     expect tai.clerk.get("/requests?reference=a1").int_at("items.size") == 1
+  })
+}
+
+test "a reference can't be used again for another service, or in a later year" {
+  with_server(() => {
+    tai = add_desk("Tai")
+    expect tai.post_request("H 1", at: november(2)).status() == 201
+    again = tai.add_service("Lettings").post_request("H 1", at: model.at("2027-01-04T09:00:00Z"))
+    expect refusal(again) == "409 already_logged"
+  })
+}
+
+test "each kind of space inside a reference is a different character" {
+  with_server(() => {
+    tai = add_desk("Tai")
+    references = ["H 1", "H\u{a0}1"]
+    for reference in references { expect tai.post_request(reference).status() == 201 }
+    for index, reference in references {
+      expect ids_listed(tai.clerk, "reference={reference.percent_encode()}") == [index + 1]
+    }
   })
 }
 

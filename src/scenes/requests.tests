@@ -1,7 +1,7 @@
 // Logging a request. The rules for its reference are in references.tests.
 import tasks
 import server/scenarios
-import ./helpers { Desk, add_desk, with_server }
+import ./helpers { Desk, add_desk, ids_listed, refusal, with_server }
 
 with scenarios
 
@@ -59,5 +59,15 @@ test "a retry under one key gets the first reply, even if that was lost" {
     _ = simulate(only: [:lost_reply], () => tai.post_request("A1"))
     expect tai.post_request("A1").status() == 201
     expect desk.clerk.get("/requests").int_at("items.size") == 1
+  })
+}
+
+test "a key can't be used again for another request" {
+  with_server(() => {
+    desk = add_desk("Tai")
+    tai = Desk { ..copy desk, clerk: desk.clerk.with_header("idempotency-key", "k") }
+    expect tai.post_request("H-1").status() == 201
+    expect refusal(tai.post_request("H-2")) == "409 key_reused"
+    expect ids_listed(desk.clerk, "") == [1]
   })
 }

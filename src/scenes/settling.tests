@@ -9,7 +9,7 @@ import ../late_model
 import ../model { Question }
 import ./drawn { log_random_case, repeat_days, set_random_target, set_up_five_services }
 import ./helpers {
-  Desk, add_desk, all_matters, ids_listed, november, officer, post_service, refusal, replies_to,
+  Desk, add_desk, all_matters, ids_listed, november, officer, refusal, replies_to,
   set_up_two_desks_and_targets, settle, with_server, withdraw,
 }
 
@@ -31,9 +31,8 @@ fn set_up_answered_email() -> (Desk, Desk) {
 test "a repeat is settled at the other request's answer, and keeps its own times in the report" {
   with_server(() => {
     (tai, _) = set_up_answered_email()
-    lettings = post_service(officer(), tai.department_id, "Lettings").int_at("id")
     _ = tai.log("welsh", "phone", november(4), none)
-    _ = Desk { ..copy tai, service_id: lettings }.log("welsh", "email", november(4, 10), none)
+    _ = tai.add_service("Lettings").log("welsh", "email", november(4, 10), none)
     first = shown_with_replies(1)
 
     second = settle(tai.clerk, 2, 1)

@@ -130,6 +130,15 @@ test "working days end at a UK midnight, and skip weekends" {
   })
 }
 
+// The 24th is a Thursday. Christmas Day and Monday the 28th are both bank holidays.
+test "bank holidays count as working days" {
+  with_server(() => {
+    (tai, _) = set_up_two_desks_and_targets()
+    expect tai.post_request("A1", at: model.at("2026-12-24T09:00:00Z")).text_at("due_at")
+      == "2026-12-29T00:00:00.000Z"
+  })
+}
+
 test "a service's own target is preferred, then the latest day, then the highest id" {
   with_server(() => {
     (tai, _) = set_up_two_desks_and_targets()
