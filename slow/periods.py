@@ -4,49 +4,28 @@ The gate doesn't run this. After `stet build`, run it on an empty database:
 
     DATA=$(mktemp -d) kit/bin/with-database slow/periods.py
 """
-import http.client
-import json
-import os
 import random
-import secrets
-import subprocess
-import threading
-import time
+import sys
 from collections import Counter
 from concurrent.futures import ThreadPoolExecutor
 from datetime import datetime, timedelta, timezone
 from itertools import count
+from pathlib import Path
 
-ADMIN, PORT, PERIODS = secrets.token_hex(16), int(os.environ.get("PORT", 18080)), 200
-thread, references = threading.local(), count()
+sys.path.insert(0, str(Path(__file__).resolve().parent.parent / "test"))
+from harness import ADMIN, add_clerk, call, running_server
 
-
-def call(token, path, body=None):
-    if not hasattr(thread, "connection"):
-        thread.connection = http.client.HTTPConnection("127.0.0.1", PORT, timeout=60)
-    headers = {"authorization": f"Bearer {token}", "content-type": "application/json"}
-    data = None if body is None else json.dumps(body).encode()
-    thread.connection.request("GET" if body is None else "POST", path, data, headers)
-    reply = thread.connection.getresponse()
-    answer = json.load(reply)
-    assert reply.status < 300, (path, reply.status, answer)
-    return answer
+PERIODS = 200
+references = count()
 
 
 def set_up():
     """Returns a clerk's token."""
-    for _ in range(300):
-        try:
-            call(ADMIN, "/departments", {"name": "Tai"})
-            break
-        except ConnectionRefusedError:
-            del thread.connection
-            time.sleep(0.1)
+    call(ADMIN, "/departments", {"name": "Tai"})
     call(ADMIN, "/services", {"department_id": 1, "name": "Repairs"})
     for channel in ["email", "phone"]:
         call(ADMIN, "/targets", {"channel": channel, "from": "2000-01-01", "seconds": 172_800})
-    call(ADMIN, "/accounts", {"name": "Nia", "role": "clerk", "department_id": 1})
-    return call(ADMIN, "/accounts/2/token", {})["token"]
+    return add_clerk(1)
 
 
 def draw_period(clerk, number, welsh_chance, repeat_channel):
@@ -93,11 +72,5 @@ def check():
     assert waits["welsh_speakers_wait_longer"] >= 180 and lateness["welsh_late_more_often"] >= 180
 
 
-settings = {**os.environ, "ADMIN_TOKEN": ADMIN, "PORT": str(PORT)}
-server = subprocess.Popen([os.environ.get("PROGRAM", "tmp/main")], env=settings,
-                          stdout=subprocess.DEVNULL, stderr=subprocess.DEVNULL)
-try:
+with running_server():
     check()
-finally:
-    server.terminate()
-    server.wait()

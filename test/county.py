@@ -1,38 +1,14 @@
 #!/usr/bin/env python3
 """Runs the built program at a large county's size: clerks log at the same time over HTTP, and then
 the officer asks for a report on years of requests. REQUESTS sets how many of those there are."""
-import json
 import os
-import secrets
-import subprocess
 import time
-import urllib.error
-import urllib.request
 from concurrent.futures import ThreadPoolExecutor
 
-ADMIN = secrets.token_hex(16)
+from harness import ADMIN, add_clerk, call, psql, running_server
+
 REQUESTS = int(os.environ.get("REQUESTS", 500_000))
 DEPARTMENTS, SERVICES_EACH, LIVE_CASES, REPEATS = 20, 25, 400, 100
-
-
-def call(token, path, body=None):
-    data = None if body is None else json.dumps(body).encode()
-    headers = {"authorization": f"Bearer {token}", "content-type": "application/json"}
-    request = urllib.request.Request(os.environ["URL"] + path, data, headers)
-    try:
-        with urllib.request.urlopen(request, timeout=60) as reply:
-            return json.load(reply)
-    except urllib.error.HTTPError as error:
-        raise AssertionError(f"{path}: {error.code} {error.read()}") from None
-
-
-def wait_until_up():
-    for _ in range(300):
-        try:
-            return urllib.request.urlopen(os.environ["URL"] + "/healthz", timeout=5).close()
-        except OSError:
-            time.sleep(0.1)
-    raise AssertionError("the server didn't start")
 
 
 def add_department(number):
@@ -41,8 +17,7 @@ def add_department(number):
     for index in range(SERVICES_EACH):
         name = f"{index}".ljust(100, "ŷ")
         service = call(ADMIN, "/services", {"department_id": department, "name": name})["id"]
-    account = call(ADMIN, "/accounts", {"name": "clerk", "role": "clerk", "department_id": department})
-    return call(ADMIN, f"/accounts/{account['id']}/token", {})["token"], service
+    return add_clerk(department), service
 
 
 def log_case(desk, number):
@@ -60,7 +35,7 @@ def log_case(desk, number):
 def load_history():
     """Welsh speakers mostly use the quick services, and wait an hour longer in department 7's."""
     services = DEPARTMENTS * SERVICES_EACH
-    subprocess.run(["psql", "-q", "-v", "ON_ERROR_STOP=1", os.environ["DATABASE_URL"]], check=True, text=True, input=f"""
+    psql(f"""
         alter table request disable trigger user;
         alter table reply disable trigger user;
         insert into request (department_id, reference, service_id, channel, language, received_at, answered_at)
@@ -102,7 +77,7 @@ def settle_repeats(desk):
             "language": "welsh", "received_at": "2024-07-01T09:00:00Z"})["id"]
 
     first = log("first")
-    subprocess.run(["psql", "-q", "-v", "ON_ERROR_STOP=1", os.environ["DATABASE_URL"]], check=True, text=True, input=f"""
+    psql(f"""
         alter table reply disable trigger user;
         insert into reply (request_id, language, sent_at)
           select {first}, 'english', '2024-07-01T10:00:00Z' from generate_series(1, {REQUESTS // 5});
@@ -117,7 +92,7 @@ def settle_repeats(desk):
 
 def join_history():
     """Two fifths of the old requests become matters of four, each in four of a department's services."""
-    subprocess.run(["psql", "-q", "-v", "ON_ERROR_STOP=1", os.environ["DATABASE_URL"]], check=True, text=True, input=f"""
+    psql("""
         insert into joined (request_id, matter_id)
         select id, min(id) over (partition by n / 5)
         from request, lateral (select substr(reference, 5)::int as n) as made
@@ -132,7 +107,6 @@ def timed(label, work):
 
 
 def check():
-    wait_until_up()
     desks = [add_department(number) for number in range(DEPARTMENTS)]
     with ThreadPoolExecutor(8) as pool:
         timed("logging", lambda: list(pool.map(lambda n: log_case(desks[n % 5], n), range(LIVE_CASES))))
@@ -175,10 +149,5 @@ def check():
     settle_repeats(desks[0])
 
 
-with open("server.log", "w") as log:
-    server = subprocess.Popen([os.environ["PROGRAM"]], env={**os.environ, "ADMIN_TOKEN": ADMIN}, stdout=log, stderr=log)
-try:
+with running_server():
     check()
-finally:
-    server.terminate()
-    server.wait()
