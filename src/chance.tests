@@ -57,9 +57,34 @@ test "a small group isn't called better served just because it missed the rare l
   expect test_gap([category(many, few)], 10).verdict == :no_clear_gap
 }
 
-// Waits are skewed, as real ones are: mostly short, with a few long ones.
-fn draw_waits(edit rng: random.Rng, count: Int, mean: F64) -> List<Int> {
-  List.filled_by(count, _ => (-mean * (1.0 - rng.float()).ln()).to_int() else panic("it's finite"))
+// Three samples vary alike, with one degree of freedom each, so there are exactly three in all.
+test "rounding in the floats doesn't cost a whole degree of freedom" {
+  for longest in 1..=1000 {
+    categories = List.filled(3, category([0, longest], [0, 0]))
+    expect test_gap(categories, 2).margin_seconds
+      == (3.182 * F64(longest) / 12.0.sqrt()).ceil().to_int()
+  }
+}
+
+// ## Made-up councils
+
+// How waits are spread. Real ones are skewed: mostly short, with a few long ones.
+type Shape = even | skewed | very_skewed | few_forgotten | mostly_at_once
+
+fn Shape.draw(self, edit rng: random.Rng) -> F64 {
+  skewed = -(1.0 - rng.float()).ln()
+  match self {
+    :even => rng.float()
+    :skewed => skewed
+    :very_skewed => skewed * skewed
+    :few_forgotten => if rng.below(50) == 0 { 45.0 } else { skewed }
+    :mostly_at_once => if rng.below(7) == 0 { skewed } else { 0.0 }
+  }
+}
+
+// A skewed wait's mean is the `scale`, in seconds.
+fn Shape.draw_waits(self, edit rng: random.Rng, count: Int, scale: F64) -> List<Int> {
+  List.filled_by(count, _ => (scale * @draw(edit rng)).to_int() else panic("it's finite"))
 }
 
 // Of 1,000 made-up councils where Welsh takes `factor` times as long, how many show a clear gap?
@@ -69,8 +94,8 @@ fn count_clear_gaps(factor: F64) -> Int {
     categories = List.filled_by(12, index => {
       mean = 3600.0 * F64(index + 1)
       category(
-        draw_waits(edit rng, 10 + 3 * index, mean * factor),
-        draw_waits(edit rng, 100 - 5 * index, mean),
+        Shape.skewed.draw_waits(edit rng, 10 + 3 * index, mean * factor),
+        Shape.skewed.draw_waits(edit rng, 100 - 5 * index, mean),
       )
     })
 
@@ -85,36 +110,6 @@ test "at most one fair council in twenty shows a gap, and nearly every unfair on
   expect count_clear_gaps(1.5) >= 950
 }
 
-// Three samples vary alike, with one degree of freedom each, so there are exactly three in all.
-test "rounding in the floats doesn't cost a whole degree of freedom" {
-  for longest in 1..=1000 {
-    categories = List.filled(3, category([0, longest], [0, 0]))
-    expect test_gap(categories, 2).margin_seconds
-      == (3.182 * F64(longest) / 12.0.sqrt()).ceil().to_int()
-  }
-}
-
-// ## Wrong verdicts
-
-type Shape = even | skewed | very_skewed | few_forgotten | mostly_at_once
-
-fn Shape.draw_days(self, edit rng: random.Rng) -> F64 {
-  skewed = -(1.0 - rng.float()).ln()
-  match self {
-    :even => rng.float()
-    :skewed => skewed
-    :very_skewed => skewed * skewed
-    :few_forgotten => if rng.below(50) == 0 { 45.0 } else { skewed }
-    :mostly_at_once => if rng.below(7) == 0 { skewed } else { 0.0 }
-  }
-}
-
-fn Shape.draw_waits(self, edit rng: random.Rng, count: Int, factor: F64) -> List<Int> {
-  List.filled_by(count, _ => {
-    (86_400.0 * factor * @draw_days(edit rng)).to_int() else panic("it's finite")
-  })
-}
-
 // A 95% margin allows 25 in 1,000 on each side, and 40 leaves room for the luck of the draw.
 test "a group that's served no worse is seldom said to wait longer, however few and uneven its waits" {
   shape = each(Shape.all)
@@ -126,8 +121,8 @@ test "a group that's served no worse is seldom said to wait longer, however few 
   verdicts = List.filled_by(1000, _ => {
     categories = List.filled_by(category_count, _ => {
       category(
-        shape.draw_waits(edit rng, welsh, welsh_factor),
-        shape.draw_waits(edit rng, english, 1.0),
+        shape.draw_waits(edit rng, welsh, 86_400.0 * welsh_factor),
+        shape.draw_waits(edit rng, english, 86_400.0),
       )
     })
 

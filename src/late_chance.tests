@@ -78,34 +78,43 @@ test "at most 1 fair category in 20 shows a gap, whatever its size and however r
   }
 }
 
-fn draw(edit rng: random.Rng, due: Int, chance: F64) -> (Int, Int) {
+// ## Made-up councils
+
+// One language's requests in a category, and each one's chance of being late.
+data Plan { due: Int, chance: F64 }
+
+fn Plan.draw(self, edit rng: random.Rng) -> (Int, Int) {
   var late = 0
-  for _ in 0..due {
-    if rng.float() < chance { late += 1 }
+  for _ in 0..@due {
+    if rng.float() < @chance { late += 1 }
   }
 
-  (late, due)
+  (late, @due)
+}
+
+// Each category has a plan for Welsh, and then one for English.
+fn draw_councils(count: Int, plans: [(Plan, Plan)]) -> List<List<Category>> {
+  var rng = random.new(1)
+  List.filled_by(count, _ => {
+    plans.map(((welsh, english)) => category(welsh.draw(edit rng), english.draw(edit rng)))
+  })
 }
 
 // A council whose categories differ in size, and in how often they're late. In each, Welsh has
 // `extra` more chance of that.
 data Council { categories: Int, welsh: Int, english: Int, chance: F64, extra: F64 = 0.0 }
 
-fn Council.count_in_1000(self, is_counted: fn([Category]) -> Bool) -> Int {
-  var rng = random.new(1), count = 0
-  for _ in 0..1000 {
-    categories = List.filled_by(@categories, index => {
-      chance = @chance / F64(1 + index % 3)
-      category(
-        draw(edit rng, @welsh + index % 4, chance + @extra),
-        draw(edit rng, @english * (1 + index % 2), chance),
-      )
-    })
+fn Council.plans(self) -> List<(Plan, Plan)> {
+  List.filled_by(@categories, index => {
+    chance = @chance / F64(1 + index % 3)
+    welsh = Plan { due: @welsh + index % 4, chance: chance + @extra }
+    (welsh, Plan { due: @english * (1 + index % 2), chance })
+  })
+}
 
-    if is_counted(categories) { count += 1 }
-  }
-
-  count
+fn is_outside_margin(drawn: [Category], true_gap: F64) -> Bool {
+  shown = gap.adjusted(drawn, 10) else panic("each category has enough")
+  (F64(shown.difference) - 10_000.0 * true_gap).abs() > F64(margin(drawn, 10))
 }
 
 // A 95% margin allows 50 in 1,000, and 65 leaves room for the luck of the draw.
@@ -113,7 +122,8 @@ test "about 1 fair council in 20 at most shows a gap, with small groups or rare 
   set_time_limit(120s)
   (welsh, english) = each((2, 2), (2, 50), (10, 10), (10, 200), (200, 10))
   council = Council { categories: each(2, 20), welsh, english, chance: each(0.002, 0.03, 0.5) }
-  expect council.count_in_1000(drawn => test_gap(drawn, 2).verdict != :no_clear_gap) <= 65
+  councils = draw_councils(1000, council.plans())
+  expect councils.count(drawn => test_gap(drawn, 2).verdict != :no_clear_gap) <= 65
 }
 
 test "a real gap is nearly always found, and is within the margin of the one that's shown" {
@@ -123,28 +133,18 @@ test "a real gap is nearly always found, and is within the margin of the one tha
     Council { categories: 12, welsh: 30, english: 80, chance: 0.1, extra: 0.08 },
     Council { categories: 100, welsh: 10, english: 20, chance: 0.01, extra: 0.025 },
   )
-  expect council.count_in_1000(drawn => test_gap(drawn, 10).verdict == :welsh_late_more_often)
-    >= 950
-
-  expect council.count_in_1000(drawn => is_outside_margin(drawn, council.extra)) <= 65
-}
-
-fn is_outside_margin(drawn: [Category], true_gap: F64) -> Bool {
-  shown = gap.adjusted(drawn, 10) else panic("each category has enough")
-  (F64(shown.difference) - 10_000.0 * true_gap).abs() > F64(margin(drawn, 10))
+  councils = draw_councils(1000, council.plans())
+  expect councils.count(drawn => test_gap(drawn, 10).verdict == :welsh_late_more_often) >= 950
+  expect councils.count(drawn => is_outside_margin(drawn, council.extra)) <= 65
 }
 
 test "the margin takes in a real gap, with one busy service and ten small ones" {
-  var rng = random.new(1), missed = 0
-  for _ in 0..200 {
-    drawn = List.filled_by(11, index => {
-      category(draw(edit rng, 10, 0.15), draw(edit rng, if index == 0 { 1000 } else { 15 }, 0.01))
-    })
+  plans = List.filled_by(11, index => {
+    english = if index == 0 { 1000 } else { 15 }
+    (Plan { due: 10, chance: 0.15 }, Plan { due: english, chance: 0.01 })
+  })
 
-    if is_outside_margin(drawn, 0.14) { missed += 1 }
-  }
-
-  expect missed <= 16
+  expect draw_councils(200, plans).count(drawn => is_outside_margin(drawn, 0.14)) <= 16
 }
 
 // Each category has its number of Welsh requests, and then of English.
@@ -169,19 +169,16 @@ test "whatever the categories' sizes and wherever a real gap is, the margin seld
   worse_by = List.filled_by(sizes.size, i => weights[i] * extras[i]).sum() / weights.sum()
   is_welsh_worse = sizes[0].0 < sizes[0].1
 
-  var rng = random.new(1), missed = 0, ruled_out = 0
-  for _ in 0..1000 {
-    drawn = List.filled_by(sizes.size, i => {
-      (welsh, english) = if is_welsh_worse { (extras[i], 0.0) } else { (0.0, extras[i]) }
-      category(draw(edit rng, sizes[i].0, 0.01 + welsh), draw(edit rng, sizes[i].1, 0.01 + english))
-    })
+  plans = List.filled_by(sizes.size, i => {
+    (welsh, english) = if is_welsh_worse { (extras[i], 0.0) } else { (0.0, extras[i]) }
+    (
+      Plan { due: sizes[i].0, chance: 0.01 + welsh },
+      Plan { due: sizes[i].1, chance: 0.01 + english },
+    )
+  })
 
-    if is_outside_margin(drawn, if is_welsh_worse { worse_by } else { -worse_by }) {
-      missed += 1
-      if test_gap(drawn, 10).verdict == :no_clear_gap { ruled_out += 1 }
-    }
-  }
-
-  expect ruled_out <= 65
-  expect missed <= 100
+  true_gap = if is_welsh_worse { worse_by } else { -worse_by }
+  missed = draw_councils(1000, plans).filter(drawn => is_outside_margin(drawn, true_gap))
+  expect missed.count(drawn => test_gap(drawn, 10).verdict == :no_clear_gap) <= 65
+  expect missed.size <= 100
 }

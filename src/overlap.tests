@@ -3,15 +3,15 @@ import ./chance
 import ./late_chance
 import ./samples
 
-// A request, with its wait in hours. It's late after 48.
-data Asked { matter_id: Int, category: Int, is_welsh: Bool, hours: Int }
+// It's late if it waited over 48 hours.
+data Request { matter_id: Int, category: Int, is_welsh: Bool, hours: Int }
 
-fn sample_of(asked: [Asked], value: fn(Int) -> Int) -> Sample {
-  joined = asked.map(one => Joined { matter_id: one.matter_id, value: value(one.hours) })
+fn sample_of(requests: [Request], value: fn(Int) -> Int) -> Sample {
+  joined = requests.map(one => Joined { matter_id: one.matter_id, value: value(one.hours) })
   Sample { ..samples.sample(joined.map(one => one.value)), joined }
 }
 
-fn categories_of(log: [Asked], value: fn(Int) -> Int) -> List<Category> {
+fn categories_of(log: [Request], value: fn(Int) -> Int) -> List<Category> {
   log.group_by(one => one.category).values().map(own => Category {
     department_id: 1,
     welsh: sample_of(own.filter(one => one.is_welsh), value),
@@ -20,7 +20,7 @@ fn categories_of(log: [Asked], value: fn(Int) -> Int) -> List<Category> {
   })
 }
 
-fn verdicts(log: [Asked]) -> (chance.Verdict, late_chance.Verdict) {
+fn verdicts(log: [Request]) -> (chance.Verdict, late_chance.Verdict) {
   waits = categories_of(log, hours => hours * 3600)
   scores = categories_of(log, hours => if hours > 48 { 10_000 } else { 0 })
   (chance.test_gap(waits, 10).verdict, late_chance.test_gap(scores, 10).verdict)
@@ -40,7 +40,7 @@ test "a language whose requests are all one matter shows no clear gap, even if w
   (welsh, english) = (each(10, 100), each(10, 100))
   log = List.filled_by(welsh + english, i => {
     is_welsh = i < welsh
-    Asked {
+    Request {
       matter_id: if is_welsh { 0 } else { i },
       category: 0,
       is_welsh,
@@ -71,18 +71,18 @@ fn Habit.draw_period(
   edit rng: random.Rng,
   sizes: (Int, Int),
   welsh_chance: F64,
-) -> List<Asked> {
-  var log = List<Asked>()
+) -> List<Request> {
+  var log = List<Request>()
   for (is_welsh, count, slow_chance) in [(true, sizes.0, welsh_chance), (false, sizes.1, 0.15)] {
     for category in 0..if self == :by_other_channels { 4 } else { 1 } {
       for _ in 0..count {
         is_slow = category == 0 and rng.float() < slow_chance
         hours = if is_slow { 192 + rng.below(97) } else { 1 + rng.below(40) }
         matter_id = log.size
-        log.push(Asked { matter_id, category, is_welsh, hours })
+        log.push(Request { matter_id, category, is_welsh, hours })
         if not is_slow { continue }
         for (repeat_in, later) in @repeats(edit rng) {
-          log.push(Asked { matter_id, category: repeat_in, is_welsh, hours: hours - later })
+          log.push(Request { matter_id, category: repeat_in, is_welsh, hours: hours - later })
         }
       }
     }
@@ -114,7 +114,7 @@ test "one large matter in both languages doesn't hide a real gap in the rest" {
   var rng = random.new(1)
   var log = Habit.once_or_twice.draw_period(edit rng, (120, 280), 0.6)
   for i in 0..300 {
-    log.push(Asked { matter_id: -1, category: 0, is_welsh: i < 120, hours: 24 })
+    log.push(Request { matter_id: -1, category: 0, is_welsh: i < 120, hours: 24 })
   }
 
   expect verdicts(log) == (:welsh_speakers_wait_longer, :welsh_late_more_often)
