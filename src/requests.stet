@@ -6,13 +6,13 @@ import sql { Row }
 import unicode
 import server/db { Page, Tx }
 import server/http { Created }
-import server/row_ids { Id }
 import server/verbs { Verbs }
 import ./access { Clerk, Login, Officer, Requests, Viewer }
 import ./catalog { Channel, Paging }
+import ./due_times
+import ./logged { Logged, with_waits }
 import ./matters
 import ./queries
-import ./targets
 import ./waiting { Language, Reply, ReplyLanguage }
 
 pub fn add_routes(edit router: http.Router<Login>) {
@@ -25,44 +25,13 @@ pub fn add_routes(edit router: http.Router<Login>) {
   router.change("POST /requests/:id/withdrawal", withdraw)
 }
 
-pub data Logged {
-  id: Id<Requests>,
-  department_id: Int,
-  reference: Text,
-  service_id: Int,
-  channel: Channel,
-  language: Language,
-  received_at: Moment,
-  answered_at: Moment?,
-  wait_seconds: Int?,
-  withdrawn_at: Moment?,
-  withdrawn_by: Int?,
-  withdrawn_because: Text?,
-}
-
-pub Logged is Row
-Logged is Json { writes_null = true }
-
 // A request as it's shown. Only `due_at` and `is_late` depend on the targets.
 pub data Request { logged: Flat<Logged>, due_at: Moment?, is_late: Bool }
 pub Request is Row
 Request is Json { writes_null = true }
 
-// Gives each request its wait, in whole seconds. One that's unanswered has waited until now, which
-// is no time at all if a department's clock was ahead and it's yet to be received by ours. One
-// that's withdrawn has no wait.
-pub fn with_waits(requests: sql.Rows<Requests>) -> sql.Rows<Logged> {
-  """
-    select request.*,
-      case when withdrawn_at is null then
-        greatest(0, floor(date_part('epoch', coalesce(answered_at, now()) - received_at)))::bigint
-      end as wait_seconds
-    from {requests}
-    """
-}
-
 fn as_shown(requests: sql.Rows<Requests>) -> sql.Rows<Request> {
-  "select * from {targets.with_due_times(with_waits(requests), :few)} as request"
+  "select * from {due_times.added_to(with_waits(requests), :few)} as request"
 }
 
 fn find(edit tx: Tx, requests: sql.Rows<Requests>, id: Int) -> Request {

@@ -6,8 +6,8 @@ import server/row
 import ./access { Officer, Requests }
 import ./catalog { Channel }
 import ./gap { Category, Sample, Total }
+import ./logged { with_waits }
 import ./matters
-import ./requests
 
 // The days on which the requests were received, in UK time. Both ends are included.
 pub data Period { from: Date?, to: Date? }
@@ -82,7 +82,7 @@ pub fn count_logged(edit tx: Tx, officer: Officer, period: Period) -> Int {
 
 // Returns a line for each category that has any requests in the period.
 pub fn lines(edit tx: Tx, officer: Officer, period: Period) -> List<Line> {
-  logged = requests.with_waits(received_in(officer, period))
+  requests = with_waits(received_in(officer, period))
   tx.all<Line>("""
     select department.id as department_id, department.name as department,
       service.name as service, totals.*,
@@ -105,7 +105,7 @@ pub fn lines(edit tx: Tx, officer: Officer, period: Period) -> List<Line> {
         select *,
           withdrawn_at is null and language = 'welsh' as is_welsh,
           withdrawn_at is null and language = 'english' as is_english
-        from {logged}) as logged
+        from {requests}) as logged
       group by service_id, channel) as totals
     left join (
       select service_id, channel,
@@ -113,7 +113,7 @@ pub fn lines(edit tx: Tx, officer: Officer, period: Period) -> List<Line> {
         array_agg(wait_seconds) filter (where language = 'welsh') as welsh_waits,
         array_agg(matter_id) filter (where language = 'english') as english_matters,
         array_agg(wait_seconds) filter (where language = 'english') as english_waits
-      from {logged} as request
+      from {requests} as request
       join {access.joins_to_report(officer)} on joined.request_id = request.id
       where withdrawn_at is null
       group by service_id, channel) as repeats using (service_id, channel)

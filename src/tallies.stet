@@ -4,11 +4,11 @@ import sql { Row }
 import server/db { Tx }
 import ./access { Officer }
 import ./catalog { Channel }
+import ./due_times
 import ./gap { Category, Joined, Sample }
+import ./logged { with_waits }
 import ./matters
-import ./requests
 import ./summary { Period }
-import ./targets
 
 // The due requests of one category that were promised the same time, by whichever target. A
 // category's other requests are counted in its first tally, which has no time if nothing is due.
@@ -66,7 +66,7 @@ pub fn in_period(edit tx: Tx, officer: Officer, period: Period) -> List<Tally> {
   // that.
   _ = tx.one<Text>("select set_config('jit', 'off', true)")
 
-  logged = requests.with_waits(summary.received_in(officer, period))
+  requests = with_waits(summary.received_in(officer, period))
   tx.all<Tally>("""
     select department.id as department_id, department.name as department,
       service.name as service, totals.*,
@@ -95,7 +95,7 @@ pub fn in_period(edit tx: Tx, officer: Officer, period: Period) -> List<Tally> {
           select service_id, channel, seconds, working_days, language,
             withdrawn_at is not null as is_withdrawn, due_at < now() as is_due,
             count(*) as size, count(*) filter (where is_late) as late
-          from {targets.with_due_times(logged, :all)} as request
+          from {due_times.added_to(requests, :all)} as request
           group by service_id, channel, seconds, working_days, language, is_withdrawn, is_due) as alike
         window category as (
           partition by service_id, channel order by is_due is not true, seconds, working_days)) as placed
@@ -108,7 +108,7 @@ pub fn in_period(edit tx: Tx, officer: Officer, period: Period) -> List<Tally> {
         array_agg(score) filter (where language = 'english') as english_scores
       from (
         select *, is_late::int * {always_late} as score
-        from {targets.with_due_times(logged, :all)} as request) as request
+        from {due_times.added_to(requests, :all)} as request) as request
       join {access.joins_to_report(officer)} on joined.request_id = request.id
       where due_at < now()
       group by service_id, channel, seconds, working_days) as repeats

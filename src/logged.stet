@@ -1,0 +1,38 @@
+// A request as it was logged, with its wait. Nothing here depends on the targets.
+import json { Json }
+import sql { Row }
+import server/row_ids { Id }
+import ./access { Requests }
+import ./catalog { Channel }
+import ./waiting { Language }
+
+pub data Logged {
+  id: Id<Requests>,
+  department_id: Int,
+  reference: Text,
+  service_id: Int,
+  channel: Channel,
+  language: Language,
+  received_at: Moment,
+  answered_at: Moment?,
+  wait_seconds: Int?,
+  withdrawn_at: Moment?,
+  withdrawn_by: Int?,
+  withdrawn_because: Text?,
+}
+
+pub Logged is Row
+pub Logged is Json { writes_null = true }
+
+// Gives each request its wait, in whole seconds. One that's unanswered has waited until now, which
+// is no time at all if a department's clock was ahead and it's yet to be received by ours. One
+// that's withdrawn has no wait.
+pub fn with_waits(requests: sql.Rows<Requests>) -> sql.Rows<Logged> {
+  """
+    select request.*,
+      case when withdrawn_at is null then
+        greatest(0, floor(date_part('epoch', coalesce(answered_at, now()) - received_at)))::bigint
+      end as wait_seconds
+    from {requests}
+    """
+}
