@@ -1,6 +1,8 @@
 // A request as it was logged, with its wait. Nothing here depends on the targets.
+import error
 import json { Json }
 import sql { Row }
+import server/db { Tx }
 import server/row_ids { Id }
 import ./access { Requests }
 import ./catalog { Channel }
@@ -35,4 +37,13 @@ pub fn with_waits(requests: sql.Rows<Requests>) -> sql.Rows<Logged> {
       end as wait_seconds
     from {requests}
     """
+}
+
+pub fn find_not_withdrawn(edit tx: Tx, requests: sql.Rows<Requests>, id: Int) -> Logged {
+  request = error.found(tx.find<Logged>(with_waits(requests), id))
+  if request.withdrawn_at is not none {
+    fail error.conflict("That request was withdrawn.", code: "withdrawn")
+  }
+
+  request
 }

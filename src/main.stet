@@ -14,15 +14,23 @@ import ./access { Login, Role }
 import ./accounts
 import ./catalog
 import ./database
+import ./filters
+import ./replies
 import ./report
 import ./requests
+import ./settling
 import ./targets
+import ./withdrawals
 
 fn add_routes(edit router: http.Router<Login>) {
   accounts.add_routes(edit router)
   catalog.add_routes(edit router)
   targets.add_routes(edit router)
   requests.add_routes(edit router)
+  filters.add_routes(edit router)
+  replies.add_routes(edit router)
+  settling.add_routes(edit router)
+  withdrawals.add_routes(edit router)
   report.add_routes(edit router)
   router.health("/healthz", () => true)
 }
