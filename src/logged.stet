@@ -39,11 +39,15 @@ pub fn with_waits(requests: sql.Rows<Requests>) -> sql.Rows<Logged> {
     """
 }
 
-pub fn find_not_withdrawn(edit tx: Tx, requests: sql.Rows<Requests>, id: Int) -> Logged {
-  request = error.found(tx.find<Logged>(with_waits(requests), id))
-  if request.withdrawn_at is not none {
-    fail error.conflict("That request was withdrawn.", code: "withdrawn")
-  }
-
+// Finds a request to act on. It returns none if that isn't one of these, and fails with 409 and the
+// given message if it was withdrawn.
+pub fn find_not_withdrawn(
+  edit tx: Tx,
+  requests: sql.Rows<Requests>,
+  id: Int,
+  take message: error.Sentence = "That request was withdrawn.",
+) -> Logged? {
+  request = try tx.find<Logged>(with_waits(requests), id)
+  if request.withdrawn_at is not none { fail error.conflict(message, code: "withdrawn") }
   request
 }

@@ -1,6 +1,7 @@
 // Which references are allowed, and which are the same.
 import sql
 import unicode
+import server/db { Tx }
 import ./access { Requests }
 
 // The department's own case number, which keeps a request from being logged twice. An accented
@@ -21,4 +22,10 @@ fn is_unseen(c: Char) -> Bool {
 // A reference is stored as it was sent, and matches any Unicode spelling of the same letters.
 pub fn with_reference(requests: sql.Rows<Requests>, reference: Str) -> sql.Rows<Requests> {
   requests.where("normalize(reference) = normalize({reference})")
+}
+
+// Whether one of these requests has the reference, and isn't withdrawn. Withdrawn ones aren't left
+// out in SQL, since that can have Postgres scan all of the index `logged_once`.
+pub fn is_taken(edit tx: Tx, requests: sql.Rows<Requests>, reference: Str) -> Bool {
+  tx.all<Moment?>("select withdrawn_at from {with_reference(requests, reference)}").has(none)
 }

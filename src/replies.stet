@@ -7,6 +7,7 @@ import server/http { Created }
 import server/verbs { Verbs }
 import ./access { Clerk, Login, Viewer }
 import ./catalog { Paging }
+import ./fields
 import ./logged { Logged, find_not_withdrawn }
 import ./requests { Request }
 import ./waiting { Reply, ReplyLanguage }
@@ -29,10 +30,10 @@ pub fn add(clerk: Clerk, edit tx: Tx, id: Int, request: Logged, reply: Reply) ->
 }
 
 fn log_reply(clerk: Clerk, edit tx: Tx, id: Int, reply: Reply) -> Created<Request> {
-  request = find_not_withdrawn(edit tx, access.own_requests(clerk).read_only(), id)
-  requests.check_time("sent_at", reply.sent_at)
-  in_order = if reply.sent_at >= request.received_at { some(reply.sent_at) } else { none }
-  _ = error.check_field("sent_at", in_order, "can't be before the request was received")
+  request = error.found(find_not_withdrawn(edit tx, access.own_requests(clerk).read_only(), id))
+  fields.check_time("sent_at", reply.sent_at)
+  is_in_order = reply.sent_at >= request.received_at
+  fields.check("sent_at", is_in_order, "can't be before the request was received")
   Created(add(clerk, edit tx, id, request, reply))
 }
 

@@ -9,8 +9,9 @@ import server/verbs { Verbs }
 import ./access { Clerk, Login, Requests, Viewer }
 import ./catalog { Channel }
 import ./due_times
+import ./fields
 import ./logged { Logged, with_waits }
-import ./references { Reference, with_reference }
+import ./references { Reference }
 import ./waiting { Language }
 
 pub fn add_routes(edit router: http.Router<Login>) {
@@ -39,36 +40,30 @@ data NewRequest is Json {
   received_at: Moment,
 }
 
-pub fn check_time(field: Str, at: Moment) {
-  plausible = if waiting.is_plausible(at, Clock.now()) { some(at) } else { none }
-  _ = error.check_field(field, plausible, "can't be in the future, or before 2000")
-}
-
-fn already_logged() -> error.Error {
-  error.conflict("That reference is already logged.", code: "already_logged")
-}
-
 fn log_request(clerk: Clerk, edit tx: Tx, new: NewRequest) -> Created<Request> {
-  check_time("received_at", new.received_at)
+  fields.check_time("received_at", new.received_at)
   service = tx.one<Int>("select id from {access.own_services(clerk)} where id = {new.service_id}")
-  service_id = error.check_field("service_id", service, "must be one of your department's services")
+  _ = error.check_field("service_id", service, "must be one of your department's services")
+  id = insert_once(clerk, edit tx, new)
+    else fail error.conflict("That reference is already logged.", code: "already_logged")
+  Created(find(edit tx, access.own_requests(clerk).read_only(), id))
+}
+
+// Returns the new request's id, or none if its reference is taken. That's tested twice:
+// - Only the lookup finds another spelling. The unique index can't, since earlier builds logged
+//   some references in two.
+// - Only `on conflict` deals with the same spelling being logged at this moment, which the lookup
+//   can't see yet. Without it, that clash on the index would be a 500.
+fn insert_once(clerk: Clerk, edit tx: Tx, new: NewRequest) -> Int? {
   requests = access.own_requests(clerk)
-
-  // Withdrawn ones are passed over here, since in SQL that can have Postgres scan all of
-  // `logged_once`.
-  same = with_reference(requests.read_only(), new.reference)
-  withdrawals = tx.all<Moment?>("select withdrawn_at from {same}")
-  if withdrawals.has(none) { fail already_logged() }
-
-  added = tx.execute_one<Int>("""
+  if references.is_taken(edit tx, requests.read_only(), new.reference) { return none }
+  tx.execute_one<Int>("""
     insert into {requests}
       (department_id, reference, service_id, channel, language, received_at)
-    values ({clerk.department_id}, {new.reference}, {service_id}, {new.channel}, {new.language},
+    values ({clerk.department_id}, {new.reference}, {new.service_id}, {new.channel}, {new.language},
       {new.received_at})
     on conflict (reference, department_id) where withdrawn_at is null do nothing returning id
     """)
-  id = added else fail already_logged()
-  Created(find(edit tx, requests.read_only(), id))
 }
 
 fn show_request(viewer: Viewer, edit tx: Tx, id: Int) -> Request {

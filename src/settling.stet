@@ -5,7 +5,8 @@ import server/db { Tx }
 import server/http { Created }
 import server/verbs { Verbs }
 import ./access { Clerk, Login }
-import ./logged { Logged, find_not_withdrawn, with_waits }
+import ./fields
+import ./logged { find_not_withdrawn }
 import ./matters
 import ./replies
 import ./requests { Request }
@@ -18,12 +19,9 @@ pub fn add_routes(edit router: http.Router<Login>) {
 // Returns the reply that stopped this request's clock. Another department's request is refused
 // just as an unknown one is, so that nothing is given away about it.
 fn find_answer(clerk: Clerk, edit tx: Tx, id: Int) -> Reply {
-  found = tx.find<Logged>(with_waits(access.own_requests(clerk).read_only()), id)
+  own = access.own_requests(clerk).read_only()
+  found = find_not_withdrawn(edit tx, own, id, "The request in request_id was withdrawn.")
   request = error.check_field("request_id", found, "must be one of your department's requests")
-  if request.withdrawn_at is not none {
-    fail error.conflict("The request in request_id was withdrawn.", code: "withdrawn")
-  }
-
   answered_at = request.answered_at
     else fail error.conflict("The request in request_id is still waiting.", code: "not_answered")
   tx.one<Reply>("""
@@ -39,12 +37,12 @@ data Settlement is Json { request_id: Int }
 // Logs another request's answer as a reply to this one too. Like any other reply, it leaves the
 // clock alone if it's in the wrong language for this request. Either way, the two are one matter.
 fn settle(clerk: Clerk, edit tx: Tx, id: Int, settlement: Settlement) -> Created<Request> {
-  request = find_not_withdrawn(edit tx, access.own_requests(clerk).read_only(), id)
-  other = if settlement.request_id != id { some(settlement.request_id) } else { none }
-  other_id = error.check_field("request_id", other, "can't be this request")
+  request = error.found(find_not_withdrawn(edit tx, access.own_requests(clerk).read_only(), id))
+  other_id = settlement.request_id
+  fields.check("request_id", other_id != id, "can't be this request")
   answer = find_answer(clerk, edit tx, other_id)
-  in_order = if answer.sent_at >= request.received_at { some(answer) } else { none }
-  _ = error.check_field("request_id", in_order, "was answered before this request was received")
+  is_in_order = answer.sent_at >= request.received_at
+  fields.check("request_id", is_in_order, "was answered before this request was received")
   matters.join(clerk, edit tx, id, other_id)
   Created(replies.add(clerk, edit tx, id, request, answer))
 }

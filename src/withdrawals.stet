@@ -1,4 +1,5 @@
 // Withdrawing a request is how a mistake is mended.
+import error
 import json { Json }
 import unicode
 import server/db { Tx }
@@ -21,7 +22,7 @@ data Withdrawal is Json { reason: Reason }
 // The request stays in the log, and its reference is free to be logged again.
 fn withdraw(officer: Officer, edit tx: Tx, id: Int, withdrawal: Withdrawal) -> Request {
   rows = access.requests_to_withdraw(officer)
-  _ = find_not_withdrawn(edit tx, rows.read_only(), id)
+  _ = error.found(find_not_withdrawn(edit tx, rows.read_only(), id))
   account_id = officer.account_id()
   tx.must_change("""
     update {rows}
