@@ -69,10 +69,10 @@ data Term { variance: F64, freedom: Int }
 fn margin(compared: [Category], minimum: Minimum) -> Int {
   claim result >= 0
 
-  whole = F64(compared.sum(category => category.weight(minimum)))
+  shares = gap.shares(compared, minimum)
   var own = List<Term>(), pooled = List<Term>()
-  for category in compared {
-    share = F64(category.weight(minimum)) / whole
+  for index, category in compared {
+    share = shares[index]
     for sample in [category.welsh, category.english] {
       variance = share * share * sample.variance / F64(sample.requests)
       own.push(Term { variance, freedom: sample.requests - 1 })
@@ -81,8 +81,8 @@ fn margin(compared: [Category], minimum: Minimum) -> Int {
     pooled.push(pooled_term(category, share))
   }
 
-  added = overlap.among(compared, minimum).variance
-  max(margin_from(own, added), margin_from(pooled, added))
+  matter_variance = overlap.among(compared, minimum).variance
+  max(margin_from(own, matter_variance), margin_from(pooled, matter_variance))
 }
 
 fn pooled_term(category: Category, share: F64) -> Term {
@@ -90,9 +90,9 @@ fn pooled_term(category: Category, share: F64) -> Term {
   Term { variance: share * share * (spread / F64(a) + spread / F64(b)), freedom: a + b - 2 }
 }
 
-// The margin is rounded up to a whole second. The `added` variance errs on the high side already,
-// so it costs no degrees of freedom.
-fn margin_from(terms: [Term], added: F64) -> Int {
+// The margin is rounded up to a whole second. The matters' variance errs on the high side
+// already, so it costs no degrees of freedom.
+fn margin_from(terms: [Term], matter_variance: F64) -> Int {
   claim result >= 0
 
   var variance = 0.0, unsureness = 0.0
@@ -103,7 +103,7 @@ fn margin_from(terms: [Term], added: F64) -> Int {
 
   // This is Welch and Satterthwaite's formula.
   degrees = if variance == 0.0 { F64.infinity() } else { variance * variance / unsureness }
-  (critical_t(degrees) * (variance + added).sqrt()).ceil().to_int()
+  (critical_t(degrees) * (variance + matter_variance).sqrt()).ceil().to_int()
     else panic("a margin is a small multiple of the longest wait at most")
 }
 

@@ -87,6 +87,12 @@ pub fn Category.weight(self, minimum: Minimum) -> Int {
   if @is_compared(minimum) { @requests() } else { 0 }
 }
 
+// Each category's part of the weight of them all.
+pub fn shares(compared: [Category], minimum: Minimum) -> List<F64> {
+  whole = F64(compared.sum(category => category.weight(minimum)))
+  compared.map(category => F64(category.weight(minimum)) / whole)
+}
+
 // How much its requests vary about their own language's mean.
 pub fn Category.pooled_variance(self) -> F64 {
   squares =
