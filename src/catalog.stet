@@ -70,3 +70,34 @@ pub fn check_service(edit tx: Tx, id: Int) {
   found = tx.find<Service>(access.services(), id)
   _ = error.check_field("service_id", found, "must be a service's id")
 }
+
+// ## Names for the report
+
+// Which category a part of the report is about. A category is one service by one channel.
+pub data CategoryName {
+  department_id: Int,
+  department: Text,
+  service_id: Int,
+  service: Text,
+  channel: Channel,
+}
+
+pub CategoryName is Json
+pub CategoryName is Row
+
+pub data NamedService is Row {
+  department_id: Int,
+  department: Text,
+  service_id: Int,
+  service: Text,
+}
+
+// A statement joins these on `service_id`, to have all of a CategoryName's columns but the channel.
+pub fn named_services() -> sql.Rows<NamedService> {
+  """
+    select department.id as department_id, department.name as department,
+      service.id as service_id, service.name as service
+    from {access.services()}
+    join {access.departments()} on department.id = service.department_id
+    """
+}

@@ -1,18 +1,18 @@
 // Compares the two languages' means of some measure, such as a wait in seconds, from a summary of
-// each category. A category is one service by one channel. Means are whole numbers, and a gap is
-// positive if Welsh speakers' is higher.
+// each category. Means are whole numbers, and a gap is positive if Welsh speakers' is higher.
 import json { Json }
+import ./joined { Joined }
 
 pub type Total = Int where it >= 0
-
-// A request that's one matter with some others, which may be in any category.
-pub data Joined { matter_id: Int, value: Int }
 
 // One language's requests in one category. The variance is that of a sample, so it's over one
 // less than their number, and it's zero if there are under two. Those in `joined` are counted in
 // the other fields like any other.
 pub data Sample { requests: Size, total: Total, variance: F64, joined: List<Joined> = [] }
 
+// Requests that are alike enough to compare. For waits, those are all of one service by one channel
+// (summary.stet). For lateness, they're the due ones of those that were promised the same time,
+// which the report calls a row (tallies.stet).
 pub data Category {
   department_id: Int,
   welsh: Sample,

@@ -1,8 +1,9 @@
 // The part of the report that compares how often each language is answered late. A rate is the mean
 // of 10,000 for each late request and 0 for any other that's due. So it's rounded and weighted by
 // the same code as a mean wait.
+import format { Flat }
 import json { Json }
-import ./catalog { Channel }
+import ./catalog { CategoryName }
 import ./contributions { Contribution }
 import ./gap { Gap, Minimum, Sample, has_enough, mean_of, nearest, weight_of, weighted_gap_of }
 import ./late_chance { Finding }
@@ -136,13 +137,13 @@ spec fn DepartmentView.part(self) -> Contribution {
 }
 
 spec fn shows_department(view: DepartmentView, tallies: [Tally], minimum: Minimum) -> Bool {
-  shows_own(view, tallies.filter(tally => tally.department_id == view.id), minimum)
+  shows_own(view, tallies.filter(tally => tally.name.department_id == view.id), minimum)
 }
 
 spec fn shows_own(view: DepartmentView, own: [Tally], minimum: Minimum) -> Bool {
   opaque
   categories = own.map(tally => tally.category())
-  own.any(tally => tally.department == view.name)
+  own.any(tally => tally.name.department == view.name)
     and view.requests == count(own, minimum)
     and shows_gap(view.raw, gap.raw(categories))
     and shows_gap(view.adjusted, gap.adjusted(categories, minimum))
@@ -155,7 +156,7 @@ fn view_departments(tallies: [Tally], minimum: Minimum) -> List<DepartmentView> 
   claim result.sum(view => view.contribution_per_10000)
     == nearest(all.sum(c => weighted_gap_of(c, minimum)), all.sum(c => weight_of(c, minimum)))
 
-  by_department = tallies.group_by(tally => tally.department_id)
+  by_department = tallies.group_by(tally => tally.name.department_id)
   parts = contributions.ranked(tallies.map(tally => tally.category()), minimum)
   views = parts.map(part => {
     own = by_department.get(part.department_id) else panic("each part is from some tallies")
@@ -173,7 +174,7 @@ fn view_department(part: Contribution, tallies: [Tally], minimum: Minimum) -> De
   categories = tallies.map(tally => tally.category())
   DepartmentView {
     id: part.department_id,
-    name: tallies[0].department,
+    name: tallies[0].name.department,
     contribution_per_10000: part.amount,
     requests: count(tallies, minimum),
     raw: view_gap(gap.raw(categories)),
@@ -185,11 +186,7 @@ fn view_department(part: Contribution, tallies: [Tally], minimum: Minimum) -> De
 
 // A category has one of these for each time that its due requests were promised.
 data CategoryView {
-  department_id: Int,
-  department: Text,
-  service_id: Int,
-  service: Text,
-  channel: Channel,
+  name: Flat<CategoryName>,
   target_seconds: Int?,
   target_working_days: Int?,
   is_compared: Bool,
@@ -204,11 +201,7 @@ data SampleView { due: Int, late: Int, late_per_10000: Int? }
 SampleView is Json { writes_null = true }
 
 spec fn shows_category(view: CategoryView, tally: Tally, minimum: Int) -> Bool {
-  view.department_id == tally.department_id
-    and view.department == tally.department
-    and view.service_id == tally.service_id
-    and view.service == tally.service
-    and view.channel == tally.channel
+  view.name.value == tally.name
     and view.target_seconds == tally.target_seconds
     and view.target_working_days == tally.target_working_days
     and view.is_compared == has_enough(tally.category(), minimum)
@@ -242,11 +235,7 @@ fn view_category(tally: Tally, minimum: Minimum) -> CategoryView {
 
   category = tally.category()
   CategoryView {
-    department_id: tally.department_id,
-    department: tally.department,
-    service_id: tally.service_id,
-    service: tally.service,
-    channel: tally.channel,
+    name: Flat(tally.name),
     target_seconds: tally.target_seconds,
     target_working_days: tally.target_working_days,
     is_compared: category.is_compared(minimum),

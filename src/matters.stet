@@ -1,8 +1,11 @@
 // Requests that `answered_with` has joined, directly or through others, are one matter. This keeps
 // track of them, and overlap.stet allows for them in the margins.
+import sql { Row }
 import server/db { Tx }
-import ./access { Clerk }
-import ./gap { Joined }
+import ./access { Clerk, Officer }
+import ./catalog { Channel }
+import ./joined { Joined }
+import ./waiting { Language }
 
 fn matter_of(clerk: Clerk, edit tx: Tx, request_id: Int) -> Int? {
   tx.one<Int>("select matter_id from {access.own_joins(clerk)} where request_id = {request_id}")
@@ -28,9 +31,39 @@ pub fn join(clerk: Clerk, edit tx: Tx, id: Int, other_id: Int) {
   }
 }
 
-// Pairs up two lists that a statement gathered from the same rows.
-pub fn paired(matter_ids: [Int], values: [Int]) -> List<Joined> {
-  require matter_ids.size == values.size
+// ## For the report
 
-  List.filled_by(matter_ids.size, i => Joined { matter_id: matter_ids[i], value: values[i] })
+// A request, with its value of the measure being compared. Its promise, in seconds or working days,
+// is null if that measure takes no account of promises.
+pub data Measured is Row {
+  id: Int,
+  service_id: Int,
+  channel: Channel,
+  seconds: Int?,
+  working_days: Int?,
+  language: Language,
+  value: Int?,
+}
+
+// A list is null if that language has no joined requests.
+pub data Gathered is Row {
+  service_id: Int,
+  channel: Channel,
+  seconds: Int?,
+  working_days: Int?,
+  welsh_joined: List<Joined>?,
+  english_joined: List<Joined>?,
+}
+
+// Gathers those of the requests that are joined to another, by category and promise. The totals
+// don't do this themselves, since `array_agg` would keep them to one core.
+pub fn gather_joined(officer: Officer, requests: sql.Rows<Measured>) -> sql.Rows<Gathered> {
+  """
+    select service_id, channel, seconds, working_days,
+      array_agg(matter_id || ' ' || value) filter (where language = 'welsh') as welsh_joined,
+      array_agg(matter_id || ' ' || value) filter (where language = 'english') as english_joined
+    from {requests} as request
+    join {access.joins_to_report(officer)} on joined.request_id = request.id
+    group by service_id, channel, seconds, working_days
+    """
 }

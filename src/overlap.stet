@@ -3,7 +3,8 @@
 // Each request pulls the gap one way or the other. The gap's variance is the sum of the squares of
 // the matters' pulls, and the margins already count each request's own square. What's left is the
 // products of the pulls within each matter.
-import ./gap { Category, Joined, Minimum, Sample }
+import ./gap { Category, Minimum, Sample }
+import ./joined { Joined }
 
 pub data Overlap {
   variance: F64,     // What the matters add to the adjusted gap's variance.

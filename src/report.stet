@@ -1,5 +1,6 @@
 // The language officer's report.
 import error
+import format { Flat }
 import json { Json }
 import time { Date }
 import server/db { Tx }
@@ -7,7 +8,7 @@ import server/http
 import server/row
 import server/verbs { Verbs }
 import ./access { Login, Officer }
-import ./catalog { Channel }
+import ./catalog { CategoryName }
 import ./chance { Finding }
 import ./contributions { Contribution }
 import ./gap {
@@ -158,13 +159,13 @@ spec fn DepartmentView.part(self) -> Contribution {
 }
 
 spec fn shows_department(view: DepartmentView, lines: [Line], minimum: Minimum) -> Bool {
-  shows_own(view, lines.filter(line => line.department_id == view.id), minimum)
+  shows_own(view, lines.filter(line => line.name.department_id == view.id), minimum)
 }
 
 spec fn shows_own(view: DepartmentView, own: [Line], minimum: Minimum) -> Bool {
   opaque
   categories = own.map(line => line.category())
-  own.any(line => line.department == view.name)
+  own.any(line => line.name.department == view.name)
     and view.requests == gap.count(categories, minimum)
     and view.raw == gap.raw(categories)
     and view.adjusted == gap.adjusted(categories, minimum)
@@ -177,7 +178,7 @@ fn view_departments(lines: [Line], minimum: Minimum) -> List<DepartmentView> {
   claim result.sum(view => view.contribution_seconds)
     == nearest(all.sum(c => weighted_gap_of(c, minimum)), all.sum(c => weight_of(c, minimum)))
 
-  by_department = lines.group_by(line => line.department_id)
+  by_department = lines.group_by(line => line.name.department_id)
   parts = contributions.ranked(lines.map(line => line.category()), minimum)
   views = parts.map(part => {
     own = by_department.get(part.department_id) else panic("each part is from some lines")
@@ -195,7 +196,7 @@ fn view_department(part: Contribution, lines: [Line], minimum: Minimum) -> Depar
   categories = lines.map(line => line.category())
   DepartmentView {
     id: part.department_id,
-    name: lines[0].department,
+    name: lines[0].name.department,
     contribution_seconds: part.amount,
     requests: gap.count(categories, minimum),
     raw: gap.raw(categories),
@@ -204,11 +205,7 @@ fn view_department(part: Contribution, lines: [Line], minimum: Minimum) -> Depar
 }
 
 data CategoryView {
-  department_id: Int,
-  department: Text,
-  service_id: Int,
-  service: Text,
-  channel: Channel,
+  name: Flat<CategoryName>,
   is_compared: Bool,
   weight: Int,
   welsh: SampleView,
@@ -217,11 +214,7 @@ data CategoryView {
 }
 
 spec fn shows_category(view: CategoryView, line: Line, minimum: Int) -> Bool {
-  view.department_id == line.department_id
-    and view.department == line.department
-    and view.service_id == line.service_id
-    and view.service == line.service
-    and view.channel == line.channel
+  view.name.value == line.name
     and view.is_compared == has_enough(line.category(), minimum)
     and view.weight == weight_of(line.category(), minimum)
     and shows_sample(view.welsh, line.welsh_requests, line.welsh_waiting, line.welsh_seconds)
@@ -266,11 +259,7 @@ fn view_category(line: Line, minimum: Minimum) -> CategoryView {
 
   category = line.category()
   CategoryView {
-    department_id: line.department_id,
-    department: line.department,
-    service_id: line.service_id,
-    service: line.service,
-    channel: line.channel,
+    name: Flat(line.name),
     is_compared: category.is_compared(minimum),
     weight: category.weight(minimum),
     welsh: view_sample(category.welsh, line.welsh_waiting),

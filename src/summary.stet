@@ -4,34 +4,28 @@ import time { Date }
 import server/db { Tx }
 import server/row
 import ./access { Officer, Requests }
-import ./catalog { Channel }
+import ./catalog { CategoryName }
 import ./gap { Category, Sample, Total }
-import ./logged { with_waits }
-import ./matters
+import ./joined { Joined }
+import ./logged { Logged, with_waits }
+import ./matters { Measured }
 
 // The days on which the requests were received, in UK time. Both ends are included.
 pub data Period { from: Date?, to: Date? }
 
 pub data Line {
-  department_id: Int,
-  department: Text,
-  service_id: Int,
-  service: Text,
-  channel: Channel,
+  name: CategoryName,
   welsh_requests: Size,
   welsh_waiting: Size,
   welsh_seconds: Total,
   welsh_variance: F64,
+  welsh_joined: List<Joined>?,
   english_requests: Size,
   english_waiting: Size,
   english_seconds: Total,
   english_variance: F64,
+  english_joined: List<Joined>?,
   withdrawn: Size,
-  // The matter and the wait of each request that's joined to another.
-  welsh_matters: List<Int>,
-  welsh_waits: List<Int>,
-  english_matters: List<Int>,
-  english_waits: List<Int>,
 }
 
 Line is Row
@@ -41,23 +35,23 @@ spec fn holds(sample: Sample, requests: Int, seconds: Int, variance: F64) -> Boo
 }
 
 pub fn Line.category(self) -> Category {
-  claim result.department_id == @department_id and result.withdrawn == @withdrawn
+  claim result.department_id == @name.department_id and result.withdrawn == @withdrawn
   claim holds(result.welsh, @welsh_requests, @welsh_seconds, @welsh_variance)
   claim holds(result.english, @english_requests, @english_seconds, @english_variance)
 
   Category {
-    department_id: @department_id,
+    department_id: @name.department_id,
     welsh: Sample {
       requests: @welsh_requests,
       total: @welsh_seconds,
       variance: @welsh_variance,
-      joined: matters.paired(@welsh_matters, @welsh_waits),
+      joined: @welsh_joined else [],
     },
     english: Sample {
       requests: @english_requests,
       total: @english_seconds,
       variance: @english_variance,
-      joined: matters.paired(@english_matters, @english_waits),
+      joined: @english_joined else [],
     },
     withdrawn: @withdrawn,
   }
@@ -84,12 +78,7 @@ pub fn count_logged(edit tx: Tx, officer: Officer, period: Period) -> Int {
 pub fn lines(edit tx: Tx, officer: Officer, period: Period) -> List<Line> {
   requests = with_waits(received_in(officer, period))
   tx.all<Line>("""
-    select department.id as department_id, department.name as department,
-      service.name as service, totals.*,
-      coalesce(welsh_matters, array[]::bigint[]) as welsh_matters,
-      coalesce(welsh_waits, array[]::bigint[]) as welsh_waits,
-      coalesce(english_matters, array[]::bigint[]) as english_matters,
-      coalesce(english_waits, array[]::bigint[]) as english_waits
+    select *
     from (
       select service_id, channel,
         count(*) filter (where is_welsh) as welsh_requests,
@@ -107,18 +96,17 @@ pub fn lines(edit tx: Tx, officer: Officer, period: Period) -> List<Line> {
           withdrawn_at is null and language = 'english' as is_english
         from {requests}) as logged
       group by service_id, channel) as totals
-    left join (
-      select service_id, channel,
-        array_agg(matter_id) filter (where language = 'welsh') as welsh_matters,
-        array_agg(wait_seconds) filter (where language = 'welsh') as welsh_waits,
-        array_agg(matter_id) filter (where language = 'english') as english_matters,
-        array_agg(wait_seconds) filter (where language = 'english') as english_waits
-      from {requests} as request
-      join {access.joins_to_report(officer)} on joined.request_id = request.id
-      where withdrawn_at is null
-      group by service_id, channel) as repeats using (service_id, channel)
-    join {access.services()} on service.id = totals.service_id
-    join {access.departments()} on department.id = service.department_id
-    order by department.id, service.id, totals.channel
+    left join {matters.gather_joined(officer, measured(requests))} as repeats
+      using (service_id, channel)
+    join {catalog.named_services()} as named using (service_id)
+    order by department_id, service_id, channel
     """)
+}
+
+fn measured(requests: sql.Rows<Logged>) -> sql.Rows<Measured> {
+  """
+    select *, wait_seconds as value, null::int as seconds, null::int as working_days
+    from {requests} as request
+    where withdrawn_at is null
+    """
 }
