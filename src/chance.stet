@@ -1,63 +1,7 @@
-// Tests whether the adjusted gap is more than chance would give. This is a t-test, with each
+// The margin for waits: how far chance could move the adjusted gap. This is a t-test's, with each
 // compared category's two samples weighted as they are in the gap.
-import json { Json }
-import ./gap { Category, Gap, Minimum, has_enough, is_as_high }
+import ./gap { Category, Minimum }
 import ./overlap
-
-pub type Verdict =
-  | welsh_speakers_wait_longer
-  | english_speakers_wait_longer
-  | no_clear_gap
-  | too_few_requests
-
-// The adjusted gap, give or take the margin, is a 95% confidence interval.
-pub data Finding { verdict: Verdict, margin_seconds: Int? }
-pub Finding is Json { writes_null = true }
-
-// Whether the verdict is the one that a reader would draw from this gap and the finding's margin.
-pub spec fn follows_from(finding: Finding, adjusted: Gap?) -> Bool {
-  some(shown) =
-    adjusted else return finding.verdict == :too_few_requests and finding.margin_seconds is none
-  some(give_or_take) = finding.margin_seconds else return false
-  (low, high) = (shown.difference - give_or_take, shown.difference + give_or_take)
-  low <= high and match finding.verdict {
-    :welsh_speakers_wait_longer => low > 0
-    :english_speakers_wait_longer => high < 0
-    :no_clear_gap => low <= 0 <= high
-    :too_few_requests => false
-  }
-}
-
-pub fn test_gap(categories: [Category], minimum: Minimum) -> Finding {
-  claim follows_from(result, gap.adjusted(categories, minimum))
-
-  // A category with too few requests has no say in the margin.
-  claim if result.margin_seconds is some(seconds) {
-    seconds == margin(categories.filter(c => has_enough(c, minimum)), minimum)
-  }
-
-  // A group is only said to wait longer if it really does in some compared category.
-  claim if result.verdict == :welsh_speakers_wait_longer {
-    categories.any(c => has_enough(c, minimum) and not is_as_high(c.english, c.welsh))
-  }
-
-  claim if result.verdict == :english_speakers_wait_longer {
-    categories.any(c => has_enough(c, minimum) and not is_as_high(c.welsh, c.english))
-  }
-
-  adjusted = gap.adjusted(categories, minimum)
-    else return Finding { verdict: :too_few_requests, margin_seconds: none }
-  margin_seconds = margin(categories.filter(category => category.is_compared(minimum)), minimum)
-  verdict: Verdict = if adjusted.difference > margin_seconds {
-    :welsh_speakers_wait_longer
-  } else if adjusted.difference < -margin_seconds {
-    :english_speakers_wait_longer
-  } else {
-    :no_clear_gap
-  }
-
-  Finding { verdict, margin_seconds }
-}
 
 // One part of the adjusted gap's variance, and the degrees of freedom that it was estimated with.
 data Term { variance: F64, freedom: Int }
@@ -66,7 +10,7 @@ data Term { variance: F64, freedom: Int }
 // one that varies more. But a small sample often misses the few long waits, and then looks both
 // quick and steady. Student's allows for that, by pooling the spread of a category's two samples.
 // Both allow for requests that are one matter.
-fn margin(compared: [Category], minimum: Minimum) -> Int {
+pub fn margin(compared: [Category], minimum: Minimum) -> Int {
   claim result >= 0
 
   shares = gap.shares(compared, minimum)

@@ -1,4 +1,6 @@
 import random
+import ./finding { Finding, Verdict, test_gap }
+import ./report { Waits }
 import ./samples { category }
 
 test "critical values match the printed tables" {
@@ -22,13 +24,13 @@ fn longer_by(seconds: Int) -> List<Int> { spread.map(wait => wait + seconds) }
 
 test "a gap is clear only once it's past the margin, in either direction" {
   for (welsh, english, verdict) in [
-    (2306, 0, Verdict.no_clear_gap),
-    (2307, 0, :welsh_speakers_wait_longer),
+    (2306, 0, Verdict<Waits>.no_clear_gap),
+    (2307, 0, :welsh_worse),
     (0, 2306, :no_clear_gap),
-    (0, 2307, :english_speakers_wait_longer),
+    (0, 2307, :english_worse),
   ] {
-    expect test_gap([category(longer_by(welsh), longer_by(english))], 2)
-      == Finding { verdict, margin_seconds: 2306 }
+    expect test_gap<Waits>([category(longer_by(welsh), longer_by(english))], 2)
+      == Finding { verdict, margin: 2306 }
   }
 }
 
@@ -38,13 +40,13 @@ test "categories count toward the margin by their weights, and excluded ones not
     category([7; 15], [7; 15]),
     category([0, 900_000], spread),
   ]
-  expect test_gap(categories, 3).margin_seconds == 577  // a quarter of 2,306
-  expect test_gap(categories, 16) == Finding { verdict: :too_few_requests, margin_seconds: none }
+  expect test_gap<Waits>(categories, 3).margin == 577  // a quarter of 2,306
+  expect test_gap<Waits>(categories, 16) == Finding { verdict: :too_few_requests, margin: none }
 }
 
 test "waits that never vary leave no margin" {
-  expect test_gap([category([5, 5], [5, 5])], 2)
-    == Finding { verdict: :no_clear_gap, margin_seconds: 0 }
+  expect test_gap<Waits>([category([5, 5], [5, 5])], 2)
+    == Finding { verdict: :no_clear_gap, margin: 0 }
 }
 
 // Everyone waits one to three days, but for 6 of the 210, who wait 90. If language makes no
@@ -53,15 +55,15 @@ test "a small group isn't called better served just because it missed the rare l
   day = 86_400
   few = List.filled_by(10, i => day * (1 + i % 3))
   many = List.filled_by(200, i => if i < 6 { day * 90 } else { day * (1 + i % 3) })
-  expect test_gap([category(few, many)], 10).verdict == :no_clear_gap
-  expect test_gap([category(many, few)], 10).verdict == :no_clear_gap
+  expect test_gap<Waits>([category(few, many)], 10).verdict == :no_clear_gap
+  expect test_gap<Waits>([category(many, few)], 10).verdict == :no_clear_gap
 }
 
 // Three samples vary alike, with one degree of freedom each, so there are exactly three in all.
 test "rounding in the floats doesn't cost a whole degree of freedom" {
   for longest in 1..=1000 {
     categories = List.filled(3, category([0, longest], [0, 0]))
-    expect test_gap(categories, 2).margin_seconds
+    expect test_gap<Waits>(categories, 2).margin
       == (3.182 * F64(longest) / 12.0.sqrt()).ceil().to_int()
   }
 }
@@ -99,7 +101,7 @@ fn count_clear_gaps(factor: F64) -> Int {
       )
     })
 
-    if test_gap(categories, 10).verdict != :no_clear_gap { clear += 1 }
+    if test_gap<Waits>(categories, 10).verdict != :no_clear_gap { clear += 1 }
   }
 
   clear
@@ -126,11 +128,11 @@ test "a group that's served no worse is seldom said to wait longer, however few 
       )
     })
 
-    test_gap(categories, 2).verdict
+    test_gap<Waits>(categories, 2).verdict
   })
 
-  expect verdicts.count(verdict => verdict == :english_speakers_wait_longer) <= 40
+  expect verdicts.count(verdict => verdict == :english_worse) <= 40
   if welsh_factor == 1.0 {
-    expect verdicts.count(verdict => verdict == :welsh_speakers_wait_longer) <= 40
+    expect verdicts.count(verdict => verdict == :welsh_worse) <= 40
   }
 }

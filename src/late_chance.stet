@@ -1,66 +1,14 @@
-// Tests whether the adjusted gap in lateness is more than chance would give. The t-test for waits
-// won't do, since it's certain of any group whose requests happen to be all late, or all on time.
-import json { Json }
-import ./gap { Category, Minimum, Sample, has_enough, is_as_high }
+// The margin for lateness: how far chance could move the adjusted gap. The t-test for waits won't
+// do, since it's certain of any group whose requests happen to be all late, or all on time.
+import ./gap { Category, Minimum, Sample }
 import ./overlap { Overlap }
 import ./tallies { always_late }
-
-pub type Verdict = welsh_late_more_often | english_late_more_often | no_clear_gap | too_few_requests
-
-pub data Finding { verdict: Verdict, margin_per_10000: Int? }
-pub Finding is Json { writes_null = true }
-
-// Whether the verdict is the one that a reader would draw from this gap and the finding's margin,
-// which is never zero.
-pub spec fn follows_from(finding: Finding, adjusted_gap: Int?) -> Bool {
-  some(shown) = adjusted_gap
-    else return finding.verdict == :too_few_requests and finding.margin_per_10000 is none
-  some(give_or_take) = finding.margin_per_10000 else return false
-  (low, high) = (shown - give_or_take, shown + give_or_take)
-  low < high and match finding.verdict {
-    :welsh_late_more_often => low > 0
-    :english_late_more_often => high < 0
-    :no_clear_gap => low <= 0 <= high
-    :too_few_requests => false
-  }
-}
-
-pub fn test_gap(categories: [Category], minimum: Minimum) -> Finding {
-  claim follows_from(result, gap.adjusted(categories, minimum)?.difference)
-
-  // A category with too few requests due has no say in the margin.
-  claim if result.margin_per_10000 is some(shown) {
-    shown == margin(categories.filter(c => has_enough(c, minimum)), minimum)
-  }
-
-  // A language is only said to be late more often if it really is in some compared category.
-  claim if result.verdict == :welsh_late_more_often {
-    categories.any(c => has_enough(c, minimum) and not is_as_high(c.english, c.welsh))
-  }
-
-  claim if result.verdict == :english_late_more_often {
-    categories.any(c => has_enough(c, minimum) and not is_as_high(c.welsh, c.english))
-  }
-
-  adjusted = gap.adjusted(categories, minimum)
-    else return Finding { verdict: :too_few_requests, margin_per_10000: none }
-  margin_per_10000 = margin(categories.filter(category => category.is_compared(minimum)), minimum)
-  verdict: Verdict = if adjusted.difference > margin_per_10000 {
-    :welsh_late_more_often
-  } else if adjusted.difference < -margin_per_10000 {
-    :english_late_more_often
-  } else {
-    :no_clear_gap
-  }
-
-  Finding { verdict, margin_per_10000 }
-}
 
 // The 97.5th percentile of the normal distribution.
 const critical_z = 1.959964
 
 // Returns the wider of two margins, stretched. Both allow for requests that are one matter.
-fn margin(compared: [Category], minimum: Minimum) -> Int {
+pub fn margin(compared: [Category], minimum: Minimum) -> Int {
   claim result >= 1
 
   shares = gap.shares(compared, minimum)

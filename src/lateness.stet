@@ -5,15 +5,29 @@ import format { Flat }
 import json { Json }
 import ./catalog { CategoryName }
 import ./contributions { Contribution }
-import ./gap { Gap, Minimum, Sample, has_enough, mean_of, nearest, weight_of, weighted_gap_of }
-import ./late_chance { Finding }
+import ./finding { Finding }
+import ./gap {
+  Category, Gap, Minimum, Sample, has_enough, mean_of, nearest, weight_of, weighted_gap_of,
+}
+import ./late_chance
+import ./measure { Measure }
 import ./tallies { Tally }
+
+pub type LateRate {}
+
+pub LateRate is Measure {
+  fn margin(compared: [Category], minimum: Minimum) -> Int { late_chance.margin(compared, minimum) }
+
+  margin_name = "margin_per_10000"
+  welsh_worse_name = "welsh_late_more_often"
+  english_worse_name = "english_late_more_often"
+}
 
 pub data Lateness {
   requests: Counts,
   raw: RateGap?,
   adjusted: RateGap?,
-  finding: Finding,
+  finding: Finding<LateRate>,
   departments: List<DepartmentView>,
   categories: List<CategoryView>,
 }
@@ -27,7 +41,7 @@ pub fn assemble(tallies: [Tally], minimum: Minimum) -> Lateness {
   claim result.requests == count(tallies, minimum)
   claim shows_gap(result.raw, gap.raw(all))
   claim shows_gap(result.adjusted, gap.adjusted(all, minimum))
-  claim result.finding == late_chance.test_gap(all, minimum)
+  claim result.finding == finding.test_gap<LateRate>(all, minimum)
   claim result.departments.map(view => view.part()) == contributions.ranked(all, minimum)
   claim every view in result.departments { shows_department(view, tallies, minimum) }
   claim result.categories.size == tallies.size
@@ -47,14 +61,17 @@ pub fn assemble(tallies: [Tally], minimum: Minimum) -> Lateness {
 
   claim result.departments.sum(view => view.contribution_per_10000)
     == (result.adjusted?.gap_per_10000 else 0)
-  claim late_chance.follows_from(result.finding, result.adjusted?.gap_per_10000)
+  claim finding.follows_from(result.finding, result.adjusted?.gap_per_10000)
+  claim if result.finding.margin is some(rate) {
+    rate >= 1 and rate == late_chance.margin(all.filter(c => has_enough(c, minimum)), minimum)
+  }
 
   categories = tallies.map(tally => tally.category())
   Lateness {
     requests: count(tallies, minimum),
     raw: view_gap(gap.raw(categories)),
     adjusted: view_gap(gap.adjusted(categories, minimum)),
-    finding: late_chance.test_gap(categories, minimum),
+    finding: finding.test_gap<LateRate>(categories, minimum),
     departments: view_departments(tallies, minimum),
     categories: view_categories(tallies, minimum),
   }

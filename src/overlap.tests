@@ -1,6 +1,7 @@
 import random
-import ./chance
-import ./late_chance
+import ./finding { Verdict, test_gap }
+import ./lateness { LateRate }
+import ./report { Waits }
 import ./samples
 
 // It's late if it waited over 48 hours.
@@ -20,10 +21,10 @@ fn categories_of(log: [Request], value: fn(Int) -> Int) -> List<Category> {
   })
 }
 
-fn verdicts(log: [Request]) -> (chance.Verdict, late_chance.Verdict) {
+fn verdicts(log: [Request]) -> (Verdict<Waits>, Verdict<LateRate>) {
   waits = categories_of(log, hours => hours * 3600)
   scores = categories_of(log, hours => if hours > 48 { 10_000 } else { 0 })
-  (chance.test_gap(waits, 10).verdict, late_chance.test_gap(scores, 10).verdict)
+  (test_gap<Waits>(waits, 10).verdict, test_gap<LateRate>(scores, 10).verdict)
 }
 
 test "a matter with one request adds nothing, and one with two adds their pulls' product twice" {
@@ -106,8 +107,8 @@ test "a real gap is still found when slow matters are asked again" {
   habit = each(Habit.once_or_twice, Habit.by_other_channels)
   var rng = random.new(1)
   found = List.filled_by(200, _ => verdicts(habit.draw_period(edit rng, (60, 140), 0.45)))
-  expect found.count(((waits, _)) => waits == :welsh_speakers_wait_longer) >= 180
-  expect found.count(((_, lateness)) => lateness == :welsh_late_more_often) >= 180
+  expect found.count(((waits, _)) => waits == :welsh_worse) >= 180
+  expect found.count(((_, lateness)) => lateness == :welsh_worse) >= 180
 }
 
 test "one large matter in both languages doesn't hide a real gap in the rest" {
@@ -117,5 +118,5 @@ test "one large matter in both languages doesn't hide a real gap in the rest" {
     log.push(Request { matter_id: -1, category: 0, is_welsh: i < 120, hours: 24 })
   }
 
-  expect verdicts(log) == (:welsh_speakers_wait_longer, :welsh_late_more_often)
+  expect verdicts(log) == (:welsh_worse, :welsh_worse)
 }

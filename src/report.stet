@@ -9,12 +9,14 @@ import server/row
 import server/verbs { Verbs }
 import ./access { Login, Officer }
 import ./catalog { CategoryName }
-import ./chance { Finding }
+import ./chance
 import ./contributions { Contribution }
+import ./finding { Finding }
 import ./gap {
-  Counts, Gap, Minimum, Sample, has_enough, mean_of, nearest, weight_of, weighted_gap_of,
+  Category, Counts, Gap, Minimum, Sample, has_enough, mean_of, nearest, weight_of, weighted_gap_of,
 }
 import ./lateness { Lateness }
+import ./measure { Measure }
 import ./queries
 import ./summary { Line, Period }
 import ./tallies { Tally }
@@ -29,6 +31,16 @@ type Day = Date where it.year >= 1, "can't be in the year 0"  // Postgres has no
 
 data Wanted is http.Query { from: Day? = none, to: Day? = none, min_requests: Minimum = 10 }
 
+pub type Waits {}
+
+pub Waits is Measure {
+  fn margin(compared: [Category], minimum: Minimum) -> Int { chance.margin(compared, minimum) }
+
+  margin_name = "margin_seconds"
+  welsh_worse_name = "welsh_speakers_wait_longer"
+  english_worse_name = "english_speakers_wait_longer"
+}
+
 data Report {
   from: Date?,
   to: Date?,
@@ -37,7 +49,7 @@ data Report {
   requests: Counts,
   raw: Gap?,
   adjusted: Gap?,
-  finding: Finding,
+  finding: Finding<Waits>,
   departments: List<DepartmentView>,
   categories: List<CategoryView>,
   lateness: Lateness,
@@ -101,7 +113,7 @@ fn assemble(
   // Each figure is the one that's proved in its own module.
   claim result.requests == gap.count(all, minimum)
   claim result.raw == gap.raw(all) and result.adjusted == gap.adjusted(all, minimum)
-  claim result.finding == chance.test_gap(all, minimum)
+  claim result.finding == finding.test_gap<Waits>(all, minimum)
   claim result.departments.map(view => view.part()) == contributions.ranked(all, minimum)
   claim every view in result.departments { shows_department(view, lines, minimum) }
   claim result.categories.size == lines.size
@@ -124,7 +136,10 @@ fn assemble(
 
   claim result.departments.sum(view => view.contribution_seconds)
     == (result.adjusted?.difference else 0)
-  claim chance.follows_from(result.finding, result.adjusted)
+  claim finding.follows_from(result.finding, result.adjusted?.difference)
+  claim if result.finding.margin is some(seconds) {
+    seconds == chance.margin(all.filter(c => has_enough(c, minimum)), minimum)
+  }
 
   categories = lines.map(line => line.category())
   Report {
@@ -135,7 +150,7 @@ fn assemble(
     requests: gap.count(categories, minimum),
     raw: gap.raw(categories),
     adjusted: gap.adjusted(categories, minimum),
-    finding: chance.test_gap(categories, minimum),
+    finding: finding.test_gap<Waits>(categories, minimum),
     departments: view_departments(lines, minimum),
     categories: view_categories(lines, minimum),
     lateness: lateness.assemble(due_and_late, minimum),
