@@ -1,7 +1,7 @@
 import random
 import ./finding { Finding, Verdict, test_gap }
-import ./report { Waits }
 import ./samples { category }
+import ./waits { Waits }
 
 test "critical values match the printed tables" {
   for (degrees, printed) in [

@@ -56,6 +56,13 @@ pub spec fn is_as_high(a: Sample, b: Sample) -> Bool {
   a.total * b.requests >= b.total * a.requests
 }
 
+pub spec fn is_mean(shown: Int?, total: Int, count: Int) -> Bool {
+  match shown {
+    some(mean) => count >= 1 and mean == nearest(total, count)
+    none => count == 0
+  }
+}
+
 // ## One category
 
 pub fn divide(total: Int, count: Int) -> Int {
@@ -70,6 +77,11 @@ pub fn Sample.mean(self) -> Int {
   claim result == mean_of(self)
 
   divide(@total, @requests)
+}
+
+// The mean that the report shows, which is none if there are no requests.
+pub fn Sample.mean_if_any(self) -> Int? {
+  if @requests == 0 { none } else { some(@mean()) }
 }
 
 pub fn Category.is_compared(self, minimum: Minimum) -> Bool {
@@ -131,13 +143,6 @@ pub fn count(categories: [Category], minimum: Minimum) -> Counts {
 // ## Gaps
 
 pub data Gap { welsh: Int, english: Int, difference: Int }
-
-// These names are for waits. A gap in any other measure needs a record of its own to be shown in.
-pub Gap is Json {
-  welsh as "welsh_seconds"
-  english as "english_seconds"
-  difference as "gap_seconds"
-}
 
 // The difference of the plain means, over every category. It's none if a language has no requests.
 pub fn raw(categories: [Category]) -> Gap? {

@@ -1,6 +1,6 @@
 import random
 import ./finding { Finding, test_gap }
-import ./lateness { LateRate }
+import ./lateness { Lateness }
 
 // Each language has its number late, and then its number due.
 fn category(welsh: (Int, Int), english: (Int, Int)) -> Category {
@@ -14,24 +14,24 @@ fn category(welsh: (Int, Int), english: (Int, Int)) -> Category {
 
 // The pooled variance is 31 * 49 / 79 / 1600, and half a step is 1 / 40.
 test "a large gap between fair-sized groups is clear, in either direction" {
-  expect test_gap<LateRate>([category((30, 40), (1, 40))], 10)
+  expect test_gap<Lateness>([category((30, 40), (1, 40))], 10)
     == Finding { verdict: :welsh_worse, margin: 2399 }
-  expect test_gap<LateRate>([category((1, 40), (30, 40)), category((9, 9), (0, 900))], 10)
+  expect test_gap<Lateness>([category((1, 40), (30, 40)), category((9, 9), (0, 900))], 10)
     == Finding { verdict: :english_worse, margin: 2399 }
 }
 
 // Each sample counts as 1 in 12, so its variance is 1 / 144.
 test "there's a margin even if no request is late, or every one is" {
   for late in [0, 10] {
-    expect test_gap<LateRate>([category((late, 10), (late, 10))], 10).margin == 2310
+    expect test_gap<Lateness>([category((late, 10), (late, 10))], 10).margin == 2310
   }
 
-  expect test_gap<LateRate>([category((0, 1 << 30), (0, 1 << 30))], 10).margin == 1
+  expect test_gap<Lateness>([category((0, 1 << 30), (0, 1 << 30))], 10).margin == 1
 }
 
 test "one late request is never a clear gap" {
   (welsh, english) = (each(2, 10, 200), each(2, 10, 200, 500_000))
-  expect test_gap<LateRate>([category((1, welsh), (0, english))], 2).verdict == :no_clear_gap
+  expect test_gap<Lateness>([category((1, welsh), (0, english))], 2).verdict == :no_clear_gap
 }
 
 // The gap would be 1250 if the busy service answered 15% of Welsh emails late, and its ten would
@@ -44,7 +44,7 @@ test "small services don't shrink the margin that a busy one's few Welsh request
 
 // The gap is 2900. Price and Bonett's interval has a half-width of 2787, and ends at 6010.
 test "the margin isn't stretched so far that it hides a clear gap" {
-  expect test_gap<LateRate>([category((3, 10), (10, 1000))], 10)
+  expect test_gap<Lateness>([category((3, 10), (10, 1000))], 10)
     == Finding { verdict: :welsh_worse, margin: 2899 }
 }
 
@@ -64,7 +64,7 @@ fn binomial(due: Int, chance: F64) -> List<F64> {
 test "at most 1 fair category in 20 shows a gap, whatever its size and however rare lateness is" {
   (welsh, english) = (each(2, 3, 4, 5, 7, 10, 25, 60), each(2, 4, 10, 25, 60, 300))
   is_clear = List.filled_by(welsh + 1, a => List.filled_by(english + 1, b => {
-    test_gap<LateRate>([category((a, welsh), (b, english))], 2).verdict != :no_clear_gap
+    test_gap<Lateness>([category((a, welsh), (b, english))], 2).verdict != :no_clear_gap
   }))
 
   for chance in [0.001, 0.005, 0.01, 0.02, 0.03, 0.05, 0.1, 0.15, 0.2, 0.3, 0.4, 0.5, 0.8] {
@@ -125,7 +125,7 @@ test "about 1 fair council in 20 at most shows a gap, with small groups or rare 
   (welsh, english) = each((2, 2), (2, 50), (10, 10), (10, 200), (200, 10))
   council = Council { categories: each(2, 20), welsh, english, chance: each(0.002, 0.03, 0.5) }
   councils = draw_councils(1000, council.plans())
-  expect councils.count(drawn => test_gap<LateRate>(drawn, 2).verdict != :no_clear_gap) <= 65
+  expect councils.count(drawn => test_gap<Lateness>(drawn, 2).verdict != :no_clear_gap) <= 65
 }
 
 test "a real gap is nearly always found, and is within the margin of the one that's shown" {
@@ -136,7 +136,7 @@ test "a real gap is nearly always found, and is within the margin of the one tha
     Council { categories: 100, welsh: 10, english: 20, chance: 0.01, extra: 0.025 },
   )
   councils = draw_councils(1000, council.plans())
-  expect councils.count(drawn => test_gap<LateRate>(drawn, 10).verdict == :welsh_worse) >= 950
+  expect councils.count(drawn => test_gap<Lateness>(drawn, 10).verdict == :welsh_worse) >= 950
   expect councils.count(drawn => is_outside_margin(drawn, council.extra)) <= 65
 }
 
@@ -181,6 +181,6 @@ test "whatever the categories' sizes and wherever a real gap is, the margin seld
 
   true_gap = if is_welsh_worse { worse_by } else { -worse_by }
   missed = draw_councils(1000, plans).filter(drawn => is_outside_margin(drawn, true_gap))
-  expect missed.count(drawn => test_gap<LateRate>(drawn, 10).verdict == :no_clear_gap) <= 65
+  expect missed.count(drawn => test_gap<Lateness>(drawn, 10).verdict == :no_clear_gap) <= 65
   expect missed.size <= 100
 }

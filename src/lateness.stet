@@ -4,46 +4,57 @@
 import format { Flat }
 import json { Json }
 import ./catalog { CategoryName }
-import ./contributions { Contribution }
-import ./finding { Finding }
-import ./gap {
-  Category, Gap, Minimum, Sample, has_enough, mean_of, nearest, weight_of, weighted_gap_of,
-}
+import ./comparison { Comparison, compare }
+import ./gap { Category, Minimum, Sample, has_enough, is_mean, mean_of, nearest, weight_of }
 import ./late_chance
 import ./measure { Measure }
 import ./tallies { Tally }
 
-pub type LateRate {}
+pub type Lateness {}
 
-pub LateRate is Measure {
+pub Lateness is Measure {
+  Summary = Tally
+  Counts = Counts
+  CategoryView = CategoryView
+
+  fn category(tally: Tally) -> Category {
+    claim identical(result, tally.category())
+
+    tally.category()
+  }
+
+  fn name(tally: Tally) -> CategoryName {
+    claim result == tally.name
+
+    tally.name
+  }
+
+  fn count(tallies: [Tally], minimum: Minimum) -> Counts { count(tallies, minimum) }
+
+  fn view_categories(tallies: [Tally], minimum: Minimum) -> List<CategoryView> {
+    view_categories(tallies, minimum)
+  }
+
   fn margin(compared: [Category], minimum: Minimum) -> Int { late_chance.margin(compared, minimum) }
 
+  welsh_name = "welsh_per_10000"
+  english_name = "english_per_10000"
+  gap_name = "gap_per_10000"
+  contribution_name = "contribution_per_10000"
   margin_name = "margin_per_10000"
   welsh_worse_name = "welsh_late_more_often"
   english_worse_name = "english_late_more_often"
 }
 
-pub data Lateness {
-  requests: Counts,
-  raw: RateGap?,
-  adjusted: RateGap?,
-  finding: Finding<LateRate>,
-  departments: List<DepartmentView>,
-  categories: List<CategoryView>,
-}
-
-pub Lateness is Json { writes_null = true }
-
-pub fn assemble(tallies: [Tally], minimum: Minimum) -> Lateness {
+// This is `compare`, with the claims that only make sense for lateness.
+pub fn assemble(tallies: [Tally], minimum: Minimum) -> Comparison<Lateness> {
   spec all = tallies.map(tally => tally.category())
-
-  // Each figure is the one that's proved in its own module.
+  claim result == compare<Lateness>(tallies, minimum)
   claim result.requests == count(tallies, minimum)
-  claim shows_gap(result.raw, gap.raw(all))
-  claim shows_gap(result.adjusted, gap.adjusted(all, minimum))
-  claim result.finding == finding.test_gap<LateRate>(all, minimum)
-  claim result.departments.map(view => view.part()) == contributions.ranked(all, minimum)
-  claim every view in result.departments { shows_department(view, tallies, minimum) }
+  claim if result.finding.margin is some(rate) {
+    rate >= 1 and rate == late_chance.margin(all.filter(c => has_enough(c, minimum)), minimum)
+  }
+
   claim result.categories.size == tallies.size
   claim every i in 0..tallies.size { shows_category(result.categories[i], tallies[i], minimum) }
 
@@ -54,30 +65,16 @@ pub fn assemble(tallies: [Tally], minimum: Minimum) -> Lateness {
   claim result.requests.compared + result.requests.excluded.total == result.requests.logged
   claim shown.sum(view => view.weight) == result.requests.compared
   claim if result.adjusted is some(adjusted) {
-    adjusted.welsh_per_10000 == nearest(welsh, result.requests.compared)
-      and adjusted.english_per_10000 == nearest(english, result.requests.compared)
-      and adjusted.gap_per_10000 == nearest(welsh - english, result.requests.compared)
+    adjusted.welsh == nearest(welsh, result.requests.compared)
+      and adjusted.english == nearest(english, result.requests.compared)
+      and adjusted.difference == nearest(welsh - english, result.requests.compared)
   }
 
-  claim result.departments.sum(view => view.contribution_per_10000)
-    == (result.adjusted?.gap_per_10000 else 0)
-  claim finding.follows_from(result.finding, result.adjusted?.gap_per_10000)
-  claim if result.finding.margin is some(rate) {
-    rate >= 1 and rate == late_chance.margin(all.filter(c => has_enough(c, minimum)), minimum)
-  }
-
-  categories = tallies.map(tally => tally.category())
-  Lateness {
-    requests: count(tallies, minimum),
-    raw: view_gap(gap.raw(categories)),
-    adjusted: view_gap(gap.adjusted(categories, minimum)),
-    finding: finding.test_gap<LateRate>(categories, minimum),
-    departments: view_departments(tallies, minimum),
-    categories: view_categories(tallies, minimum),
-  }
+  prove identical(tallies.map(tally => Lateness.category(tally)), all)
+  compare<Lateness>(tallies, minimum)
 }
 
-// ## Counts and gaps
+// ## Counts
 
 data Excluded {
   total: Int,
@@ -88,6 +85,7 @@ data Excluded {
 }
 
 pub data Counts { logged: Int, compared: Int, excluded: Excluded }
+pub Counts is Json
 
 fn count(tallies: [Tally], minimum: Minimum) -> Counts {
   spec out = result.excluded
@@ -116,93 +114,11 @@ fn count(tallies: [Tally], minimum: Minimum) -> Counts {
   }
 }
 
-data RateGap { welsh_per_10000: Int, english_per_10000: Int, gap_per_10000: Int }
-
-spec fn shows_gap(view: RateGap?, found: Gap?) -> Bool {
-  some(rates) = found else return view is none
-  view is some(shown)
-    and shown.welsh_per_10000 == rates.welsh
-    and shown.english_per_10000 == rates.english
-    and shown.gap_per_10000 == rates.difference
-}
-
-fn view_gap(found: Gap?) -> RateGap? {
-  rates = try found
-  RateGap {
-    welsh_per_10000: rates.welsh,
-    english_per_10000: rates.english,
-    gap_per_10000: rates.difference,
-  }
-}
-
-// ## Departments
-
-// The gaps are the department's own, as if it were the whole council.
-data DepartmentView {
-  id: Int,
-  name: Text,
-  contribution_per_10000: Int,
-  requests: Counts,
-  raw: RateGap?,
-  adjusted: RateGap?,
-}
-
-DepartmentView is Json { writes_null = true }
-
-spec fn DepartmentView.part(self) -> Contribution {
-  Contribution { department_id: @id, amount: @contribution_per_10000 }
-}
-
-spec fn shows_department(view: DepartmentView, tallies: [Tally], minimum: Minimum) -> Bool {
-  shows_own(view, tallies.filter(tally => tally.name.department_id == view.id), minimum)
-}
-
-spec fn shows_own(view: DepartmentView, own: [Tally], minimum: Minimum) -> Bool {
-  opaque
-  categories = own.map(tally => tally.category())
-  own.any(tally => tally.name.department == view.name)
-    and view.requests == count(own, minimum)
-    and shows_gap(view.raw, gap.raw(categories))
-    and shows_gap(view.adjusted, gap.adjusted(categories, minimum))
-}
-
-fn view_departments(tallies: [Tally], minimum: Minimum) -> List<DepartmentView> {
-  spec all = tallies.map(tally => tally.category())
-  claim result.map(view => view.part()) == contributions.ranked(all, minimum)
-  claim every view in result { shows_department(view, tallies, minimum) }
-  claim result.sum(view => view.contribution_per_10000)
-    == nearest(all.sum(c => weighted_gap_of(c, minimum)), all.sum(c => weight_of(c, minimum)))
-
-  by_department = tallies.group_by(tally => tally.name.department_id)
-  parts = contributions.ranked(tallies.map(tally => tally.category()), minimum)
-  views = parts.map(part => {
-    own = by_department.get(part.department_id) else panic("each part is from some tallies")
-    view_department(part, own, minimum)
-  })
-
-  prove every i in 0..parts.size { views[i].contribution_per_10000 == parts[i].amount }
-  prove views.sum(view => view.contribution_per_10000) == parts.sum(part => part.amount)
-  views
-}
-
-fn view_department(part: Contribution, tallies: [Tally], minimum: Minimum) -> DepartmentView {
-  claim result.part() == part and shows_own(result, tallies, minimum)
-
-  categories = tallies.map(tally => tally.category())
-  DepartmentView {
-    id: part.department_id,
-    name: tallies[0].name.department,
-    contribution_per_10000: part.amount,
-    requests: count(tallies, minimum),
-    raw: view_gap(gap.raw(categories)),
-    adjusted: view_gap(gap.adjusted(categories, minimum)),
-  }
-}
-
 // ## Categories
+// These views are like those in waits.stet, which says why they aren't shared.
 
 // A category has one of these for each time that its due requests were promised.
-data CategoryView {
+pub data CategoryView {
   name: Flat<CategoryName>,
   target_seconds: Int?,
   target_working_days: Int?,
@@ -212,10 +128,10 @@ data CategoryView {
   english: SampleView,
 }
 
-CategoryView is Json { writes_null = true }
+pub CategoryView is Json { writes_null = true }
 
-data SampleView { due: Int, late: Int, late_per_10000: Int? }
-SampleView is Json { writes_null = true }
+pub data SampleView { due: Int, late: Int, late_per_10000: Int? }
+pub SampleView is Json { writes_null = true }
 
 spec fn shows_category(view: CategoryView, tally: Tally, minimum: Int) -> Bool {
   view.name.value == tally.name
@@ -228,10 +144,7 @@ spec fn shows_category(view: CategoryView, tally: Tally, minimum: Int) -> Bool {
 }
 
 spec fn shows_sample(view: SampleView, due: Int, late: Int) -> Bool {
-  view.due == due and view.late == late and match view.late_per_10000 {
-    some(rate) => due >= 1 and rate == nearest(10_000 * late, due)
-    none => due == 0
-  }
+  view.due == due and view.late == late and is_mean(view.late_per_10000, 10_000 * late, due)
 }
 
 fn view_categories(tallies: [Tally], minimum: Minimum) -> List<CategoryView> {
@@ -263,6 +176,5 @@ fn view_category(tally: Tally, minimum: Minimum) -> CategoryView {
 }
 
 fn view_sample(sample: Sample, late: Int) -> SampleView {
-  late_per_10000 = if sample.requests == 0 { none } else { some(sample.mean()) }
-  SampleView { due: sample.requests, late, late_per_10000 }
+  SampleView { due: sample.requests, late, late_per_10000: sample.mean_if_any() }
 }

@@ -1,8 +1,8 @@
 import random
 import ./finding { Verdict, test_gap }
-import ./lateness { LateRate }
-import ./report { Waits }
+import ./lateness { Lateness }
 import ./samples
+import ./waits { Waits }
 
 // It's late if it waited over 48 hours.
 data Request { matter_id: Int, category: Int, is_welsh: Bool, hours: Int }
@@ -21,10 +21,10 @@ fn categories_of(log: [Request], value: fn(Int) -> Int) -> List<Category> {
   })
 }
 
-fn verdicts(log: [Request]) -> (Verdict<Waits>, Verdict<LateRate>) {
+fn verdicts(log: [Request]) -> (Verdict<Waits>, Verdict<Lateness>) {
   waits = categories_of(log, hours => hours * 3600)
   scores = categories_of(log, hours => if hours > 48 { 10_000 } else { 0 })
-  (test_gap<Waits>(waits, 10).verdict, test_gap<LateRate>(scores, 10).verdict)
+  (test_gap<Waits>(waits, 10).verdict, test_gap<Lateness>(scores, 10).verdict)
 }
 
 test "a matter with one request adds nothing, and one with two adds their pulls' product twice" {
