@@ -2,14 +2,14 @@
 // the measure being compared, such as its wait.
 pub data Joined { matter_id: Int, value: Int }
 
-// An array from Postgres can't hold records, so matters.stet sends each as text, such as "17 3600".
+// An array from Postgres can't hold records, so matters.stet sends each as text, such as "17:3600".
 pub Joined is Shown {
-  fn text(self) -> Text { "{@matter_id} {@value}" }
+  fn text(self) -> Text { "{@matter_id}:{@value}" }
 }
 
 pub Joined is FromText {
   fn read(text: Str) -> Joined? {
-    (matter_id, value) = text.cut(' ')
+    (matter_id, value) = text.cut(':')
     Joined { matter_id: try matter_id.to_int(), value: try value?.to_int() }
   }
 }

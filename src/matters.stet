@@ -60,8 +60,8 @@ pub data Gathered is Row {
 pub fn gather_joined(officer: Officer, requests: sql.Rows<Measured>) -> sql.Rows<Gathered> {
   """
     select service_id, channel, seconds, working_days,
-      array_agg(matter_id || ' ' || value) filter (where language = 'welsh') as welsh_joined,
-      array_agg(matter_id || ' ' || value) filter (where language = 'english') as english_joined
+      array_agg(concat(matter_id, ':', value)) filter (where language = 'welsh') as welsh_joined,
+      array_agg(concat(matter_id, ':', value)) filter (where language = 'english') as english_joined
     from {requests} as request
     join {access.joins_to_report(officer)} on joined.request_id = request.id
     group by service_id, channel, seconds, working_days

@@ -64,6 +64,10 @@ fn show_report(officer: Officer, edit tx: Tx, request: http.Request, wanted: Wan
     fail error.bad_request("The period ends before it begins.")
   }
 
+  // Postgres expects nearly as many promises as requests, and would spend seconds compiling the
+  // tallies' statement for that. Compiling doesn't speed up the summary's either.
+  _ = tx.one<Text>("select set_config('jit', 'off', true)")
+
   period = Period { from: wanted.from, to: wanted.to }
   lines = summary.lines(edit tx, officer, period)
   due_and_late = tallies.in_period(edit tx, officer, period)

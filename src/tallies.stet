@@ -57,10 +57,6 @@ pub fn Tally.category(self) -> Category {
 // Returns the tallies of each category that has any requests in the period. Those in seconds come
 // first, and shorter before longer.
 pub fn in_period(edit tx: Tx, officer: Officer, period: Period) -> List<Tally> {
-  // Postgres expects nearly as many promises as requests, and would spend seconds compiling for
-  // that.
-  _ = tx.one<Text>("select set_config('jit', 'off', true)")
-
   requests = due_times.added_to(with_waits(summary.received_in(officer, period)), :all)
   tx.all<Tally>("""
     select department_id, department, service, totals.*, welsh_joined, english_joined
