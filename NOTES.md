@@ -28,39 +28,54 @@
     exactly as they were, and nothing that later happens to one moves the other's clock.
 
 ## Other rules
-- A request that's still waiting counts, with its wait so far. So a report on a past period keeps
-  changing until all of its requests have been answered.
-- A bilingual reply stops the clock.
-- "Enough" is 10 requests in each language, unless the report asks for another number, from 2 up.
-- Both languages are reweighted to the mix of all the compared requests.
-- A wait is elapsed time, nights, weekends and holidays included.
-- Gaps in ids may show a department how busy the rest of the council is.
-- Only this service writes to its database, so that needs no further constraints.
-- A request's or a reply's time can't be before 2000, or more than five minutes ahead of the
-  server's clock. A reply can't be sent before its request was received.
-- A reference is unique in its department, among requests that aren't withdrawn. It's shown as it was
-  sent. Spellings are the same if their NFC is, and its characters are counted in that form.
+These are the ones that neither SPEC.md nor README.md gives.
+
+### Logging
+- A request's or a reply's time can't be before 2000, or more than five minutes ahead of the server's
+  clock.
+- A name or a reference has 1 to 100 characters, with no space at either end. A withdrawal's reason
+  has up to 1,000.
+- Departments' names, and services' names in one department, are unique whatever their case or their
+  Unicode spelling. Neither can be renamed or removed.
+- A reference is shown as it was sent. Spellings are the same if their NFC is, and its characters are
+  counted in that form.
 - The characters that a new reference can't have are Unicode's control, format and default ignorable
   ones, its line and paragraph separators, and the blank in Braille. A space inside it shows, so any
   kind is allowed, and each kind is a different character.
-- Lookalikes that an earlier version logged stay. Looking up either spelling lists both, and the
-  reference is free once both are withdrawn. One with an unseen character is found only with that
-  character, and doesn't stop the plain one from being logged.
+- A withdrawal is final. The request then takes no replies and has no wait, and it's counted as logged
+  and excluded. A reply that was logged or copied by mistake is mended by withdrawing its request.
 - If an import or a restore leaves a table's id counter behind, a write whose id is taken gets 500,
   and never 409. Nothing is saved, and the log names the key.
-- Departments' names, and services' names in one department, are unique whatever their case. Neither
-  can be renamed or removed.
-- A name or a reference has 1 to 100 characters, with no space at either end. A withdrawal's reason
-  has up to 1,000.
-- A withdrawal is final. The request then takes no replies and has no wait, and it's counted as
-  logged and excluded. A reply that was logged by mistake is mended by withdrawing its request.
+
+### Repeats
+- Another department's request counts as unknown in `answered_with`, whatever state it's in.
+- Every `answered_with` that gets 201 joins the two requests, even if the clock is left running. An
+  answer in the wrong language is copied even if a bilingual reply with a higher id ties with it.
+- A join is never undone, and no route shows it, or where a copied reply came from. Requests stay one
+  matter even if the one that joined them is withdrawn, or is outside the report's period.
+
+### Targets
+- In a new target, a null is the same as a field that's left out. Setting the same target twice makes
+  two, and the second overrides the first.
+- A past period's lateness changes with a target that starts in the past, even for answered requests,
+  and with a reply or a withdrawal that's logged afterward.
+- A request whose reply is dated after `due_at` is late at once, even if a clock that's ahead has put
+  both times in the future. The report leaves it out until it's due.
+- `is_late=false` lists every request that isn't late, including those that are withdrawn or have no
+  target.
+
+### The report
+- A wait is elapsed time, nights, weekends and holidays included.
 - A wait is rounded down to a second, and each category's mean to the nearest one before it's
   weighted. The adjusted gap is rounded by itself, so it can be a second off the difference of the
   two adjusted means.
-- The margin is rounded up to a second. Under 4 degrees of freedom, those are rounded down to a whole
-  number, which widens it. A gap that equals the margin isn't clear.
-- Departments with equal contributions are listed by id. If the adjusted gap is zero, the one where
-  Welsh speakers lose most is first. A department with no requests in the period isn't listed.
+- The margin for waits is rounded up to a second, and is zero if waits never vary. Under 4 degrees of
+  freedom, those are rounded down to a whole number, which widens it.
+- If the adjusted gap is zero, the department where Welsh speakers lose most is first.
+- A department with no requests in the period isn't listed. `lateness` lists all the others, even
+  those with nothing due.
+
+### Refusals
 - A request gets 401 if its token ends while it's still arriving. One whose transaction has already
   begun may finish, and counts as made before the token ended.
 - A caller who'd get 401 or 403 gets that before their query is looked at. If several parameters are
@@ -69,19 +84,3 @@
 - An officer gets 403 for adding an account, or for issuing or ending a token, even if the account
   is their own or doesn't exist. The exception is a retry, within a day and under the same
   `Idempotency-Key`, of one that an older build carried out. That gets 409, and changes nothing.
-- In a new target, a null is the same as a field that's left out. Setting the same target twice makes
-  two, and the second overrides the first.
-- A target that starts in the past changes when requests already logged are due, even answered ones.
-  So it changes a past period's lateness, as does a reply or a withdrawal that's logged afterward.
-- A request whose reply is dated after `due_at` is late at once, even if a clock that's ahead has put
-  both times in the future. The report leaves it out until it's due.
-- `is_late=false` lists every request that isn't late, including those that are withdrawn or have no
-  target.
-- `lateness` lists the same departments as the rest of the report, even those with nothing due.
-- Another department's request counts as unknown in `answered_with`, whatever state it's in (rule 5).
-- A reply that `answered_with` added is like any other. It doesn't show where it came from, and a
-  request that was settled by mistake is mended by withdrawing it.
-- Every `answered_with` that gets 201 joins the two requests, even if the clock is left running. An
-  answer in the wrong language is copied even if a bilingual reply with a higher id ties with it.
-- A join is never undone, and no route shows it. Requests stay one matter even if the one that joined
-  them is withdrawn, or is outside the report's period.

@@ -87,7 +87,7 @@ fn try_settling(outsiders: [TestClient]) {
 }
 
 // Ids come from one counter, so the id that POST /requests gives a department does tell it how many
-// requests the others have logged between them. NOTES.md allows that.
+// requests the others have logged between them. README.md says so.
 test "nothing that a department reads shows that another has logged a request" {
   set_time_limit(5m)
   two_worlds.run(
