@@ -110,6 +110,16 @@ test "a request that's never answered counts once, however much time passes" {
   })
 }
 
+test "the verdict names whichever language is late more often" {
+  (later, other) = each(("welsh", "english"), ("english", "welsh"))
+  with_server(() => {
+    (tai, _) = set_up_two_desks_and_targets()
+    _ = tai.log(later, "email", november(2), a_week, times: 10)
+    _ = tai.log(other, "email", november(2), 1h, times: 10)
+    expect officer().get("/report").text_at("lateness.finding.verdict") == "{later}_late_more_often"
+  })
+}
+
 // Chance alone splits four requests this cleanly one time in eight.
 test "two late requests in one language and none in the other aren't a clear gap" {
   with_server(() => {
