@@ -162,9 +162,10 @@ that's in the request's language, or bilingual, stops its clock. A channel is `p
 Nothing that's logged can be edited. To mend a mistake, an officer withdraws the request, and the
 clerk logs it again.
 
-A `reference` is the department's own case number, and logging it again gets 409 `already_logged`.
-Two Unicode spellings of the same letters are one reference, for logging and for looking up, but case
-matters. A new one with a control character, or one that doesn't show, gets 400.
+A `reference` is the department's own case number. Logging it again in that department gets 409
+`already_logged`, unless the first was withdrawn. Two Unicode spellings of the same letters are one
+reference, for logging and for looking up, but case matters. A new one with a control character, or
+one that doesn't show, gets 400.
 
 **A case number can't be used again in a later year,** or for another of the department's services. It
 gets the same 409 as a true duplicate, so an import that takes 409 for "done" would drop the new
@@ -271,7 +272,7 @@ weight the rows as the gap does. The code is in src/late_chance.stet.
   is added, as in Yates's correction. This keeps false findings to about 1 report in 20, and fewer in
   small groups.
 - The other is half of Price and Bonett's interval, which goes by each language's *own rates*, after
-  making up one late request and one on time to each language. Those are spread over the rows by
+  making up one late request and one on time for each language. Those are spread over the rows by
   weight squared over the language's requests, so most go where a few requests carry much of the
   weight. Its variances are over n - 1. This keeps the margin wide for a small group in which none
   happened to be late.

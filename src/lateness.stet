@@ -70,6 +70,7 @@ pub fn assemble(tallies: [Tally], minimum: Minimum) -> Comparison<Lateness> {
       and adjusted.difference == nearest(welsh - english, result.requests.compared)
   }
 
+  // The categories in `compare`'s claims are the ones in these.
   prove identical(tallies.map(tally => Lateness.category(tally)), all)
   compare<Lateness>(tallies, minimum)
 }

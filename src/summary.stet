@@ -103,6 +103,7 @@ pub fn lines(edit tx: Tx, officer: Officer, period: Period) -> List<Line> {
     """)
 }
 
+// The requests that weren't withdrawn, each with its wait. Promises have no say in waits.
 fn measured(requests: sql.Rows<Logged>) -> sql.Rows<Measured> {
   """
     select *, wait_seconds as value, null::int as seconds, null::int as working_days

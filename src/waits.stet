@@ -74,6 +74,7 @@ pub fn assemble(lines: [Line], minimum: Minimum) -> Comparison<Waits> {
         == nearest(weighted_welsh(shown) - weighted_english(shown), result.requests.compared)
   }
 
+  // The categories in `compare`'s claims are the ones in these.
   prove identical(lines.map(line => Waits.category(line)), all)
   compare<Waits>(lines, minimum)
 }
